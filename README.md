@@ -1,0 +1,3 @@
+# peakpack
+
+A lossless packer for runs of mass spectra.

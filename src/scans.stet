@@ -1,0 +1,82 @@
+// Peaks, and the text form of a scan: one line of `mass:strength` pairs, lightest first.
+
+// A mass or a strength. The difference of any two fits in an Int.
+pub type Whole = Int where it >= 0
+
+pub data Peak { mass: Whole, strength: Whole }
+
+pub type Mistake = not_a_peak | too_large | out_of_order
+
+// Peaks are numbered from 1.
+pub data BadPeak { number: Int, mistake: Mistake }
+
+pub BadPeak is Shown {
+  fn text(self) -> Text {
+    match @mistake {
+      :not_a_peak => "peak {@number} isn't two whole numbers, as in 195:4200"
+      :too_large => "peak {@number} has a number above {Int.max_value()}"
+      :out_of_order => "peak {@number} is lighter than the one before it"
+    }
+  }
+}
+
+pub spec fn is_in_mass_order(peaks: [Peak]) -> Bool {
+  every i in 1..peaks.size { peaks[i - 1].mass <= peaks[i].mass }
+}
+
+// Replaces `peaks` with those on the line, which has no line ending.
+pub fn parse(line: [u8], edit peaks: List<Peak>) fails BadPeak {
+  tested claim if succeeds { is_in_mass_order(peaks) }
+
+  peaks.clear()
+  var at = skip_blanks(line, 0), previous_mass = 0
+  while at < line.size {
+    peak = read_peak(line, edit at) catch mistake {
+      fail BadPeak { number: peaks.size + 1, mistake }
+    }
+
+    if peak.mass < previous_mass {
+      fail BadPeak { number: peaks.size + 1, mistake: :out_of_order }
+    }
+
+    peaks.push(peak)
+    previous_mass = peak.mass
+    at = skip_blanks(line, at)
+  }
+}
+
+// Adds the scan's line to `text`, with its line ending.
+pub fn write(peaks: [Peak], edit text: List<u8>) {
+  for i, peak in peaks {
+    if i > 0 { text.push(' ') }
+    text.extend_number(peak.mass, 10)
+    text.push(':')
+    text.extend_number(peak.strength, 10)
+  }
+
+  text.push('\n')
+}
+
+inline fn read_peak(line: [u8], edit at: Size) -> Peak fails Mistake {
+  mass = read_whole(line, edit at)
+  if line.get(at) != ':' { fail :not_a_peak }
+  at += 1
+  strength = read_whole(line, edit at)
+  if at < line.size and not is_blank(line[at]) { fail :not_a_peak }
+  Peak { mass, strength }
+}
+
+inline fn read_whole(line: [u8], edit at: Size) -> Whole fails Mistake {
+  start = at
+  while at < line.size and line[at].is_digit() { at += 1 }
+  if at == start { fail :not_a_peak }
+  line[start..at].parse_digits(10) else fail :too_large
+}
+
+fn skip_blanks(line: [u8], from: Size) -> Size {
+  var at = from
+  while at < line.size and is_blank(line[at]) { at += 1 }
+  at
+}
+
+fn is_blank(byte: u8) -> Bool { byte is ' ' | '\t' }
