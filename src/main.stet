@@ -1,13 +1,96 @@
-// Reads a run of scans from standard input, and prints it with the standard spacing.
+// The command line, and all of the program's input and output.
+import cli
 import io
-import ./scans { Peak }
+import system
+import ./archive { Damage, Packer, Unpacker }
+import ./scans { BadPeak, Peak }
 
-fn main() {
-  var peaks = List<Peak>(), text = List<u8>()
-  io.each_stdin_line(line => {
-    scans.parse(line, edit peaks)
-    text.clear()
-    scans.write(peaks, edit text)
-    io.write_stdout(text)
+// Packs a run of mass spectra without loss. A run is text with a scan on each line, such as
+// "195:4200 196:410", which has two peaks as mass:strength, lightest first.
+data Options {
+  out: cli.FileOrDash?,  // write to this file, and not to standard output
+  command: Command,
+}
+
+type Command =
+  | pack(Pack)      // pack a run
+  | unpack(Unpack)  // turn a packed run back into text
+
+data Pack { file: cli.FileOrDash? }
+data Unpack { file: cli.FileOrDash? }
+
+Options is cli.Cli { out as "-o --out FILE", command as "COMMAND" }
+Pack is cli.Cli { file as "FILE" }
+Unpack is cli.Cli { file as "FILE" }
+
+data BadLine { number: Int, peak: BadPeak }
+
+table Refusal     | message: LogLine {
+  output_is_input | "the output would replace the input"
+  to_terminal     | "a packed run can't be shown on a terminal, so name a file with -o"
+}
+
+fn pack(options: Pack, out: Path?) {
+  if out is none and Terminal.is_terminal(:output) { fail Refusal.to_terminal }
+  var input = open_input(options.file?.path(), out)
+  io.save_or_print(out, add => {
+    var output = List<u8>(), peaks = List<Peak>(), number = 0
+    var packer = Packer.start(edit output)
+    while input.read_line() is some(line) {
+      number += 1
+      scans.parse(line, edit peaks) catch peak { fail BadLine { number, peak } }
+      packer.add(peaks, edit output)
+      add(output)
+      output.clear()
+    }
+
+    packer.finish(edit output)
+    add(output)
   })
+}
+
+fn unpack(options: Unpack, out: Path?) {
+  var input = open_input(options.file?.path(), out)
+  io.save_or_print(out, add => {
+    var unpacker = Unpacker(), line = List<u8>()
+    while input.next() is some(piece) {
+      unpacker.feed(piece, peaks => {
+        line.clear()
+        scans.write(peaks, edit line)
+        add(line)
+      })
+    }
+
+    unpacker.finish()
+  })
+}
+
+fn open_input(file: Path?, out: Path?) -> io.Reader {
+  if file is some(from) and out is some(to) and io.is_same_file(from, to) {
+    fail Refusal.output_is_input
+  }
+
+  io.reader_or_stdin(file)
+}
+
+fn main() -> u8 {
+  options = cli.read<Options>("peakpack") catch e { return cli.report(e) }
+  out = options.out?.path()
+  match options.command {
+    :pack(packing) => pack(packing, out)
+    :unpack(unpacking) => unpack(unpacking, out)
+  } catch failure {
+    return match failure {
+      BadLine(line) => report(1, "line {line.number}: {line.peak}")
+      Damage(damage) => report(1, "{damage}")
+      Refusal(refusal) => report(2, "{refusal.message}")
+      io.Error(error) => report(2, "{error}")
+    }
+  }
+
+  0
+}
+
+fn report(exit_code: u8, message: Str) -> u8 {
+  io.report(exit_code, "peakpack: {system.unquoted_line(message)}")
 }

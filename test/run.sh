@@ -1,5 +1,19 @@
 #!/bin/sh
-# Tries the built program, $PROGRAM, in an empty folder.
+# Tries the built program, $PROGRAM, with real pipes. It runs in an empty folder.
 set -eu
 
-test "$(echo ' 1:2  3:4' | "$PROGRAM")" = '1:2 3:4'
+printf '100:50 200:7000\n\n101:60 200:7100\n' > run.txt
+"$PROGRAM" pack < run.txt | "$PROGRAM" unpack | cmp - run.txt
+
+# Each scan has to come out of the far end before the next is sent. If one doesn't, the timeout ends
+# the wait.
+mkfifo sent received
+timeout 60 "$PROGRAM" pack < sent | timeout 60 "$PROGRAM" unpack > received &
+exec 3> sent 4< received
+while read -r scan; do
+  echo "$scan" >&3
+  read -r answer <&4
+  test "$answer" = "$scan"
+done < run.txt
+exec 3>&-
+wait $!

@@ -1,0 +1,84 @@
+// These tests run the real main on a simulated machine.
+import server/scenarios {
+  CommandResult, check_all_or_nothing, check_concurrent, read_file, read_file_bytes, run_command,
+  start_command, write_file,
+}
+
+const run_text = "100:50 200:7000\n\n101:60 150:0 150:1 200:7100\n"
+
+// Starts a machine that has the run in run.txt, and the same run packed in run.pk.
+fn with_tool(scene: fn()) {
+  scenarios.run(main, autostart: false, files: [("run.txt", run_text)], () => {
+    expect run_command("pack run.txt -o run.pk") == CommandResult {}
+    scene()
+  })
+}
+
+fn packed_run() -> List<u8> { read_file_bytes("run.pk") else panic("with_tool saves it") }
+
+fn refusal(exit_code: Int, message: Str) -> CommandResult {
+  CommandResult { exit_code, stderr: "peakpack: {message}\n" }
+}
+
+test "a run comes back, through files or standard streams" with scenarios {
+  with_tool(() => {
+    expect run_command("unpack run.pk") == CommandResult { stdout: run_text }
+    expect run_command("unpack -o again.txt", input: packed_run()) == CommandResult {}
+    expect read_file("again.txt") == run_text
+  })
+}
+
+test "spacing and line endings come back in the standard form" with scenarios {
+  (given, expected) = each(("", ""), ("\n", "\n"), (" 1:02\t3:4 \r\n\r\n5:6", "1:2 3:4\n\n5:6\n"))
+  with_tool(() => {
+    expect run_command("pack - -o new.pk", input: given) == CommandResult {}
+    expect run_command("unpack new.pk") == CommandResult { stdout: expected }
+  })
+}
+
+test "a bad line is reported, and leaves the old output alone" with scenarios {
+  with_tool(() => {
+    before = packed_run()
+    expect run_command("pack -o run.pk", input: "1:1\n2:1 1:1\n")
+      == refusal(1, "line 2: peak 2 is lighter than the one before it")
+    expect packed_run() == before
+  })
+}
+
+test "a run that's cut short gives its whole scans, but replaces no file" with scenarios {
+  with_tool(() => {
+    bytes = packed_run()
+    write_file("cut.pk", bytes[..bytes.size - 6])
+    failed = refusal(1, "the run is cut short after 2 scans")
+    expect run_command("unpack cut.pk") == CommandResult { ..failed, stdout: "100:50 200:7000\n\n" }
+    expect run_command("unpack cut.pk -o run.txt") == failed
+    expect read_file("run.txt") == run_text
+  })
+}
+
+test "mistakes on the command line" with scenarios {
+  with_tool(() => {
+    expect run_command("unpack run.txt") == refusal(1, "this isn't a packed run")
+    expect run_command("pack x") == refusal(2, "\"x\": no such file or folder")
+    expect run_command("pack run.txt -o ./run.txt")
+      == refusal(2, "the output would replace the input")
+    expect run_command("").exit_code == 2
+    expect run_command("--help").stdout.contains("usage")
+    expect start_command("pack run.txt", has_terminal: true).wait_for_exit(1m) == 2
+  })
+}
+
+test "whatever fails, the output is the old file or the new one" with scenarios {
+  command = each("pack other.txt -o run.pk", "unpack run.pk -o other.txt")
+  with_tool(() => {
+    write_file("other.txt", "7:7\n")
+    check_all_or_nothing(command)
+  })
+}
+
+test "a run can be unpacked while it's being replaced" with scenarios {
+  with_tool(() => {
+    write_file("other.txt", "7:7\n")
+    check_concurrent("pack other.txt -o run.pk", "unpack run.pk")
+  })
+}
