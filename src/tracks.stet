@@ -1,0 +1,68 @@
+// The tracks that are being followed: how they start, continue and are retired. Packing and
+// unpacking both keep their tracks here, and tell it nothing but each scan's peaks.
+import ./matching
+import ./scans { Peak, Whole }
+
+// A peak can continue a track whose mass is at most `tolerance` away. A track can be absent from
+// `max_absence` scans in a row, and still be continued.
+pub data Settings { tolerance: Whole, max_absence: Whole }
+
+// `peak` is the latest that the track had, and `last_scan` is the number of that peak's scan.
+pub data Track { peak: Peak, last_scan: Int, sightings: Int = 1 }
+
+// `all` is in order of mass, except between `Track.extend` and `end_scan`. `scan` is the number of
+// the scan that's being coded.
+pub type Tracks {
+  pub readonly settings: Settings,
+  pub readonly scan: Int = 0,
+  pub all: List<Track> = [],
+  spare: List<Track> = [],
+}
+
+pub fn Tracks.new(settings: Settings) -> Tracks { Tracks { settings } }
+
+// Returns the index of the track that each of the scan's masses continues.
+pub fn Tracks.link(self, masses: [Whole]) -> List<Size?> {
+  matching.link(masses, @all.map(track => track.peak.mass), @settings.tolerance)
+}
+
+pub inline fn Track.extend(edit self, peak: Peak, scan: Int) {
+  @peak = peak
+  @last_scan = scan
+  @sightings += 1
+}
+
+// Starts a track for each stray, and retires the tracks that have been absent too long. Each linked
+// track has to have been extended. Those are in their peaks' order, and the absent ones are still
+// in order too, so a merge of the two puts all the tracks in order.
+pub fn Tracks.end_scan(edit self, peaks: [Peak], links: [Size?]) {
+  swap(edit @all, edit @spare)
+  @all.clear()
+  var next = 0
+  for i, peak in peaks {
+    while next < @spare.size
+        and (@spare[next].last_scan == @scan or @spare[next].peak.mass <= peak.mass) {
+      @keep_if_waiting(next)
+      next += 1
+    }
+
+    @all.push(
+      if links[i] is some(index) { @spare[index] } else { Track { peak, last_scan: @scan } }
+    )
+  }
+
+  for index in next..@spare.size { @keep_if_waiting(index) }
+  @scan += 1
+}
+
+inline fn Tracks.keep_if_waiting(edit self, index: Int) {
+  absence = @scan - @spare[index].last_scan
+  if absence > 0 and not is_retired(absence, @spare[index].sightings, @settings) {
+    @all.push(@spare[index])
+  }
+}
+
+// A track of one peak is most likely noise, so it's given no time to come back.
+fn is_retired(absence: Int, sightings: Int, settings: Settings) -> Bool {
+  absence > if sightings == 1 { 0 } else { settings.max_absence }
+}
