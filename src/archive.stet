@@ -2,13 +2,14 @@
 //
 //   4 bytes   "PKPK"
 //   1 byte    the format's version
-//   a frame for each scan
+//   a frame with the tolerance and the longest absence, each in LEB128
+//   a frame for each scan, whose body the codec writes, and is never empty
 //   a frame with no body, which marks the end
 //
 // A frame is:
 //
 //   LEB128    the size of the body
-//   the body  what the codec wrote, which is never empty
+//   the body
 //   4 bytes   a CRC-32, lowest byte first
 //
 // The CRC runs on from frame to frame, so it notices one that's lost or moved. It covers
@@ -17,7 +18,8 @@
 import crc
 import leb128
 import ./codec { Codec }
-import ./scans { Peak }
+import ./scans { Peak, Whole }
+import ./tracks { Settings }
 
 const magic = "PKPK"
 const version: u8 = 1
@@ -46,10 +48,12 @@ pub Damage is Shown {
 pub type Packer { codec: Codec, check: RunningCheck }
 
 // Adds the start of a run to `output`.
-pub fn Packer.start(edit output: List<u8>) -> Packer {
+pub fn Packer.start(settings: Settings, edit output: List<u8>) -> Packer {
   output.extend(magic)
   output.push(version)
-  Packer { codec: Codec(), check: RunningCheck {} }
+  var check = RunningCheck {}
+  write_frame(settings_body(settings), [], edit check, edit output)
+  Packer { codec: Codec(settings), check }
 }
 
 // The peaks have to be in order of mass.
@@ -69,14 +73,13 @@ fn write_frame(body: [u8], peaks: [Peak], edit check: RunningCheck, edit output:
   output.put_le32(check.crc)
 }
 
-type Stage = start | scans(Codec) | ended
+type Stage = start | settings | scans(Codec) | ended
 
 // Takes a packed run in pieces of any size. It holds only the frame that hasn't all arrived yet.
 pub type Unpacker {
   stage: Stage = :start,
   pending: List<u8> = [],
   check: RunningCheck = RunningCheck {},
-  peaks: List<Peak> = [],
   scan_count: Int = 0,
 }
 
@@ -88,26 +91,24 @@ pub fn Unpacker.feed<E>(edit self, piece: [u8], visit: fn([Peak]) fails E) fails
   var at = 0
   if @stage is :start {
     at = read_start(@pending) else return
-    @stage = :scans(Codec())
+    @stage = :settings
   }
 
-  loop {
-    :scans(codec) = edit @stage else break
+  while @stage is not :ended {
     corrupt = Damage.corrupt(@scan_count)
     frame = frame_at(@pending[at..], corrupt) else break
-    @peaks.clear()
-    if not frame.body.is_empty() {
-      codec.decode(frame.body, edit @peaks) catch _ { fail corrupt }
-    }
-
-    @check.add(frame.checked, @peaks)
-    if @check.crc != frame.crc { fail corrupt }
     at += frame.checked.size + check_size
-    if frame.body.is_empty() {
-      @stage = :ended
-    } else {
+    if edit @stage is :scans(codec) and not frame.body.is_empty() {
+      peaks = codec.decode(frame.body) catch _ { fail corrupt }
+      if not @check.accepts(frame, peaks) { fail corrupt }
       @scan_count += 1
-      visit(@peaks)
+      visit(peaks)
+    } else if not @check.accepts(frame, []) {
+      fail corrupt
+    } else if @stage is :settings {
+      @stage = :scans(Codec(read_settings(frame.body) else fail corrupt))
+    } else {
+      @stage = :ended
     }
   }
 
@@ -129,6 +130,20 @@ fn read_start(bytes: [u8]) -> Size? fails Damage {
   magic.size + 1
 }
 
+fn settings_body(settings: Settings) -> List<u8> {
+  var body = List<u8>()
+  leb128.put(edit body, u64(settings.tolerance))
+  leb128.put(edit body, u64(settings.max_absence))
+  body
+}
+
+fn read_settings(body: [u8]) -> Settings? {
+  var at = 0
+  tolerance = try Whole.of(try leb128.read(body, edit at))
+  max_absence = try Whole.of(try leb128.read(body, edit at))
+  if at == body.size { Settings { tolerance, max_absence } } else { none }
+}
+
 // `checked` is the size and the body.
 data Frame { checked: [u8], body: [u8], crc: u32 }
 
@@ -146,6 +161,11 @@ fn frame_at(bytes: [u8], corrupt: Damage) -> Frame? fails Damage {
 }
 
 type RunningCheck { crc: u32 = 0 }
+
+fn RunningCheck.accepts(edit self, frame: Frame, peaks: [Peak]) -> Bool {
+  @add(frame.checked, peaks)
+  @crc == frame.crc
+}
 
 fn RunningCheck.add(edit self, frame: [u8], peaks: [Peak]) {
   @crc = crc.crc32(@crc, frame)

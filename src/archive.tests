@@ -1,5 +1,6 @@
 const sample: List<List<Peak>> = [
   [Peak { mass: 100, strength: 50 }, Peak { mass: 200, strength: 7000 }],
+  [Peak { mass: 100, strength: 55 }],
   [],
   [Peak { mass: 101, strength: 60 }, Peak { mass: 150, strength: 1 }],
 ]
@@ -7,7 +8,7 @@ const sample: List<List<Peak>> = [
 // Returns the start, each scan's frame and the end.
 fn packed_parts(run: [List<Peak>]) -> List<List<u8>> {
   var parts = List<List<u8>>(), output = List<u8>()
-  var packer = Packer.start(edit output)
+  var packer = Packer.start(Settings { tolerance: 1, max_absence: 2 }, edit output)
   parts.push(output.take())
   for scan in run {
     packer.add(scan, edit output)
@@ -69,6 +70,11 @@ test "a frame that's lost or repeated is noticed" {
   parts = packed_parts(sample)
   expect unpacked((parts[..3] + parts[4..]).join([])) == (copy sample[..2], :corrupt(2))
   expect unpacked((parts[..3] + parts[2..]).join([])) == (copy sample[..2], :corrupt(2))
+}
+
+test "the settings are stored" (settings: Settings) {
+  expect read_settings(settings_body(settings)) == settings
+  expect read_settings(settings_body(settings) + [0]) is none
 }
 
 test "other data is refused" {

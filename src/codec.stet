@@ -1,27 +1,110 @@
 // Turns each scan of a run into bytes, and back. A Codec learns from every scan, so the one that
 // decodes a run has to see the same scans in the same order as the one that encoded it.
+//
+// A scan's bytes are one range-coded message, which has:
+//
+//   1. for each track, whether it's present, and if so its mass
+//   2. the number of strays, and the gaps between their masses
+//   3. each peak's strength, in the scan's order
+//
+// After the second part the decoder has all the masses, and matches them to the tracks just as the
+// encoder did. From there on, both run the same function, `Model.follow`.
+import ./numbers { ErrorOdds, Guess }
+import ./positions { Positions }
 import ./range_coder { Decoder, Encoder, Garbled }
 import ./scans { Peak, Whole }
 import ./strays { Strays }
+import ./tracks { Settings, Tracks }
 
-pub type Codec { strays: Strays, stray_masses: List<Whole> = [] }
+pub type Codec { model: Model, strays: Strays, strength_errors: ErrorOdds }
 
-pub fn Codec.new() -> Codec { Codec { strays: Strays() } }
+pub fn Codec.new(settings: Settings) -> Codec {
+  Codec {
+    model: Model { tracks: Tracks(settings), positions: Positions() },
+    strays: Strays(),
+    strength_errors: ErrorOdds(),
+  }
+}
 
 // The peaks have to be in order of mass.
-pub fn Codec.encode(edit self, peaks: [Peak]) -> List<u8> {
+pub simd fn Codec.encode(edit self, peaks: [Peak]) -> List<u8> {
+  masses: List<Whole> = peaks.map(peak => peak.mass)
+  links = @model.tracks.link(masses)
+  var found: List<Whole?> = List.filled(@model.tracks.all.size, none), stray_masses = List<Whole>()
+  for i, mass in masses {
+    if links[i] is some(index) { found[index] = mass } else { stray_masses.push(mass) }
+  }
+
   var encoder = Encoder()
-  @strays.write_masses(edit encoder, peaks.map(peak => peak.mass))
-  for peak in peaks { @strays.write_size(edit encoder, peak.strength) }
+  @model.positions.write(edit encoder, @model.tracks, found)
+  @strays.write_masses(edit encoder, stray_masses)
+  _ = @model.follow(masses, links, (i, guess) => {
+    strength = peaks[i].strength
+    match guess {
+      some(known) => @strength_errors.write(edit encoder, known, strength)
+      none => @strays.write_size(edit encoder, strength)
+    }
+
+    strength
+  })
+
   encoder.finish()
 }
 
-// Replaces `peaks` with the scan that the bytes hold.
-pub fn Codec.decode(edit self, bytes: [u8], edit peaks: List<Peak>) fails Garbled {
-  var decoder = Decoder(bytes)
-  @strays.read_masses(edit decoder, edit @stray_masses)
-  peaks.clear()
-  for mass in @stray_masses {
-    peaks.push(Peak { mass, strength: @strays.read_size(edit decoder) })
+pub simd fn Codec.decode(edit self, bytes: [u8]) -> List<Peak> fails Garbled {
+  var decoder = Decoder(bytes), tracked_masses = List<Whole>()
+  @model.positions.read(edit decoder, @model.tracks, edit tracked_masses)
+  if not tracked_masses.is_sorted() { tracked_masses.sort() }
+  masses = merged(tracked_masses, @strays.read_masses(edit decoder))
+  links = @model.tracks.link(masses)
+  @model.follow(masses, links, (_, guess) => match guess {
+    some(known) => @strength_errors.read(edit decoder, known)
+    none => @strays.read_size(edit decoder)
+  })
+}
+
+type Model { tracks: Tracks, positions: Positions }
+
+// Learns from a scan, and returns its peaks. `code` writes or reads the strength of the peak at an
+// index, and returns it. It's given a guess unless the peak is a stray.
+inline fn Model.follow<E>(
+  edit self,
+  masses: [Whole],
+  links: [Size?],
+  code: fn(Int, Guess?) -> Whole fails E,
+) -> List<Peak> fails E {
+  var peaks = List<Peak>()
+  peaks.reserve(masses.size)
+  for i, mass in masses {
+    index = links[i] else {
+      peaks.push(Peak { mass, strength: code(i, none) })
+      continue
+    }
+
+    edit track = @tracks.all[index]
+    latest = track.peak.strength
+    peak = Peak { mass, strength: code(i, Guess { value: latest, spread: F32(latest) / 8.0 }) }
+    @positions.learn(edit track, mass)
+    track.extend(peak, @tracks.scan)
+    peaks.push(peak)
   }
+
+  @tracks.end_scan(peaks, links)
+  peaks
+}
+
+fn merged(many: [Whole], few: [Whole]) -> List<Whole> {
+  var all = List<Whole>(), next = 0
+  all.reserve(many.size + few.size)
+  for mass in many {
+    while next < few.size and few[next] < mass {
+      all.push(few[next])
+      next += 1
+    }
+
+    all.push(mass)
+  }
+
+  all.extend(few[next..])
+  all
 }

@@ -3,7 +3,8 @@ import cli
 import io
 import system
 import ./archive { Damage, Packer, Unpacker }
-import ./scans { BadPeak, Peak }
+import ./scans { BadPeak, Peak, Whole }
+import ./tracks { Settings }
 
 // Packs a run of mass spectra without loss. A run is text with a scan on each line, such as
 // "195:4200 196:410", which has two peaks as mass:strength, lightest first.
@@ -16,7 +17,12 @@ type Command =
   | pack(Pack)      // pack a run
   | unpack(Unpack)  // turn a packed run back into text
 
-data Pack { file: cli.FileOrDash? }
+data Pack {
+  file: cli.FileOrDash?,
+  tolerance: Whole = 3,    // how far a peak's mass may be from its track's
+  max_absence: Whole = 3,  // how many scans in a row a track may miss
+}
+
 data Unpack { file: cli.FileOrDash? }
 
 Options is cli.Cli { out as "-o --out FILE", command as "COMMAND" }
@@ -32,10 +38,11 @@ table Refusal     | message: LogLine {
 
 fn pack(options: Pack, out: Path?) {
   if out is none and Terminal.is_terminal(:output) { fail Refusal.to_terminal }
+  settings = Settings { tolerance: options.tolerance, max_absence: options.max_absence }
   var input = open_input(options.file?.path(), out)
   io.save_or_print(out, add => {
     var output = List<u8>(), peaks = List<Peak>(), number = 0
-    var packer = Packer.start(edit output)
+    var packer = Packer.start(settings, edit output)
     while input.read_line() is some(line) {
       number += 1
       scans.parse(line, edit peaks) catch peak { fail BadLine { number, peak } }

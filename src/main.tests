@@ -28,6 +28,14 @@ test "a run comes back, through files or standard streams" with scenarios {
   })
 }
 
+test "unpack needs no settings, since it finds them in the run" with scenarios {
+  with_tool(() => {
+    expect run_command("pack run.txt -o new.pk --tolerance 60 --max-absence 0") == CommandResult {}
+    expect read_file_bytes("new.pk") != packed_run()
+    expect run_command("unpack new.pk") == CommandResult { stdout: run_text }
+  })
+}
+
 test "spacing and line endings come back in the standard form" with scenarios {
   (given, expected) = each(("", ""), ("\n", "\n"), (" 1:02\t3:4 \r\n\r\n5:6", "1:2 3:4\n\n5:6\n"))
   with_tool(() => {
@@ -62,6 +70,7 @@ test "mistakes on the command line" with scenarios {
     expect run_command("pack x") == refusal(2, "\"x\": no such file or folder")
     expect run_command("pack run.txt -o ./run.txt")
       == refusal(2, "the output would replace the input")
+    expect run_command("pack run.txt --tolerance=-1").exit_code == 2
     expect run_command("").exit_code == 2
     expect run_command("--help").stdout.contains("usage")
     expect start_command("pack run.txt", has_terminal: true).wait_for_exit(1m) == 2

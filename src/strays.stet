@@ -20,17 +20,16 @@ pub simd fn Strays.write_masses(edit self, edit encoder: Encoder, masses: [Whole
   }
 }
 
-// Replaces `masses` with those that were written, which are in order.
-pub simd fn Strays.read_masses(edit self, edit decoder: Decoder, edit masses: List<Whole>)
-    fails Garbled {
-  masses.clear()
-  var previous: Whole = 0, usual_gap = 0
+pub simd fn Strays.read_masses(edit self, edit decoder: Decoder) -> List<Whole> fails Garbled {
+  var masses = List<Whole>(), previous: Whole = 0, usual_gap = 0
   for _ in 0..@counts.read_above(edit decoder, 0) {
     mass = @gaps[u64(usual_gap).bit_width()].read_above(edit decoder, previous)
     masses.push(mass)
     usual_gap = averaged(usual_gap, mass - previous)
     previous = mass
   }
+
+  masses
 }
 
 pub inline fn Strays.write_size(edit self, edit encoder: Encoder, strength: Whole) {

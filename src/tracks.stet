@@ -1,6 +1,7 @@
 // The tracks that are being followed: how they start, continue and are retired. Packing and
 // unpacking both keep their tracks here, and tell it nothing but each scan's peaks.
 import ./matching
+import ./positions { Wander }
 import ./scans { Peak, Whole }
 
 // A peak can continue a track whose mass is at most `tolerance` away. A track can be absent from
@@ -8,7 +9,7 @@ import ./scans { Peak, Whole }
 pub data Settings { tolerance: Whole, max_absence: Whole }
 
 // `peak` is the latest that the track had, and `last_scan` is the number of that peak's scan.
-pub data Track { peak: Peak, last_scan: Int, sightings: Int = 1 }
+pub data Track { peak: Peak, last_scan: Int, sightings: Int = 1, wander: Wander = Wander() }
 
 // `all` is in order of mass, except between `Track.extend` and `end_scan`. `scan` is the number of
 // the scan that's being coded.
