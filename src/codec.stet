@@ -9,6 +9,7 @@
 //
 // After the second part the decoder has all the masses, and matches them to the tracks just as the
 // encoder did. From there on, both run the same function, `Model.follow`.
+import ./forecast { Forecaster }
 import ./numbers { ErrorOdds, Guess }
 import ./positions { Positions }
 import ./range_coder { Decoder, Encoder, Garbled }
@@ -20,7 +21,7 @@ pub type Codec { model: Model, strays: Strays, strength_errors: ErrorOdds }
 
 pub fn Codec.new(settings: Settings) -> Codec {
   Codec {
-    model: Model { tracks: Tracks(settings), positions: Positions() },
+    model: Model { tracks: Tracks(settings), positions: Positions(), forecaster: Forecaster() },
     strays: Strays(),
     strength_errors: ErrorOdds(),
   }
@@ -63,7 +64,7 @@ pub simd fn Codec.decode(edit self, bytes: [u8]) -> List<Peak> fails Garbled {
   })
 }
 
-type Model { tracks: Tracks, positions: Positions }
+type Model { tracks: Tracks, positions: Positions, forecaster: Forecaster }
 
 // Learns from a scan, and returns its peaks. `code` writes or reads the strength of the peak at an
 // index, and returns it. It's given a guess unless the peak is a stray.
@@ -75,6 +76,7 @@ inline fn Model.follow<E>(
 ) -> List<Peak> fails E {
   var peaks = List<Peak>()
   peaks.reserve(masses.size)
+  @forecaster.start_scan()
   for i, mass in masses {
     index = links[i] else {
       peaks.push(Peak { mass, strength: code(i, none) })
@@ -82,8 +84,9 @@ inline fn Model.follow<E>(
     }
 
     edit track = @tracks.all[index]
-    latest = track.peak.strength
-    peak = Peak { mass, strength: code(i, Guess { value: latest, spread: F32(latest) / 8.0 }) }
+    forecast = @forecaster.forecast(track)
+    peak = Peak { mass, strength: code(i, forecast.guess) }
+    @forecaster.learn(edit track.trend, forecast, peak.strength)
     @positions.learn(edit track, mass)
     track.extend(peak, @tracks.scan)
     peaks.push(peak)

@@ -1,5 +1,6 @@
 // The tracks that are being followed: how they start, continue and are retired. Packing and
 // unpacking both keep their tracks here, and tell it nothing but each scan's peaks.
+import ./forecast { Trend }
 import ./matching
 import ./positions { Wander }
 import ./scans { Peak, Whole }
@@ -9,7 +10,13 @@ import ./scans { Peak, Whole }
 pub data Settings { tolerance: Whole, max_absence: Whole }
 
 // `peak` is the latest that the track had, and `last_scan` is the number of that peak's scan.
-pub data Track { peak: Peak, last_scan: Int, sightings: Int = 1, wander: Wander = Wander() }
+pub data Track {
+  peak: Peak,
+  last_scan: Int,
+  sightings: Int = 1,
+  wander: Wander = Wander(),
+  trend: Trend,
+}
 
 // `all` is in order of mass, except between `Track.extend` and `end_scan`. `scan` is the number of
 // the scan that's being coded.
@@ -48,7 +55,11 @@ pub fn Tracks.end_scan(edit self, peaks: [Peak], links: [Size?]) {
     }
 
     @all.push(
-      if links[i] is some(index) { @spare[index] } else { Track { peak, last_scan: @scan } }
+      if links[i] is some(index) {
+        @spare[index]
+      } else {
+        Track { peak, last_scan: @scan, trend: Trend(peak.strength) }
+      }
     )
   }
 
