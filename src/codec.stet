@@ -9,6 +9,7 @@
 //
 // After the second part the decoder has all the masses, and matches them to the tracks just as the
 // encoder did. From there on, both run the same function, `Model.follow`.
+import ./companions { Companions }
 import ./forecast { Forecaster }
 import ./numbers { ErrorOdds, Guess }
 import ./positions { Positions }
@@ -21,7 +22,12 @@ pub type Codec { model: Model, strays: Strays, strength_errors: ErrorOdds }
 
 pub fn Codec.new(settings: Settings) -> Codec {
   Codec {
-    model: Model { tracks: Tracks(settings), positions: Positions(), forecaster: Forecaster() },
+    model: Model {
+      tracks: Tracks(settings),
+      positions: Positions(),
+      forecaster: Forecaster(),
+      companions: Companions(),
+    },
     strays: Strays(),
     strength_errors: ErrorOdds(),
   }
@@ -64,7 +70,7 @@ pub simd fn Codec.decode(edit self, bytes: [u8]) -> List<Peak> fails Garbled {
   })
 }
 
-type Model { tracks: Tracks, positions: Positions, forecaster: Forecaster }
+type Model { tracks: Tracks, positions: Positions, forecaster: Forecaster, companions: Companions }
 
 // Learns from a scan, and returns its peaks. `code` writes or reads the strength of the peak at an
 // index, and returns it. It's given a guess unless the peak is a stray.
@@ -83,16 +89,17 @@ inline fn Model.follow<E>(
       continue
     }
 
-    edit track = @tracks.all[index]
-    forecast = @forecaster.forecast(track)
+    forecast = @forecaster.forecast(@tracks, index)
     peak = Peak { mass, strength: code(i, forecast.guess) }
-    @forecaster.learn(edit track.trend, forecast, peak.strength)
+    edit track = @tracks.all[index]
+    @forecaster.learn(edit track, forecast, peak.strength)
     @positions.learn(edit track, mass)
     track.extend(peak, @tracks.scan)
     peaks.push(peak)
   }
 
   @tracks.end_scan(peaks, links)
+  @companions.review(edit @tracks)
   peaks
 }
 

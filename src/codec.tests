@@ -64,6 +64,24 @@ test "masses that are tracked cost little" {
   expect 8 * expect_round_trip(run) < 2 * 50 * 100
 }
 
+// Ten substances flicker at random, each with a companion at a third of its strength.
+fn pairs(distance: fn(Int) -> Int) -> List<List<Peak>> {
+  var rng = random.new(1)
+  List.filled_by(300, scan => List.filled_by(10, i => i).flat_map(i => {
+    // Each lasts for 30 scans, and then another takes its place.
+    substance = 10 * ((scan + 3 * i) / 30) + i
+    mass = 10_000 * i + 10 * substance
+    strength = 3_000_000 + rng.below(3_000_000)
+    [Peak { mass, strength }, Peak { mass: mass + distance(substance), strength: strength / 3 }]
+  }))
+}
+
+test "companions cost much less when they're at a fixed distance" {
+  fixed = expect_round_trip(pairs(_ => 1003))
+  scattered = expect_round_trip(pairs(substance => 1003 + 17 * substance))
+  expect 100 * fixed < 85 * scattered
+}
+
 test "no bytes make the decoder panic" (messages: List<List<u8>>, settings: Settings) {
   var codec = Codec(settings)
   for bytes in messages {

@@ -6,7 +6,7 @@
 import ./guessing { Roughness, UsualError, moved }
 import ./numbers { Guess }
 import ./scans { Whole }
-import ./tracks { Track }
+import ./tracks { Track, Tracks }
 
 const ln_2: F32 = 0.693147
 
@@ -23,17 +23,31 @@ pub inline fn Trend.new(strength: Whole) -> Trend {
   Trend { level, mean_level: level }
 }
 
-inline fn Trend.move_to(edit self, level: F32) {
+pub inline fn Trend.move_to(edit self, level: F32) {
   for k in reverse 1..8 { @changes[k] = @changes[k - 1] }
   @changes[0] = level - @level
   @level = level
   @mean_level += (level - @mean_level) / 8.0
 }
 
-// The clues fill one vector, in which the last two places are spare.
+// Returns how much the ratio of two tracks moved over their last `count` changes, as a part of how
+// much this one moved. That's 0 for a steady ratio, and 1 if the other track is no help or there's
+// nothing to go by.
+pub inline fn Trend.wobble_against(self, other: Trend, count: Int) -> F32 {
+  var ratio_moves = [F32(0); 8], moves = [F32(0); 8]
+  limit = i32(min(count, 8))
+  for k in 0..8 {
+    ratio_moves[k] = if i32(k) < limit { (@changes[k] - other.changes[k]).abs() } else { 0.0 }
+    moves[k] = if i32(k) < limit { @changes[k].abs() } else { 0.0 }
+  }
+
+  (total(ratio_moves) + 1e-3) / (total(moves) + 1e-3)
+}
+
+// The clues fill one vector.
 const clue_count = 8
 
-// How tracks of one age and strength behave.
+// How tracks of one age, strength and class of leader behave.
 type Habits {
   weights: [F32; clue_count] = [0.0; clue_count],
   usual_error: UsualError = UsualError(),
@@ -45,9 +59,15 @@ pub type Forecaster { habits: List<Habits>, drift: F32 = 0.0 }
 
 const ages = 4
 const strength_classes = 32
+const leader_classes = 3  // none, a weaker one or a stronger one
 
 pub fn Forecaster.new() -> Forecaster {
-  Forecaster { habits: List.filled(strength_classes * ages, Habits {}) }
+  // A short run has no time to learn that a companion follows its leader, so it's assumed at first.
+  led = Habits { weights: [0.0, 0.0, 0.0, 0.0, 0.0, 0.0, 0.5, 0.5] }
+  kinds = strength_classes * ages * leader_classes
+  Forecaster {
+    habits: List.filled_by(kinds, kind => if kind % leader_classes == 0 { Habits {} } else { led }),
+  }
 }
 
 pub fn Forecaster.start_scan(edit self) { @drift = 0.0 }
@@ -58,12 +78,26 @@ pub type Forecast {
   clues: [F32; clue_count],
   change: F32,
   spread: F32,
+  leader_level: F32?,
 }
 
-pub inline fn Forecaster.forecast(self, track: Track) -> Forecast {
+pub inline fn Forecaster.forecast(self, tracks: Tracks, index: Size) -> Forecast {
+  track = tracks.all[index]
   trend = track.trend
+
+  // A leader only helps if it's already been coded in this scan.
+  var leader_class = 0, leader_level: F32? = none, to_ratio = F32(0), leader_change = F32(0)
+  if track.leader is some(leader) and tracks.all[leader.index].last_scan == tracks.scan {
+    ahead = tracks.all[leader.index].trend
+    leader_class = 1 + Int(leader.ratio < 0.0)
+    leader_level = ahead.level
+    to_ratio = ahead.level + leader.ratio - trend.level
+    leader_change = ahead.changes[0]
+  }
+
   age = min(u64(track.sightings).bit_width(), ages) - 1
-  kind = u64(track.peak.strength).bit_width() / 2 * ages + age
+  strength_class = u64(track.peak.strength).bit_width() / 2
+  kind = (strength_class * ages + age) * leader_classes + leader_class
   habits = @habits[kind]
   spread = habits.usual_error.spread(trend.roughness)
   clues = [
@@ -73,8 +107,8 @@ pub inline fn Forecaster.forecast(self, track: Track) -> Forecast {
     (trend.mean_level - trend.level) / 4.0,
     spread,
     @drift,
-    0.0,
-    0.0,
+    to_ratio,
+    leader_change,
   ]
 
   change = dot(habits.weights, clues)
@@ -85,18 +119,21 @@ pub inline fn Forecaster.forecast(self, track: Track) -> Forecast {
     spread: (latest + growth) * ln_2 * spread,
   }
 
-  Forecast { guess, kind, clues, change, spread }
+  Forecast { guess, kind, clues, change, spread, leader_level }
 }
 
 const learning_rate: F32 = 0.01
 
-pub inline fn Forecaster.learn(edit self, edit trend: Trend, forecast: Forecast, strength: Whole) {
+pub inline fn Forecaster.learn(edit self, edit track: Track, forecast: Forecast, strength: Whole) {
   level = level_of(strength)
-  error = level - trend.level - forecast.change
-  trend.move_to(level)
+  error = level - track.trend.level - forecast.change
+  track.trend.move_to(level)
+  if forecast.leader_level is some(leader_level) and edit track.leader is some(leader) {
+    leader.ratio += (level - leader_level - leader.ratio) / 4.0
+  }
 
   edit habits = @habits[forecast.kind]
-  habits.usual_error.learn(edit trend.roughness, error)
+  habits.usual_error.learn(edit track.trend.roughness, error)
 
   // A peak that's far off, such as a stray that took the track, mustn't undo what's been learned.
   tame_error = limited(error, 2.0 * forecast.spread)
@@ -110,8 +147,14 @@ inline fn limited(number: F32, limit: F32) -> F32 {
 }
 
 inline fn dot(a: [F32; clue_count], b: [F32; clue_count]) -> F32 {
+  var products = [F32(0); clue_count]
+  for k in 0..clue_count { products[k] = a[k] * b[k] }
+  total(products)
+}
+
+inline fn total(row: [F32; 8]) -> F32 {
   var sums = [F32(0); 4]
-  for k in 0..4 { sums[k] = a[k] * b[k] + a[k + 4] * b[k + 4] }
+  for k in 0..4 { sums[k] = row[k] + row[k + 4] }
   (sums[0] + sums[2]) + (sums[1] + sums[3])
 }
 

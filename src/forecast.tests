@@ -1,14 +1,17 @@
 import ./scans { Peak }
+import ./tracks { Settings }
 
 // Feeds one track these strengths, and returns the guess for each after the first.
 fn Forecaster.guesses(edit self, strengths: [Whole]) -> List<Guess> {
-  first = Peak { mass: 0, strength: strengths[0] }
-  var track = Track { peak: first, last_scan: 0, trend: Trend(first.strength) }
+  var tracks = Tracks(Settings { tolerance: 0, max_absence: 0 })
+  tracks.end_scan([Peak { mass: 0, strength: strengths[0] }], [none])
   strengths[1..].map(strength => {
+    peak = Peak { mass: 0, strength }
     @start_scan()
-    forecast = @forecast(track)
-    @learn(edit track.trend, forecast, strength)
-    track.extend(Peak { mass: 0, strength }, track.last_scan + 1)
+    forecast = @forecast(tracks, 0)
+    @learn(edit tracks.all[0], forecast, strength)
+    tracks.all[0].extend(peak, tracks.scan)
+    tracks.end_scan([peak], [0])
     forecast.guess
   })
 }

@@ -10,8 +10,8 @@ pub inline fn moved(base: Whole, change: F32) -> Whole {
   base + change.round_half_even().to_int_clamped(-base, Int.max_value() - base)
 }
 
-// How far off the guesses usually are, for one kind of peak.
-pub type UsualError { size: F32 = 0.25 }
+// How far off the guesses usually are, for one kind of peak. It learns at a quick pace at first.
+pub type UsualError { size: F32 = 0.25, pace: F32 = 0.25 }
 
 pub fn UsualError.new() -> UsualError { UsualError {} }
 
@@ -32,7 +32,8 @@ const wildest: F32 = 6.0
 pub inline fn UsualError.learn(edit self, edit roughness: Roughness, error: F32) {
   surprise = (error.abs() + least_error) / @spread(roughness)
   excess = (if surprise < wildest { surprise } else { wildest }) - 1.0
-  @size *= 1.0 + excess / 128.0
+  @size *= 1.0 + excess * @pace
+  @pace += (1.0 / 128.0 - @pace) / 16.0
   roughness.factor *= 1.0 + excess / 10.0
   roughness.factor += (1.0 - roughness.factor) / 64.0
 }

@@ -16,7 +16,12 @@ pub data Track {
   sightings: Int = 1,
   wander: Wander = Wander(),
   trend: Trend,
+  leader: Leader? = none,
 }
+
+// The track that another is a companion of, by its index in `Tracks.all`. `ratio` is the logarithm
+// of the companion's strength over the leader's.
+pub data Leader { index: Size, ratio: F32 }
 
 // `all` is in order of mass, except between `Track.extend` and `end_scan`. `scan` is the number of
 // the scan that's being coded.
@@ -25,6 +30,7 @@ pub type Tracks {
   pub readonly scan: Int = 0,
   pub all: List<Track> = [],
   spare: List<Track> = [],
+  new_indexes: List<Size?> = [],
 }
 
 pub fn Tracks.new(settings: Settings) -> Tracks { Tracks { settings } }
@@ -46,6 +52,8 @@ pub inline fn Track.extend(edit self, peak: Peak, scan: Int) {
 pub fn Tracks.end_scan(edit self, peaks: [Peak], links: [Size?]) {
   swap(edit @all, edit @spare)
   @all.clear()
+  @new_indexes.clear()
+  @new_indexes.grow_to(@spare.size, none)
   var next = 0
   for i, peak in peaks {
     while next < @spare.size
@@ -54,24 +62,29 @@ pub fn Tracks.end_scan(edit self, peaks: [Peak], links: [Size?]) {
       next += 1
     }
 
-    @all.push(
-      if links[i] is some(index) {
-        @spare[index]
-      } else {
-        Track { peak, last_scan: @scan, trend: Trend(peak.strength) }
-      }
-    )
+    match links[i] {
+      some(index) => @keep(index)
+      none => @all.push(Track { peak, last_scan: @scan, trend: Trend(peak.strength) })
+    }
   }
 
   for index in next..@spare.size { @keep_if_waiting(index) }
+  for edit track in @all {
+    leader = track.leader else continue
+    track.leader = @new_indexes[leader.index].map(index => Leader { ..leader, index })
+  }
+
   @scan += 1
+}
+
+inline fn Tracks.keep(edit self, index: Int) {
+  @new_indexes[index] = @all.size
+  @all.push(@spare[index])
 }
 
 inline fn Tracks.keep_if_waiting(edit self, index: Int) {
   absence = @scan - @spare[index].last_scan
-  if absence > 0 and not is_retired(absence, @spare[index].sightings, @settings) {
-    @all.push(@spare[index])
-  }
+  if absence > 0 and not is_retired(absence, @spare[index].sightings, @settings) { @keep(index) }
 }
 
 // A track of one peak is most likely noise, so it's given no time to come back.

@@ -41,6 +41,16 @@ test "tracks that cross stay in order" {
   expect tracks.masses() == [2, 10, 10, 14, 20]
 }
 
+test "a companion keeps its leader as tracks come and go, until that's retired" {
+  var tracks = Tracks(Settings { tolerance: 0, max_absence: 1 })
+  for _ in 0..2 { tracks.see([100, 200]) }
+  tracks.all[1].leader = Leader { index: 0, ratio: 0.0 }
+  tracks.see([10, 20, 200])
+  expect tracks.masses() == [10, 20, 100, 200] and tracks.all[3].leader?.index == 2
+  tracks.see([200])
+  expect tracks.masses() == [200] and tracks.all[0].leader is none
+}
+
 type Small = Int where 0 <= it < 8
 data PlainTrack { mass: Int, absence: Int, sightings: Int }
 
