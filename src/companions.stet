@@ -47,8 +47,8 @@ pub simd fn Companions.review(edit self, edit tracks: Tracks) {
     for k, distance in trusted {
       wanted = track.peak.mass - distance.size
       if wanted >= 0
-          and nearest(tracks.all[..index], wanted, edit cursors[k]) is some(other)
-          and (tracks.all[other].peak.mass - wanted).abs() <= tracks.settings.tolerance {
+          and nearest(tracks.masses[..index], wanted, edit cursors[k]) is some(other)
+          and (tracks.masses[other] - wanted).abs() <= tracks.settings.tolerance {
         best.consider(tracks.all, index, other)
       }
     }
@@ -67,14 +67,15 @@ fn is_due(sightings: Int) -> Bool {
   sightings > 1 and (sightings.is_power_of_two() or sightings % 32 == 0)
 }
 
-// Returns the track that's nearest to a mass. It starts at the cursor, and leaves that at the last
-// track that isn't heavier.
-inline fn nearest(tracks: [Track], mass: Whole, edit cursor: Size) -> Size? {
-  while cursor + 1 < tracks.size and tracks[cursor + 1].peak.mass <= mass { cursor += 1 }
-  if cursor >= tracks.size { return none }
-  is_next_nearer = cursor + 1 < tracks.size
-    and tracks[cursor + 1].peak.mass - mass < mass - tracks[cursor].peak.mass
-  cursor + Int(is_next_nearer)
+// Returns the index of the nearest mass. It starts at the cursor, and leaves that at the last mass
+// that isn't heavier.
+inline fn nearest(masses: [Whole], wanted: Whole, edit cursor: Size) -> Size? {
+  if cursor >= masses.size { return none }
+  var at = cursor
+  while at + 8 < masses.size and masses[at + 8] <= wanted { at += 8 }
+  while at + 1 < masses.size and masses[at + 1] <= wanted { at += 1 }
+  cursor = at
+  at + Int(at + 1 < masses.size and masses[at + 1] - wanted < wanted - masses[at])
 }
 
 // The track with the steadiest ratio to another, among those considered so far.

@@ -13,7 +13,7 @@ fn track_of(mass: Whole, strengths: [Int]) -> Track {
 
 fn tracks_of(all: [Track]) -> Tracks {
   var tracks = Tracks(Settings { tolerance: 1, max_absence: 0 })
-  tracks.end_scan([], [])
+  tracks.end_scan(all.map(track => track.peak), all.map(_ => none))
   tracks.all = copy all
   tracks
 }

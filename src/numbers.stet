@@ -88,12 +88,14 @@ inline fn classify(spread: F32) -> (Int, Int) {
 }
 
 inline fn write_low_bits(edit encoder: Encoder, count: Int, number: u64) {
+  if count == 0 { return }
   low = number & ((u64(1) << count) - 1)
   if count > 32 { encoder.bits(count - 32, low >> 32) }
   encoder.bits(min(count, 32), low & 0xffff_ffff)
 }
 
 inline fn read_bits(edit decoder: Decoder, count: Int) -> u64 fails Garbled {
+  if count == 0 { return 0 }
   high = if count > 32 { decoder.bits(count - 32) } else { 0 }
   (high << 32) | decoder.bits(min(count, 32))
 }

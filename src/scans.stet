@@ -66,7 +66,25 @@ inline fn read_peak(line: [u8], edit at: Size) -> Peak fails Mistake {
   Peak { mass, strength }
 }
 
+// Nearly every number has under eight digits, and is read from one word with no loop.
 inline fn read_whole(line: [u8], edit at: Size) -> Whole fails Mistake {
+  word = line.le64(at) else return read_whole_plainly(line, edit at)
+
+  // Digits become 0 to 9, and any other byte gets a bit in its high half from one of the two terms.
+  values = word ^ 0x3030_3030_3030_3030
+  others = (values | (values +% 0x0606_0606_0606_0606)) & 0xf0f0_f0f0_f0f0_f0f0
+  count = others.trailing_zeros() / 8
+  if count == 0 or count == 8 { return read_whole_plainly(line, edit at) }
+  at += count
+
+  // The digits move to the top of the word, and neighbors are joined into twos, fours and an eight.
+  digits = values <<% (64 - 8 * count)
+  twos = ((digits *% (10 * 0x100 + 1)) >> 8) & 0x00ff_00ff_00ff_00ff
+  fours = ((twos *% (100 * 0x1_0000 + 1)) >> 16) & 0x0000_ffff_0000_ffff
+  Int((fours *% (10_000 * 0x1_0000_0000 + 1)) >> 32)
+}
+
+fn read_whole_plainly(line: [u8], edit at: Size) -> Whole fails Mistake {
   start = at
   while at < line.size and line[at].is_digit() { at += 1 }
   if at == start { fail :not_a_peak }

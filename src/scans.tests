@@ -41,6 +41,18 @@ test "a mistake is reported with its peak's number" {
   expect parsed("1:1 3:1 2:1") fails BadPeak { number: 3, mistake: :out_of_order }
 }
 
+test "a number of any length ends at any byte that isn't a digit" {
+  for length in 1..=10 {
+    digits = "9081726354".bytes[..length]
+    for code in 0..256 {
+      if u8(code).is_digit() { continue }
+      var at: Size = 0
+      expect read_whole(concat([digits, [u8(code)], "12345678"]), edit at) == digits.to_int()
+      expect at == length
+    }
+  }
+}
+
 test "what's written is read back" (peaks: List<Peak>) {
   scan = peaks.sorted_by(peak => peak.mass)
   text = written(scan)

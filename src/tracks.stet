@@ -23,12 +23,14 @@ pub data Track {
 // of the companion's strength over the leader's.
 pub data Leader { index: Size, ratio: F32 }
 
-// `all` is in order of mass, except between `Track.extend` and `end_scan`. `scan` is the number of
-// the scan that's being coded.
+// `all` is in order of mass, except between `Track.extend` and `end_scan`. `masses` has their
+// masses as of the last `end_scan`, side by side for quick searches. `scan` is the number of the
+// scan that's being coded.
 pub type Tracks {
   pub readonly settings: Settings,
   pub readonly scan: Int = 0,
   pub all: List<Track> = [],
+  pub readonly masses: List<Whole> = [],
   spare: List<Track> = [],
   new_indexes: List<Size?> = [],
 }
@@ -37,7 +39,7 @@ pub fn Tracks.new(settings: Settings) -> Tracks { Tracks { settings } }
 
 // Returns the index of the track that each of the scan's masses continues.
 pub fn Tracks.link(self, masses: [Whole]) -> List<Size?> {
-  matching.link(masses, @all.map(track => track.peak.mass), @settings.tolerance)
+  matching.link(masses, @masses, @settings.tolerance)
 }
 
 pub inline fn Track.extend(edit self, peak: Peak, scan: Int) {
@@ -49,7 +51,7 @@ pub inline fn Track.extend(edit self, peak: Peak, scan: Int) {
 // Starts a track for each stray, and retires the tracks that have been absent too long. Each linked
 // track has to have been extended. Those are in their peaks' order, and the absent ones are still
 // in order too, so a merge of the two puts all the tracks in order.
-pub fn Tracks.end_scan(edit self, peaks: [Peak], links: [Size?]) {
+pub simd fn Tracks.end_scan(edit self, peaks: [Peak], links: [Size?]) {
   swap(edit @all, edit @spare)
   @all.clear()
   @new_indexes.clear()
@@ -69,7 +71,9 @@ pub fn Tracks.end_scan(edit self, peaks: [Peak], links: [Size?]) {
   }
 
   for index in next..@spare.size { @keep_if_waiting(index) }
+  @masses.clear()
   for edit track in @all {
+    @masses.push(track.peak.mass)
     leader = track.leader else continue
     track.leader = @new_indexes[leader.index].map(index => Leader { ..leader, index })
   }

@@ -10,12 +10,10 @@ fn Tracks.see(edit self, masses: [Whole]) -> ignorable List<Size?> {
   links
 }
 
-fn Tracks.masses(self) -> List<Whole> { @all.map(track => track.peak.mass) }
-
 test "a track follows a peak that drifts" {
   var tracks = Tracks(Settings { tolerance: 2, max_absence: 0 })
   for mass in 100..120 by 2 { tracks.see([mass]) }
-  expect tracks.masses() == [118] and tracks.all[0].sightings == 10
+  expect tracks.masses == [118] and tracks.all[0].sightings == 10
 }
 
 test "a track outlasts the allowed absence, and not one scan more" {
@@ -31,14 +29,14 @@ test "a stray is forgotten unless the next scan continues it" {
   var tracks = Tracks(Settings { tolerance: 0, max_absence: 9 })
   tracks.see([100, 200])
   tracks.see([200])
-  expect tracks.masses() == [200]
+  expect tracks.masses == [200]
 }
 
 test "tracks that cross stay in order" {
   var tracks = Tracks(Settings { tolerance: 4, max_absence: 9 })
   for _ in 0..2 { tracks.see([2, 8, 10, 13, 20]) }
   expect tracks.see([10, 10, 14]) == [2, 1, 3]
-  expect tracks.masses() == [2, 10, 10, 14, 20]
+  expect tracks.masses == [2, 10, 10, 14, 20]
 }
 
 test "a companion keeps its leader as tracks come and go, until that's retired" {
@@ -46,9 +44,9 @@ test "a companion keeps its leader as tracks come and go, until that's retired" 
   for _ in 0..2 { tracks.see([100, 200]) }
   tracks.all[1].leader = Leader { index: 0, ratio: 0.0 }
   tracks.see([10, 20, 200])
-  expect tracks.masses() == [10, 20, 100, 200] and tracks.all[3].leader?.index == 2
+  expect tracks.masses == [10, 20, 100, 200] and tracks.all[3].leader?.index == 2
   tracks.see([200])
-  expect tracks.masses() == [200] and tracks.all[0].leader is none
+  expect tracks.masses == [200] and tracks.all[0].leader is none
 }
 
 type Small = Int where 0 <= it < 8
@@ -77,6 +75,7 @@ test "tracks start and end as a plain list says" (
     }
 
     model = next.sorted_by(track => track.mass)
+    expect tracks.masses == model.map(track => track.mass)
     expect model == tracks.all.map(track => PlainTrack {
       mass: track.peak.mass,
       absence: tracks.scan - 1 - track.last_scan,
