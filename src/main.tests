@@ -28,6 +28,19 @@ test "a run comes back, through files or standard streams" with scenarios {
   })
 }
 
+const example_text: [u8] = embed "../examples/run.txt"
+const example_packed: [u8] = embed "../examples/run.pk"
+
+// Any change to a guess or to the odds makes old runs unreadable. So if this fails, don't just pack
+// the example again: the change needs a new version in archive.stet.
+test "the format hasn't changed" with scenarios {
+  with_tool(() => {
+    expect run_command("pack -o new.pk", input: example_text) == CommandResult {}
+    expect read_file_bytes("new.pk") == example_packed
+    expect run_command("unpack", input: example_packed).stdout.bytes == example_text
+  })
+}
+
 test "unpack needs no settings, since it finds them in the run" with scenarios {
   with_tool(() => {
     expect run_command("pack run.txt -o new.pk --tolerance 60 --max-absence 0") == CommandResult {}

@@ -5,6 +5,11 @@ set -eu
 printf '100:50 200:7000\n\n101:60 200:7100\n' > run.txt
 "$PROGRAM" pack < run.txt | "$PROGRAM" unpack | cmp - run.txt
 
+# The built program, with its vector code, has to agree with the tests on every bit of the format.
+examples=$(dirname "$0")/../examples
+"$PROGRAM" pack "$examples/run.txt" | cmp - "$examples/run.pk"
+"$PROGRAM" unpack "$examples/run.pk" | cmp - "$examples/run.txt"
+
 # Each scan has to come out of the far end before the next is sent. If one doesn't, the timeout ends
 # the wait.
 mkfifo sent received

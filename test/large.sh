@@ -1,0 +1,28 @@
+#!/bin/sh
+# Sends large runs through the built program, $PROGRAM. It runs in an empty folder.
+set -eu
+here=$(dirname "$0")
+
+# Packs run.txt with the given options, checks that it comes back, and that it took at most $1 bytes.
+expect_round_trip() {
+  max_bytes=$1
+  shift
+  "$PROGRAM" pack run.txt -o run.pk "$@"
+  "$PROGRAM" unpack run.pk | cmp - run.txt
+  size=$(wc -c < run.pk)
+  test "$size" -le "$max_bytes" || { echo "packed to $size bytes, not $max_bytes"; exit 1; }
+}
+
+# A whole sample, with 1.7 million peaks.
+python3 "$here/make_run.py" 3000 200 100 > run.txt
+expect_round_trip 2900000
+
+# A matcher or a search for leaders that wasn't one pass would take hours on these scans of a million
+# peaks. In the second run, every track is within tolerance of every peak.
+awk 'BEGIN {
+  for (scan = 0; scan < 4; scan++)
+    for (i = 0; i < 1000000; i++)
+      printf "%d:%d%s", 10 * i + scan, (i * i + scan) % 1000, i < 999999 ? " " : "\n"
+}' > run.txt
+expect_round_trip 4000000
+expect_round_trip 4000000 --tolerance 9223372036854775807 --max-absence 9223372036854775807
