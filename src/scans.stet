@@ -26,7 +26,7 @@ pub spec fn is_in_mass_order(peaks: [Peak]) -> Bool {
 
 // Replaces `peaks` with those on the line, which has no line ending.
 pub fn parse(line: [u8], edit peaks: List<Peak>) fails BadPeak {
-  tested claim if succeeds { is_in_mass_order(peaks) }
+  claim if succeeds { is_in_mass_order(peaks) }
 
   peaks.clear()
   var at = skip_blanks(line, 0), previous_mass = 0
