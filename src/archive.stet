@@ -18,7 +18,7 @@
 import crc
 import leb128
 import ./codec { Codec }
-import ./scans { Peak, Whole }
+import ./scans { Peak, Whole, is_in_mass_order }
 import ./tracks { Settings }
 
 const magic = "PKPK"
@@ -56,8 +56,9 @@ pub fn Packer.start(settings: Settings, edit output: List<u8>) -> Packer {
   Packer { codec: Codec(settings), check }
 }
 
-// The peaks have to be in order of mass.
 pub fn Packer.add(edit self, peaks: [Peak], edit output: List<u8>) {
+  proved require is_in_mass_order(peaks)
+
   write_frame(@codec.encode(peaks), peaks, edit @check, edit output)
 }
 

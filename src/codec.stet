@@ -14,7 +14,7 @@ import ./forecast { Forecaster }
 import ./numbers { ErrorOdds, Guess }
 import ./positions { Positions }
 import ./range_coder { Decoder, Encoder, Garbled }
-import ./scans { Peak, Whole }
+import ./scans { Peak, Whole, is_in_mass_order }
 import ./strays { Strays }
 import ./tracks { Settings, Tracks }
 
@@ -33,8 +33,9 @@ pub fn Codec.new(settings: Settings) -> Codec {
   }
 }
 
-// The peaks have to be in order of mass.
 pub simd fn Codec.encode(edit self, peaks: [Peak]) -> List<u8> {
+  proved require is_in_mass_order(peaks)
+
   masses: List<Whole> = peaks.map(peak => peak.mass)
   links = @model.tracks.link(masses)
   var found: List<Whole?> = List.filled(@model.tracks.all.size, none), stray_masses = List<Whole>()

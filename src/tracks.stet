@@ -52,6 +52,18 @@ pub inline fn Track.extend(edit self, peak: Peak, scan: Int) {
 // track has to have been extended. Those are in their peaks' order, and the absent ones are still
 // in order too, so a merge of the two puts all the tracks in order.
 pub simd fn Tracks.end_scan(edit self, peaks: [Peak], links: [Size?]) {
+  // No track outlasts the allowed absence, unless a peak of this scan continues it.
+  claim if are_extended(old @all, links, old @scan) {
+    every track in @all { old @scan - track.last_scan <= @settings.max_absence }
+  }
+
+  // No absent track that has had two peaks is retired early.
+  claim every index, track in old @all {
+    if track.sightings > 1 and 0 < old @scan - track.last_scan <= @settings.max_absence {
+      is_kept(track, @new_indexes[index], @all)
+    }
+  }
+
   swap(edit @all, edit @spare)
   @all.clear()
   @new_indexes.clear()
@@ -94,4 +106,19 @@ inline fn Tracks.keep_if_waiting(edit self, index: Int) {
 // A track of one peak is most likely noise, so it's given no time to come back.
 fn is_retired(absence: Int, sightings: Int, settings: Settings) -> Bool {
   absence > if sightings == 1 { 0 } else { settings.max_absence }
+}
+
+spec fn are_extended(tracks: [Track], links: [Size?], scan: Int) -> Bool {
+  every link in links {
+    if link is some(index) { index < tracks.size and tracks[index].last_scan == scan }
+  }
+}
+
+// Whether a track is at its new index, with the same history.
+spec fn is_kept(track: Track, new_index: Size?, tracks: [Track]) -> Bool {
+  new_index is some(at)
+    and at < tracks.size
+    and tracks[at].peak == track.peak
+    and tracks[at].last_scan == track.last_scan
+    and tracks[at].sightings == track.sightings
 }
