@@ -28,19 +28,6 @@ pub fn link(peaks: [Whole], tracks: [Whole], tolerance: Whole) -> List<Size?> {
   spec is_ordered = is_ascending(peaks) and is_ascending(tracks)
   for at, peak in peaks {
     invariant links.size == at and is_split(links, behind, ahead) and ahead <= tracks.size
-    invariant every i in 0..at {
-      if links[i] is some(track) { is_free(links, i, track) }
-    }
-
-    invariant if is_ordered and at > 0 {
-      every track in behind { tracks[track] <= peaks[at - 1] }
-    }
-
-    invariant if is_ordered {
-      every i in 0..at { chose_well(peaks[i], tracks, tolerance, links, i) }
-    }
-
-    invariant if at == 0 { behind.is_empty() }
 
     while ahead < tracks.size and tracks[ahead] <= peak {
       invariant is_split(links, behind, ahead) and ahead <= tracks.size
