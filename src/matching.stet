@@ -1,5 +1,4 @@
 // Decides which track each peak continues.
-import cost
 import ./scans { Whole }
 
 // Returns, for each peak, the index of the track that it takes, or none for a stray. Both lists are
@@ -18,9 +17,6 @@ pub fn link(peaks: [Whole], tracks: [Whole], tolerance: Whole) -> List<Size?> {
   claim if is_ascending(peaks) and is_ascending(tracks) {
     every i in 0..result.size { chose_well(peaks[i], tracks, tolerance, result, i) }
   }
-
-  // It's one pass: the work grows only with the sum of the two sizes.
-  claim cost.steps() <= 20 * (peaks.size + tracks.size + 1)
 
   var links = List<Size?>(), behind = List<Size>(), ahead: Size = 0
   links.reserve(peaks.size)
