@@ -5,6 +5,8 @@
   line and each peak written as `mass:strength`.
 - **How wide is the tolerance, and how long is too long?** The spec gives no numbers, and they depend
   on the instrument. Both are options of `pack`, and are stored in the packed run.
+- **What unit are masses in?** The default tolerance of 3 suits fine units, such as thousandths of a
+  dalton. With whole daltons nothing is lost, but a run packs about a third larger than it does at 0.
 - **Who gets a track that two peaks want?** Peaks choose in the order of the scan, so the lighter one
   gets it, even if the heavier one is nearer. A peak halfway between two tracks takes the lighter.
 
@@ -17,3 +19,19 @@
 5. A scan is matched in one merging pass, and can be unpacked before any later scan has arrived.
 6. A packed run that's damaged or cut short is refused, and never gives a wrong scan.
 7. A command that fails never spoils a file that was already there.
+
+## Other rules
+- Peaks are kept exactly, but their spelling isn't. Tabs, extra spaces, leading zeros, CR LF and a
+  byte-order mark are accepted, and come back as single spaces, plain numbers and LF.
+- A strength of 0 is a peak like any other. Peaks may share a mass, and keep their order.
+- A scan that's out of order is refused with its line's number, and isn't sorted.
+- A track's mass is that of its latest peak.
+- Every stray starts a track, which is retired at once unless the very next scan continues it.
+  `--max-absence` applies from a track's second peak on.
+- Of two peaks at a fixed distance, the heavier is the companion, and is forecast from the lighter.
+- When a run is damaged, the scans before the damage still go to standard output, but a file named
+  with `-o` is left as it was. Nothing after the damage can be recovered. Damage to a frame's size
+  may be reported as a run that's cut short.
+- Nothing may follow the end of a packed run, so two can't be joined with `cat`.
+- A command won't write over the file that it was told to read, and `pack` won't write to a terminal.
+- There's no limit on a scan's size, so a small packed run can unpack to a very large one.
