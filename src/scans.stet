@@ -1,4 +1,5 @@
 // Peaks, and the text form of a scan: one line of `mass:strength` pairs, lightest first.
+import ./digits
 
 // A mass or a strength. The difference of any two fits in an Int.
 pub type Whole = Int where it >= 0
@@ -27,6 +28,29 @@ pub spec fn is_in_mass_order(peaks: [Peak]) -> Bool {
 // Replaces `peaks` with those on the line, which has no line ending.
 pub fn parse(line: [u8], edit peaks: List<Peak>) fails BadPeak {
   claim if succeeds { is_in_mass_order(peaks) }
+  tested claim same as parse_plainly
+
+  if not (digits.read_line(line, edit peaks) and is_ordered(peaks)) {
+    parse_plainly(line, edit peaks)
+  }
+}
+
+simd fn is_ordered(peaks: [Peak]) -> Bool {
+  claim if result { is_in_mass_order(peaks) }
+
+  var falls = 0
+  for i in 1..peaks.size {
+    invariant if falls == 0 { is_in_mass_order(peaks[..i]) }
+
+    falls |= Int(peaks[i - 1].mass > peaks[i].mass)
+  }
+
+  falls == 0
+}
+
+// This takes any line, and says what's wrong with a bad one.
+fn parse_plainly(line: [u8], edit peaks: List<Peak>) fails BadPeak {
+  claim if succeeds { is_in_mass_order(peaks) }
 
   peaks.clear()
   var at = skip_blanks(line, 0), previous_mass = 0
@@ -47,6 +71,23 @@ pub fn parse(line: [u8], edit peaks: List<Peak>) fails BadPeak {
 
 // Adds the scan's line to `text`, with its line ending.
 pub fn write(peaks: [Peak], edit text: List<u8>) {
+  tested claim same as write_plainly
+
+  for group in peaks.chunks(digits.group_size) {
+    if digits.write_group(group, edit text) { continue }
+    for peak in group {
+      text.extend_number(peak.mass, 10)
+      text.push(':')
+      text.extend_number(peak.strength, 10)
+      text.push(' ')
+    }
+  }
+
+  if not peaks.is_empty() { text.pop() }
+  text.push('\n')
+}
+
+fn write_plainly(peaks: [Peak], edit text: List<u8>) {
   for i, peak in peaks {
     if i > 0 { text.push(' ') }
     text.extend_number(peak.mass, 10)

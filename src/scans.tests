@@ -1,3 +1,5 @@
+import random
+
 fn parsed(line: [u8]) -> List<Peak> {
   var peaks: List<Peak> = [Peak { mass: 99, strength: 99 }]
   parse(line, edit peaks)
@@ -57,4 +59,55 @@ test "what's written is read back" (peaks: List<Peak>) {
   scan = peaks.sorted_by(peak => peak.mass)
   text = written(scan)
   expect parsed(text[..text.size - 1]) == scan
+}
+
+fn outcome(line: [u8], read: fn([u8], edit List<Peak>) fails BadPeak) -> (List<Peak>, BadPeak?) {
+  var peaks = List<Peak>()
+  read(line, edit peaks) catch mistake { return ([], mistake) }
+  (peaks, none)
+}
+
+fn expect_parsed_plainly(line: [u8]) { expect outcome(line, parse) == outcome(line, parse_plainly) }
+
+// Returns a scan whose numbers have every length up to `max_digits`.
+fn varied_scan(seed: Int, size: Size, max_digits: Int) -> List<Peak> {
+  var rng = random.new(seed)
+  List
+    .filled_by(size, _ => Peak {
+      mass: rng.below(10.pow(1 + rng.below(max_digits))),
+      strength: rng.below(10.pow(1 + rng.below(max_digits))),
+    })
+    .sorted_by(peak => peak.mass)
+}
+
+test "long lines are written and read as the plain code does it" (seed: u16, size: u8) {
+  max_digits = each(1, 8, 9)
+  scan = varied_scan(seed, 2 * Int(size) + 1, max_digits)
+  var text = List<u8>(), peaks = List<Peak>()
+  write_plainly(scan, edit text)
+  expect written(scan) == text
+  text.pop()
+  expect parsed(text) == scan
+  expect max_digits > 8 or digits.read_line(text, edit peaks)
+}
+
+test "a byte that's changed, added or lost anywhere is treated as the plain code treats it" {
+  set_time_limit(120s)
+  text = written(varied_scan(each(1, 2), 22, 8))
+  line = text[..text.size - 1]
+  for at in 0..line.size {
+    expect_parsed_plainly(line[..at])
+    expect_parsed_plainly(concat([line[..at], line[at + 1..]]))
+    for other in [" ", ":", "0", "\t", "/", "é", "000000000"] {
+      expect_parsed_plainly(concat([line[..at], other, line[at..]]))
+      expect_parsed_plainly(concat([line[..at], other, line[at + 1..]]))
+    }
+  }
+}
+
+test "every group of four digits is written, in either half of a word" {
+  scan = List.filled_by(10_000, i => Peak { mass: i, strength: 10_000 * i + 9999 - i })
+  var text = List<u8>()
+  write_plainly(scan, edit text)
+  expect written(scan) == text
 }

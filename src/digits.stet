@@ -1,0 +1,185 @@
+// Vector code for the usual line, which has single spaces and no number of over eight digits. Such
+// a number fits in a 64-bit word, with its last digit in the top byte.
+import masks
+import ./scans { Peak }
+
+const zeros: u64 = 0x3030_3030_3030_3030
+const block_size = 64
+
+// How many numbers are gathered before they're converted.
+const words_at_once = 256
+
+// Replaces `peaks` with those on the line, in whatever order they are. Returns false if it isn't a
+// usual line, and then `peaks` may hold anything.
+pub simd fn read_line(line: [u8], edit peaks: List<Peak>) -> Bool {
+  peaks.clear()
+  peaks.reserve(line.size / 10)
+  var words = [u64(0); words_at_once + block_size], count: Size = 0, shape = Shape {}
+  var edge = [u8(0); 8 + block_size + 8]
+  for at in 0..=line.size by block_size {
+    if at >= 8 and at + block_size + 8 <= line.size {
+      count += gather(
+        line[at - 8..at + block_size + 8],
+        block_size,
+        edit shape,
+        edit words[count..],
+      )
+    } else {
+      // The line's ends are copied out, so that there's a space on either side.
+      edge.fill(' ')
+      (start, end) = (max(at - 8, 0), min(at + block_size, line.size))
+      edge[start + 8 - at..end + 8 - at].copy_from(line[start..end])
+      count += gather(edge, min(end - at + 1, block_size), edit shape, edit words[count..])
+    }
+
+    if count >= words_at_once {
+      if shape.faults != 0 { return false }
+      convert(words, words_at_once / 2, edit peaks)
+      words.copy_items(words_at_once, 0, block_size)
+      count -= words_at_once
+    }
+  }
+
+  convert(words, count / 2, edit peaks)
+  shape.faults == 0 and count % 2 == 0
+}
+
+// What the blocks so far looked like. `in_strength` is 1 if the last separator was a colon, and
+// `digits` is how many have come since.
+data Shape { faults: u64 = 0, in_strength: u64 = 0, digits: Int = 0 }
+
+// Each mask has a bit for each byte of a block. The wrapping is that of bits that leave the block.
+inline fn Shape.add(edit self, separators: u64, colons: u64, spaces: u64, used: u64) {
+  // If colons and spaces take turns, their difference has a run of ones for each strength.
+  strengths = spaces -% colons -% @in_strength
+  before = (strengths <<% 1) | @in_strength
+  @faults |= (colons ^ (strengths & ~before)) | (spaces ^ (before & ~strengths))
+  @faults |= separators ^ (colons | spaces)
+  @in_strength = strengths >> 63
+
+  // No number is empty, or has nine digits.
+  @faults |= separators & ((separators <<% 1) | u64(@digits == 0))
+  ones = ~separators & used
+  twos = ones & (ones >> 1)
+  fours = twos & (twos >> 2)
+  @faults |= (fours & (fours >> 4) & (ones >> 8)) | u64(@digits + separators.trailing_zeros() > 8)
+  @digits = separators.leading_zeros()
+}
+
+// Stores the word that ends at each separator among a block's first `size` bytes, and returns how
+// many there were. The block comes with eight bytes on either side.
+inline fn gather(block: [u8], size: Int, edit shape: Shape, edit words: [u64]) -> Size {
+  require block.size == 8 + block_size + 8, 1 <= size <= block_size, words.size >= block_size
+
+  used = u64.max_value() >> (block_size - size)
+  var separators = used & masks.bitmask_x64(k => block[8 + k] -% '0' > 9)
+  colons = used & masks.bitmask_x64(k => block[8 + k] == ':')
+  spaces = used & masks.bitmask_x64(k => block[8 + k] == ' ')
+  shape.add(separators, colons, spaces, used)
+
+  // It's quicker to store too many than to guess wrongly where the loop ends.
+  count = separators.count_ones()
+  for k in 0..14 {
+    words[k] = block.load_le64(separators.trailing_zeros())
+    separators &= separators -% 1
+  }
+
+  for k in 14..count {
+    words[k] = block.load_le64(separators.trailing_zeros())
+    separators &= separators -% 1
+  }
+
+  count
+}
+
+// Adds `count` peaks, each from two words.
+inline fn convert(words: [u64; words_at_once + block_size], count: Size, edit peaks: List<Peak>) {
+  require count <= words_at_once / 2
+
+  start = peaks.size
+  peaks.grow_by(count.round_up(8), Peak { mass: 0, strength: 0 })
+  for at in 0..count by 8 {
+    var numbers = [u64(0); 16]
+    for k in 0..16 { numbers[k] = number_in(words[2 * at + k]) }
+    edit row = peaks[start + at..start + at + 8]
+    for k in 0..8 {
+      row[k] = Peak { mass: Int(numbers[2 * k]), strength: Int(numbers[2 * k + 1]) }
+    }
+  }
+
+  peaks.truncate(start + count)
+}
+
+// Returns the number that a word ends with. Each byte has to be a digit, a space or a colon. The
+// wrapping operators work on several digits at once, and none of those overflows.
+inline fn number_in(word: u64) -> u32 {
+  values = word ^ zeros
+  separators = (values +% 0x7676_7676_7676_7676) & 0x8080_8080_8080_8080
+  var before = (separators <<% 1) -% (separators >> 7)
+  before |= before >> 8
+  before |= before >> 16
+  before |= before >> 32
+  ones = values & ~before
+  twos = ((ones <<% 3) +% (ones <<% 1) +% (ones >> 8)) & 0x00ff_00ff_00ff_00ff
+  high = ((twos & 0xff) * 100 + ((twos >> 16) & 0xff)) & 0xffff
+  u32(high * 10_000 + ((twos >> 32) & 0xff) * 100 + (twos >> 48))
+}
+
+pub const group_size = 128
+
+// Adds the peaks to `text`, with a space after each. If a number is too long, it adds nothing and
+// returns false.
+pub simd fn write_group(peaks: [Peak], edit text: List<u8>) -> Bool {
+  require peaks.size <= group_size
+
+  var masses = [u32(0); group_size], strengths = [u32(0); group_size], largest = 0
+  for i, peak in peaks {
+    largest = max(largest, max(peak.mass, peak.strength))
+    masses[i] = u32.wrap(peak.mass)
+    strengths[i] = u32.wrap(peak.strength)
+  }
+
+  if largest >= 100_000_000 { return false }
+  var mass_words = [u64(0); group_size], strength_words = [u64(0); group_size]
+  for at in 0..peaks.size by 16 {
+    for k in 0..16 { mass_words[at + k] = word_of(masses[at + k]) }
+    for k in 0..16 { strength_words[at + k] = word_of(strengths[at + k]) }
+  }
+
+  var end: Size = text.size
+  text.grow_by(18 * peaks.size, 0)
+  for i in 0..peaks.size {
+    edit room = text[end..end + 18]
+    colon = put_word(mass_words[i], edit room, 0)
+    room[colon] = ':'
+    space = put_word(strength_words[i], edit room, colon + 1)
+    room[space] = ' '
+    end += space + 1
+  }
+
+  text.truncate(end)
+  true
+}
+
+// Returns a number's eight digits, as bytes from 0 to 9.
+inline fn word_of(number: u32) -> u64 {
+  high = number / 10_000
+  u64(four_digits(high)) | (u64(four_digits(number -% high *% 10_000)) << 32)
+}
+
+// The products stand for divisions by 100 and by 10, and are exact below 10,000 and 100.
+inline fn four_digits(number: u32) -> u32 {
+  hundreds = (number *% 5243) >> 19
+  twos = hundreds | ((number -% hundreds *% 100) <<% 16)
+  tens = ((twos *% 103) >> 10) & 0x000f_000f
+  tens | ((twos -% tens *% 10) <<% 8)
+}
+
+// Writes the digits without their leading zeros, and returns where they end.
+inline fn put_word(word: u64, edit room: [u8], at: Size) -> Size {
+  require at + 8 <= room.size
+
+  skipped = (word | (1 << 56)).trailing_zeros() & 56
+  room.store_le64(at, (word | zeros) >> skipped)
+  at + 8 - skipped / 8
+}
