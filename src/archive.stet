@@ -17,9 +17,9 @@
 // the decoder gets anything but what the encoder was given.
 import crc
 import leb128
-import ./codec { Codec }
+import ./format1/codec { Codec }
 import ./scans { Peak, Whole, is_in_mass_order }
-import ./tracks { Settings }
+import ./settings { Settings }
 
 const magic = "PKPK"
 const version: u8 = 1

@@ -4,7 +4,7 @@ import io
 import system
 import ./archive { Damage, Packer, Unpacker }
 import ./scans { BadPeak, Peak, Whole }
-import ./tracks { Settings }
+import ./settings { Settings }
 
 // Packs a run of mass spectra without loss. A run is text with a scan on each line, such as
 // "195:4200 196:410", which has two peaks as mass:strength, lightest first.

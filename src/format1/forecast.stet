@@ -5,7 +5,7 @@
 // learned from the run itself, by normalized least mean squares, so no shape of peak is built in.
 import ./guessing { Roughness, UsualError, moved }
 import ./numbers { Guess }
-import ./scans { Whole }
+import /src/scans { Whole }
 import ./tracks { Track, Tracks }
 
 const ln_2: F32 = 0.693147

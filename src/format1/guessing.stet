@@ -2,7 +2,7 @@
 //
 // Both ends have to guess alike, to the last bit. So floats here and in the other modules are only
 // put through operations whose results IEEE 754 fixes, and never through a library's log or exp.
-import ./scans { Whole }
+import /src/scans { Whole }
 
 // Returns the whole number that's nearest to base + change. It's only a guess, so it's kept in
 // range.

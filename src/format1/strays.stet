@@ -1,7 +1,7 @@
 // Codes the peaks that continue no track, as the gaps between their masses and their sizes.
 import ./numbers { SizeOdds }
 import ./range_coder { Decoder, Encoder, Garbled }
-import ./scans { Whole }
+import /src/scans { Whole }
 
 // Strays are denser in some parts of a scan, so a gap's odds depend on how wide the latest were.
 pub type Strays { counts: SizeOdds, gaps: List<SizeOdds>, sizes: SizeOdds }

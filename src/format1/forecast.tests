@@ -1,5 +1,5 @@
-import ./scans { Peak }
-import ./tracks { Settings }
+import /src/scans { Peak }
+import /src/settings { Settings }
 
 // Feeds one track these strengths, and returns the guess for each after the first.
 fn Forecaster.guesses(edit self, strengths: [Whole]) -> List<Guess> {

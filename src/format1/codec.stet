@@ -14,9 +14,10 @@ import ./forecast { Forecaster }
 import ./numbers { ErrorOdds, Guess }
 import ./positions { Positions }
 import ./range_coder { Decoder, Encoder, Garbled }
-import ./scans { Peak, Whole, is_in_mass_order }
+import /src/scans { Peak, Whole, is_in_mass_order }
 import ./strays { Strays }
-import ./tracks { Settings, Tracks }
+import ./tracks { Tracks }
+import /src/settings { Settings }
 
 pub type Codec { model: Model, strays: Strays, strength_errors: ErrorOdds }
 

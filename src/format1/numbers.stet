@@ -1,7 +1,7 @@
 // Codes whole numbers with the range coder, either by themselves or as a correction to a guess.
 import leb128
 import ./range_coder { Decoder, Encoder, Garbled, SymbolOdds }
-import ./scans { Whole }
+import /src/scans { Whole }
 
 // Odds for numbers of any size. A number is coded like a tiny float: its width and leading three
 // bits make a class from 0 to 251, which is sent as two symbols, and its other bits go raw.

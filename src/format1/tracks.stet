@@ -1,13 +1,10 @@
 // The tracks that are being followed: how they start, continue and are retired. Packing and
 // unpacking both keep their tracks here, and tell it nothing but each scan's peaks.
 import ./forecast { Trend }
-import ./matching
+import /src/matching
 import ./positions { Wander }
-import ./scans { Peak, Whole }
-
-// A peak can continue a track whose mass is at most `tolerance` away. A track can be absent from
-// `max_absence` scans in a row, and still be continued.
-pub data Settings { tolerance: Whole, max_absence: Whole }
+import /src/scans { Peak, Whole }
+import /src/settings { Settings }
 
 // `peak` is the latest that the track had, and `last_scan` is the number of that peak's scan.
 pub data Track {

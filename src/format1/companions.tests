@@ -1,7 +1,7 @@
 import random
 import ./forecast { Trend }
-import ./scans { Peak }
-import ./tracks { Settings }
+import /src/scans { Peak }
+import /src/settings { Settings }
 
 // A track that has had these strengths, up to scan 0.
 fn track_of(mass: Whole, strengths: [Int]) -> Track {

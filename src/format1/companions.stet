@@ -6,7 +6,7 @@
 // is compared with all the others, and the distance to its best match gets a vote. Other tracks
 // only look for a leader at the distances that have won votes. Both ends do all this from the scans
 // that they've seen, so it takes no room in the packed run.
-import ./scans { Whole }
+import /src/scans { Whole }
 import ./tracks { Leader, Track, Tracks }
 
 data Distance { size: Whole, votes: Int }

@@ -2,7 +2,7 @@
 import ./guessing { Roughness, UsualError, moved }
 import ./numbers { ErrorOdds, Guess }
 import ./range_coder { Decoder, Encoder, FlagOdds, Garbled }
-import ./scans { Whole }
+import /src/scans { Whole }
 import ./tracks { Track, Tracks }
 
 // What's known of where one track's peaks fall. `center` is their running mean, measured from the
