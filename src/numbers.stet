@@ -1,0 +1,98 @@
+// Codes whole numbers with the entropy coder, either by their size or in steps of a known width.
+import hint
+import ./entropy { Decoder, Garbled, Reader, Token, max_raw_bits, token }
+import ./odds { Context, context_count }
+
+// A kind of number that's coded by its size takes this many contexts, from its first on.
+const size_contexts = 7
+
+pub type SizeKind = Int where 0 <= it < context_count - size_contexts
+
+// Raw bits that don't fit in their token follow a symbol 0 in this context.
+const overflow_context = context_count - 1
+
+// A number is coded like a tiny float: its width and leading three bits make a class from 0 to 251,
+// which is sent as two symbols, and its other bits go raw.
+pub inline fn write_size(edit tokens: List<Token>, kind: SizeKind, number: u64) {
+  raw_count = max(number.bit_width() - 3, 0)
+  class = 4 * raw_count + Int(number >> raw_count)
+  tokens.push(token(kind, class / 16))
+  write_with_bits(edit tokens, low_context(kind, class / 16), class % 16, raw_count, number)
+}
+
+pub inline fn read_size(edit reader: Reader, edit decoder: Decoder, kind: SizeKind) -> u64
+    fails Garbled {
+  high = reader.symbol(edit decoder, kind)
+  class = 16 * high + reader.symbol(edit decoder, low_context(kind, high))
+  raw_count = max(class / 4 - 1, 0)
+  if raw_count > 61 { fail Garbled {} }
+  (u64(class - 4 * raw_count) << raw_count) | read_bits(edit reader, edit decoder, raw_count)
+}
+
+inline fn low_context(kind: SizeKind, high: odds.Symbol) -> Context {
+  kind + min(1 + high, size_contexts - 1)
+}
+
+// How to code a number that's expected to be a few steps of 2^`bits`. The count of steps is one
+// symbol, unless it's far, and then it's a size of the kind `far`. What's left of a step goes raw.
+pub data Steps { context: Context, bits: Width, far: SizeKind }
+
+pub type Width = Int where 0 <= it < 64
+
+const far = 15
+
+pub inline fn write_steps(edit tokens: List<Token>, steps: Steps, number: u64) {
+  count = number >> steps.bits
+  if count < far and steps.bits <= max_raw_bits {
+    tokens.push(token(steps.context, Int(count), steps.bits, number))
+  } else {
+    write_unusual_steps(edit tokens, steps, number)
+  }
+}
+
+fn write_unusual_steps(edit tokens: List<Token>, steps: Steps, number: u64) {
+  hint.no_inline()
+  count = number >> steps.bits
+  write_with_bits(edit tokens, steps.context, Int(min(count, far)), steps.bits, number)
+  if count >= far { write_size(edit tokens, steps.far, count - far) }
+}
+
+pub inline fn read_steps(edit reader: Reader, edit decoder: Decoder, steps: Steps) -> u64
+    fails Garbled {
+  var count = u64(reader.symbol(edit decoder, steps.context))
+  raw = read_bits(edit reader, edit decoder, steps.bits)
+  if count == far {
+    hint.cold_path()
+    more = read_size(edit reader, edit decoder, steps.far)
+    if i128(more) + far > u64.max_value() >> steps.bits { fail Garbled {} }
+    count += more
+  }
+
+  (count <<% steps.bits) | raw
+}
+
+// Writes a symbol, and the lowest `count` bits of a number.
+inline fn write_with_bits(
+  edit tokens: List<Token>,
+  context: Context,
+  symbol: odds.Symbol,
+  count: Width,
+  number: u64,
+) {
+  tokens.push(token(context, symbol, min(count, max_raw_bits), number))
+  for done in max_raw_bits..count by max_raw_bits {
+    tokens.push(token(overflow_context, 0, min(count - done, max_raw_bits), number >> done))
+  }
+}
+
+inline fn read_bits(edit reader: Reader, edit decoder: Decoder, count: Width) -> u64 fails Garbled {
+  if count <= max_raw_bits { return reader.bits(count) }
+  hint.cold_path()
+  var number = reader.bits(max_raw_bits)
+  for done in max_raw_bits..count by max_raw_bits {
+    if reader.symbol(edit decoder, overflow_context) != 0 { fail Garbled {} }
+    number |= reader.bits(min(count - done, max_raw_bits)) <<% done
+  }
+
+  number
+}

@@ -1,0 +1,58 @@
+import ./entropy { Encoder, Message }
+
+fn message_of(tokens: [Token]) -> Message {
+  var encoder = Encoder(), bytes = List<u8>()
+  encoder.write(tokens, edit bytes)
+  Message(bytes)
+}
+
+// Each number is written twice: by its size, and in its steps.
+fn expect_round_trip(numbers: [(Steps, u64)]) {
+  var tokens = List<Token>()
+  for (steps, number) in numbers {
+    write_size(edit tokens, steps.far, number)
+    write_steps(edit tokens, steps, number)
+  }
+
+  message = message_of(tokens)
+  var decoder = Decoder(), reader = Reader(message)
+  for (steps, number) in numbers {
+    expect read_size(edit reader, edit decoder, steps.far) == number
+    expect read_steps(edit reader, edit decoder, steps) == number
+  }
+
+  reader.finish(edit decoder)
+}
+
+test "any numbers come back" (numbers: List<(Steps, u64)>) { expect_round_trip(numbers) }
+
+test "numbers of every width come back, in steps of any width" {
+  steps = Steps { context: 9, bits: each(0, 1, 21, 22, 42, 43, 60, 63), far: 0 }
+  expect_round_trip(List.filled_by(64, width => u64(1) << width).flat_map(power => {
+    [power - 1, power, power + 1, power - 1 + power].map(number => (steps, number))
+  }))
+}
+
+test "more steps than a number can hold are refused" {
+  var tokens = List<Token>()
+  write_with_bits(edit tokens, 9, far, 60, 0)
+  write_size(edit tokens, 0, each(u64(1), u64.max_value()))
+  message = message_of(tokens)
+  var decoder = Decoder(), reader = Reader(message)
+  expect read_steps(edit reader, edit decoder, Steps {
+    context: 9,
+    bits: 60,
+    far: 0,
+  }) fails Garbled {}
+}
+
+test "no bytes make a reader panic" (bytes: List<u8>, steps: Steps) {
+  message = Message(bytes)
+  var decoder = Decoder(), reader = Reader(message)
+  {
+    _ = (
+      read_steps(edit reader, edit decoder, steps),
+      read_size(edit reader, edit decoder, steps.far),
+    )
+  } catch _ {}
+}
