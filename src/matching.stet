@@ -1,5 +1,112 @@
 // Decides which track each peak continues.
-import ./scans { Whole }
+import ./scans { Peak, Whole }
+
+// How far a track's mass moves in a scan. No two masses are as far apart as `absent`.
+pub type Shift = Int
+pub const absent: Shift = Int.min_value()
+
+// `shifts` has an item for each track, and `strays` the mass of each peak that continues none.
+pub data Matches { shifts: List<Shift>, strays: List<Whole> }
+
+// Makes the same choices as `link`, in one merging pass. Nearly every peak has at most one track in
+// reach, and is settled with no branch that's hard to predict.
+pub simd fn find(peaks: [Peak], tracks: [Whole], tolerance: Whole) -> Matches {
+  tested claim if is_ascending(peaks.map(peak => peak.mass)) and is_ascending(tracks) {
+    result == find_plainly(peaks, tracks, tolerance)
+  }
+
+  var shifts = List.filled(tracks.size, absent), strays = List<Whole>.filled(peaks.size, 0)
+  var at = Cursor {}, behind = List<Size>()
+  while at.peak < peaks.size {
+    at = match_lone_peaks(peaks, tracks, tolerance, at, edit shifts, edit strays)
+    at = match_crowd(peaks, tracks, tolerance, at, edit shifts, edit strays, edit behind)
+  }
+
+  strays.truncate(at.stray)
+  Matches { shifts, strays }
+}
+
+// The next peak, track and stray. The tracks before this one are taken or out of reach.
+data Cursor { peak: Size = 0, track: Size = 0, stray: Size = 0 }
+
+// Stops at the last track, or at a peak that has a choice.
+inline fn match_lone_peaks(
+  peaks: [Peak],
+  tracks: [Whole],
+  tolerance: Whole,
+  from: Cursor,
+  edit shifts: [Shift],
+  edit strays: [Whole],
+) -> Cursor {
+  require shifts.size == tracks.size, strays.size == peaks.size, from.stray <= from.peak
+
+  var peak = from.peak, track = from.track, stray = from.stray
+  while peak < peaks.size and track + 1 < tracks.size {
+    mass = peaks[peak].mass
+    shift = mass - tracks[track]
+    (is_passed, is_stray) = (shift > tolerance, shift < -tolerance)
+    if (shift <= tolerance) & (tracks[track + 1] - mass <= tolerance) { break }
+    shifts[track] = if is_passed | is_stray { absent } else { shift }
+    strays[stray] = mass
+    stray += Int(is_stray)
+    track += Int(not is_stray)
+    peak += Int(not is_passed)
+  }
+
+  Cursor { peak, track, stray }
+}
+
+// Matches peaks as `link` does, until no track that it has passed is in reach of the next peak.
+inline fn match_crowd(
+  peaks: [Peak],
+  tracks: [Whole],
+  tolerance: Whole,
+  from: Cursor,
+  edit shifts: [Shift],
+  edit strays: [Whole],
+  edit behind: List<Size>,
+) -> Cursor {
+  var at = from
+  behind.clear()
+  while at.peak < peaks.size {
+    mass = peaks[at.peak].mass
+    if at.peak > from.peak and behind.last().map(top => mass - tracks[top] <= tolerance) != true {
+      break
+    }
+
+    while at.track < tracks.size and tracks[at.track] <= mass {
+      behind.push(at.track)
+      at.track += 1
+    }
+
+    is_ahead = at.track < tracks.size and tracks[at.track] - mass <= tolerance
+    reach = if is_ahead { tracks[at.track] - mass } else { tolerance }
+    if behind.last() is some(top) and mass - tracks[top] <= reach {
+      shifts[top] = mass - tracks[top]
+      behind.pop()
+    } else if is_ahead {
+      shifts[at.track] = -reach
+      at.track += 1
+    } else {
+      strays[at.stray] = mass
+      at.stray += 1
+    }
+
+    at.peak += 1
+  }
+
+  at
+}
+
+fn find_plainly(peaks: [Peak], tracks: [Whole], tolerance: Whole) -> Matches {
+  var shifts = List.filled(tracks.size, absent), strays = List<Whole>()
+  for i, choice in link(peaks.map(peak => peak.mass), tracks, tolerance) {
+    mass = peaks[i].mass
+    if choice is some(track) { shifts[track] = mass - tracks[track] } else { strays.push(mass) }
+  }
+
+  Matches { shifts, strays }
+}
 
 // Returns, for each peak, the index of the track that it takes, or none for a stray. Both lists are
 // masses in ascending order. Peaks choose in that order, and a tie goes to the lighter track.

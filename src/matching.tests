@@ -1,8 +1,12 @@
+import random
+
 // Returns the mass of the track that each peak takes.
 fn taken(peaks: [Whole], tracks: [Whole], tolerance: Whole) -> List<Whole?> {
   links = link(peaks, tracks, tolerance)
   indexes = links.filter_map(index => index)
   expect Set.of(indexes).size == indexes.size
+  scan = peaks.map(mass => Peak { mass, strength: 0 })
+  expect find(scan, tracks, tolerance) == find_plainly(scan, tracks, tolerance)
   links.map(choice => choice.map(index => tracks[index]))
 }
 
@@ -57,4 +61,11 @@ test "crowded peaks are matched as the plain rule says" (
 test "so are masses of any size" (peaks: List<Whole>, tracks: List<Whole>, tolerance: Whole) {
   expect taken(peaks.sorted(), tracks.sorted(), tolerance)
     == plainly_taken(peaks.sorted(), tracks.sorted(), tolerance)
+}
+
+test "so are peaks that are crowded only here and there" (seed: u16, tolerance: Crowded) {
+  var rng = random.new(seed)
+  peaks = List<Whole>.filled_by(60, _ => rng.below(1000)).sorted()
+  tracks = List<Whole>.filled_by(60, _ => rng.below(1000)).sorted()
+  expect taken(peaks, tracks, tolerance) == plainly_taken(peaks, tracks, tolerance)
 }
