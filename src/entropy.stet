@@ -180,7 +180,7 @@ fn Decoder.review(edit self, count: Size) {
   @odds.value.review(count, (context, shares) => @tables.value.deal(context, shares))
 }
 
-// A message, with room to read a whole word at its last byte.
+// Bytes that begin with a message, with room to read a whole word at the last of them.
 pub type Message { padded: List<u8> }
 
 pub fn Message.new(bytes: [u8]) -> Message { Message { padded: concat([bytes, [u8(0); 8]]) } }
@@ -248,8 +248,8 @@ inline fn Reader.end_block(self, edit decoder: Decoder) fails Garbled {
   if @at > 0 { decoder.review(block_size - @left) }
 }
 
-// Call this after the message's last symbol.
-pub inline fn Reader.finish(self, edit decoder: Decoder) fails Garbled {
-  if @at != 8 * (@bytes.size - 8) { fail Garbled {} }
+// Call this after the message's last symbol. Returns the bytes that follow it.
+pub inline fn Reader.finish(self, edit decoder: Decoder) -> ignorable [u8] fails Garbled {
   @end_block(edit decoder)
+  @bytes.slice(Int(@at / 8), @bytes.size - 8) else fail Garbled {}
 }

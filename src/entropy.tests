@@ -23,7 +23,7 @@ fn expect_round_trip(messages: [List<Item>]) -> ignorable Size {
       expect reader.bits(item.count) == u64(item.raw) % (u64(1) << item.count)
     }
 
-    reader.finish(edit decoder)
+    expect reader.finish(edit decoder).is_empty()
     size = bytes.size
   }
 

@@ -21,7 +21,7 @@ fn expect_round_trip(numbers: [(Steps, u64)]) {
     expect read_steps(edit reader, edit decoder, steps) == number
   }
 
-  reader.finish(edit decoder)
+  expect reader.finish(edit decoder).is_empty()
 }
 
 test "any numbers come back" (numbers: List<(Steps, u64)>) { expect_round_trip(numbers) }

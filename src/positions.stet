@@ -50,7 +50,12 @@ pub simd fn Positions.write(edit self, matches: Matches) -> List<Token> {
   tokens
 }
 
-pub simd fn Positions.read(edit self, edit decoder: Decoder, message: Message) -> Matches {
+// Returns a scan's matches, and the message that comes after them.
+pub simd fn Positions.read(
+  edit self,
+  edit decoder: Decoder,
+  message: Message,
+) -> (Matches, Message) {
   var reader = Reader(message), symbols = List.filled(@wanders.size, u32(0))
   for i, wander in @wanders { symbols[i] = context_of(wander) }
   for edit each in symbols {
@@ -71,8 +76,7 @@ pub simd fn Positions.read(edit self, edit decoder: Decoder, message: Message) -
   }
 
   strays = @read_strays(edit reader, edit decoder)
-  reader.finish(edit decoder)
-  Matches { shifts, strays }
+  (Matches { shifts, strays }, Message(reader.finish(edit decoder)))
 }
 
 // Learns from a scan's matches. `sources` is from `Tracks.advance`.

@@ -10,7 +10,7 @@ fn expect_round_trip(run: [(List<Shift>, List<Whole>)]) -> ignorable Int {
     matches = Matches { shifts, strays: strays.sorted() }
     var bytes = List<u8>()
     encoder.write(writing.write(matches), edit bytes)
-    expect reading.read(edit decoder, Message(bytes)) == matches
+    expect reading.read(edit decoder, Message(bytes)).0 == matches
     sources = List.filled_by(shifts.size + strays.size, i => u32(i))
     writing.follow(matches, sources)
     reading.follow(matches, sources)
