@@ -1,7 +1,7 @@
 // The layout of a packed run.
 //
 //   4 bytes   "PKPK"
-//   1 byte    the format's version
+//   1 byte    the format's version, which is 2, or 1 for the codec in src/format1
 //   a frame with the tolerance and the longest absence, each in LEB128
 //   a frame for each scan, whose body the codec writes, and is never empty
 //   a frame with no body, which marks the end
@@ -17,12 +17,13 @@
 // the decoder gets anything but what the encoder was given.
 import crc
 import leb128
-import ./format1/codec { Codec }
+import ./codec { ScanReader, ScanWriter }
+import ./format1/codec as format1
 import ./scans { Peak, Whole, is_in_mass_order }
 import ./settings { Settings }
 
 const magic = "PKPK"
-const version: u8 = 1
+const version: u8 = 2
 const check_size = 4
 
 // `after` is how many scans were unpacked before the damage.
@@ -37,7 +38,7 @@ pub Damage is Shown {
   fn text(self) -> Text {
     match self {
       :not_packed => "this isn't a packed run"
-      :other_version(found) => "the run is in format {found}, and this program reads {version}"
+      :other_version(found) => "the run is in format {found}, and this program reads 1 and 2"
       :corrupt(after) => "the run is damaged after {after.with_noun("scan", "scans")}"
       :cut_short(after) => "the run is cut short after {after.with_noun("scan", "scans")}"
       :trailing_bytes => "there's more data after the end of the run"
@@ -45,90 +46,174 @@ pub Damage is Shown {
   }
 }
 
-pub type Packer { codec: Codec, check: RunningCheck }
+pub data Packer { scans: ScanWriter, framer: Framer }
 
 // Adds the start of a run to `output`.
 pub fn Packer.start(settings: Settings, edit output: List<u8>) -> Packer {
   output.extend(magic)
   output.push(version)
-  var check = RunningCheck {}
-  write_frame(settings_body(settings), [], edit check, edit output)
-  Packer { codec: Codec(settings), check }
+  var framer = Framer {}
+  framer.add(settings_body(settings), [], edit output)
+  Packer { scans: ScanWriter(settings), framer }
 }
 
 pub fn Packer.add(edit self, peaks: [Peak], edit output: List<u8>) {
   proved require is_in_mass_order(peaks)
 
-  write_frame(@codec.encode(peaks), peaks, edit @check, edit output)
+  @framer.add(@scans.encode(peaks), peaks, edit output)
 }
 
-pub fn Packer.finish(take self, edit output: List<u8>) {
-  write_frame([], [], edit @check, edit output)
-}
+pub type Framer { crc: u32 = 0 }
 
-fn write_frame(body: [u8], peaks: [Peak], edit check: RunningCheck, edit output: List<u8>) {
+pub fn Framer.add(edit self, body: [u8], peaks: [Peak], edit output: List<u8>) {
   start = output.size
   leb128.put(edit output, u64(body.size))
   output.extend(body)
-  check.add(output[start..], peaks)
-  output.put_le32(check.crc)
+  @crc = next_crc(@crc, output[start..], peaks)
+  output.put_le32(@crc)
 }
 
-type Stage = start | settings | scans(Codec) | ended
+pub fn Framer.finish(edit self, edit output: List<u8>) { @add([], [], edit output) }
 
-// Takes a packed run in pieces of any size. It holds only the frame that hasn't all arrived yet.
-pub type Unpacker {
+// `checked` is the size and the body. A frame brings the CRC that it runs on from, so that it can
+// be checked on any core.
+pub type Frame {
+  checked: List<u8>,
+  body_start: Size,
+  previous_crc: u32,
+  crc: u32,
+  scans_before: Int,
+} where body_start <= checked.size
+
+pub fn Frame.body(self) -> [u8] { @checked[@body_start..] }
+
+pub fn Frame.damage(self) -> Damage { :corrupt(@scans_before) }
+
+pub fn Frame.check(self, peaks: [Peak]) fails Damage {
+  if next_crc(@previous_crc, @checked, peaks) != @crc { fail @damage() }
+}
+
+pub data Header { version: u8, settings: Settings }
+
+type Stage = start | settings(u8) | scans | ended
+
+// Cuts a packed run into frames. It takes pieces of any size, and the bytes before `at` are used
+// up.
+pub type Splitter {
+  pub readonly header: Header? = none,
   stage: Stage = :start,
   pending: List<u8> = [],
-  check: RunningCheck = RunningCheck {},
+  at: Size = 0,
+  crc: u32 = 0,
   scan_count: Int = 0,
 }
 
-pub fn Unpacker.new() -> Unpacker { Unpacker {} }
-
-// Calls `visit` with each scan that this piece completes, once that scan has passed its check.
-pub fn Unpacker.feed<E>(edit self, piece: [u8], visit: fn([Peak]) fails E) fails E | Damage {
+pub fn Splitter.feed(edit self, piece: [u8]) {
+  @pending.remove_range(0, @at)
+  @at = 0
   @pending.extend(piece)
-  var at = 0
+}
+
+// Returns the next scan's frame, unchecked, or none if it hasn't all arrived.
+pub fn Splitter.next(edit self) -> Frame? fails Damage {
   if @stage is :start {
-    at = read_start(@pending) else return
-    @stage = :settings
+    @stage = :settings(try read_version(@pending))
+    @at = magic.size + 1
   }
 
   while @stage is not :ended {
-    corrupt = Damage.corrupt(@scan_count)
-    frame = frame_at(@pending[at..], corrupt) else break
-    at += frame.checked.size + check_size
-    if edit @stage is :scans(codec) and not frame.body.is_empty() {
-      peaks = codec.decode(frame.body) catch _ { fail corrupt }
-      if not @check.accepts(frame, peaks) { fail corrupt }
+    frame = try @next_frame()
+    if @stage is :scans and not frame.body().is_empty() {
       @scan_count += 1
-      visit(peaks)
-    } else if not @check.accepts(frame, []) {
-      fail corrupt
-    } else if @stage is :settings {
-      @stage = :scans(Codec(read_settings(frame.body) else fail corrupt))
+      return frame
+    }
+
+    frame.check([])
+    if @stage is :settings(found) {
+      settings = read_settings(frame.body()) else fail frame.damage()
+      @header = Header { version: found, settings }
+      @stage = :scans
     } else {
       @stage = :ended
     }
   }
 
-  @pending.remove_range(0, at)
-  if @stage is :ended and not @pending.is_empty() { fail Damage.trailing_bytes }
+  if @at < @pending.size { fail :trailing_bytes }
+  none
 }
 
-// Call this when the input has ended.
-pub fn Unpacker.finish(take self) fails Damage {
+// Call this when the input has ended, and `next` has returned none.
+pub fn Splitter.finish(self) fails Damage {
   if @stage is :start and @pending.size < magic.size { fail :not_packed }
   if @stage is not :ended { fail :cut_short(@scan_count) }
 }
 
-// Returns the size of the run's start, or none if it hasn't all arrived.
-fn read_start(bytes: [u8]) -> Size? fails Damage {
+fn Splitter.next_frame(edit self) -> Frame? fails Damage {
+  bytes = @pending[@at..]
+  var start = 0
+  size = leb128.read(bytes, edit start) else {
+    if bytes.size >= leb128.max_size { fail :corrupt(@scan_count) }
+    return none
+  }
+
+  if size > bytes.size - start - check_size { return none }
+  end = start + Int(size)
+  frame = Frame {
+    checked: copy bytes[..end],
+    body_start: start,
+    previous_crc: @crc,
+    crc: bytes.load_le32(end),
+    scans_before: @scan_count,
+  }
+
+  @at += end + check_size
+  @crc = frame.crc
+  frame
+}
+
+pub type AnyReader = first(format1.Codec) | second(ScanReader)
+
+// Unpacks a run of either format, a scan at a time.
+pub data Unpacker { splitter: Splitter = Splitter {}, scans: AnyReader? = none }
+
+pub fn Unpacker.new() -> Unpacker { Unpacker {} }
+
+// Calls `visit` with each scan that this piece completes, once that scan has passed its check.
+pub fn Unpacker.feed<E>(edit self, piece: [u8], visit: fn([Peak]) fails E) fails E | Damage {
+  @splitter.feed(piece)
+  while @splitter.next() is some(frame) {
+    if @scans is none and @splitter.header is some(header) { @scans = reader_for(header) }
+    edit reader = @scans else panic("the header comes before any scan")
+    peaks = reader.decode(frame.body()) catch _ { fail frame.damage() }
+    frame.check(peaks)
+    visit(peaks)
+  }
+}
+
+// Call this when the input has ended.
+pub fn Unpacker.finish(take self) fails Damage { @splitter.finish() }
+
+fn reader_for(header: Header) -> AnyReader {
+  if header.version == 1 {
+    :first(format1.Codec(header.settings))
+  } else {
+    :second(ScanReader(header.settings))
+  }
+}
+
+fn AnyReader.decode(edit self, body: [u8]) -> List<Peak> {
+  match edit self {
+    :first(reader) => reader.decode(body)
+    :second(reader) => reader.decode(body)
+  }
+}
+
+// Returns none if the run's start hasn't all arrived.
+fn read_version(bytes: [u8]) -> u8? fails Damage {
   if not magic.bytes.starts_with(bytes.first_items(magic.size)) { fail :not_packed }
   found = try bytes.get(magic.size)
-  if found != version { fail :other_version(found) }
-  magic.size + 1
+  if not (1 <= found <= version) { fail :other_version(found) }
+  found
 }
 
 fn settings_body(settings: Settings) -> List<u8> {
@@ -145,38 +230,16 @@ fn read_settings(body: [u8]) -> Settings? {
   if at == body.size { Settings { tolerance, max_absence } } else { none }
 }
 
-// `checked` is the size and the body.
-data Frame { checked: [u8], body: [u8], crc: u32 }
-
-// Returns the frame that the bytes begin with, or none if it hasn't all arrived.
-fn frame_at(bytes: [u8], corrupt: Damage) -> Frame? fails Damage {
-  var start = 0
-  size = leb128.read(bytes, edit start) else {
-    if bytes.size >= leb128.max_size { fail corrupt }
-    return none
-  }
-
-  if size > bytes.size - start - check_size { return none }
-  end = start + Int(size)
-  Frame { checked: bytes[..end], body: bytes[start..end], crc: bytes.load_le32(end) }
-}
-
-type RunningCheck { crc: u32 = 0 }
-
-fn RunningCheck.accepts(edit self, frame: Frame, peaks: [Peak]) -> Bool {
-  @add(frame.checked, peaks)
-  @crc == frame.crc
-}
-
-fn RunningCheck.add(edit self, frame: [u8], peaks: [Peak]) {
-  @crc = crc.crc32(@crc, frame)
-  var bytes = [u8(0); 4096]
+simd fn next_crc(previous: u32, frame: [u8], peaks: [Peak]) -> u32 {
+  var sum = crc.crc32(previous, frame), bytes = [u8(0); 4096]
   for group in peaks.chunks(bytes.size / 16) {
     for i, peak in group {
       bytes.store_le64(16 * i, u64(peak.mass))
       bytes.store_le64(16 * i + 8, u64(peak.strength))
     }
 
-    @crc = crc.crc32(@crc, bytes[..16 * group.size])
+    sum = crc.crc32(sum, bytes[..16 * group.size])
   }
+
+  sum
 }

@@ -15,11 +15,20 @@ fn packed_parts(run: [List<Peak>]) -> List<List<u8>> {
     parts.push(output.take())
   }
 
-  packer.finish(edit output)
+  packer.framer.finish(edit output)
   parts + [output]
 }
 
 fn packed(run: [List<Peak>]) -> List<u8> { packed_parts(run).join([]) }
+
+fn packed_in_format_1(run: [List<Peak>]) -> List<u8> {
+  settings = Settings { tolerance: 1, max_absence: 2 }
+  var output = concat([magic, [u8(1)]]), framer = Framer {}, old_codec = format1.Codec(settings)
+  framer.add(settings_body(settings), [], edit output)
+  for scan in run { framer.add(old_codec.encode(scan), scan, edit output) }
+  framer.finish(edit output)
+  output
+}
 
 // Returns the scans that came out, and the damage that stopped them.
 fn unpacked(bytes: [u8], piece_size: Int = 1000) -> (List<List<Peak>>, Damage?) {
@@ -36,6 +45,7 @@ fn unpacked(bytes: [u8], piece_size: Int = 1000) -> (List<List<Peak>>, Damage?) 
 
 test "a run comes back, however its bytes are split" {
   expect unpacked(packed(sample), each(1, 2, 7, 1000)) == (sample, none)
+  expect unpacked(packed_in_format_1(sample), each(1, 1000)) == (sample, none)
   expect unpacked(packed([])) == ([], none)
 }
 
@@ -57,7 +67,7 @@ test "a run that's cut short anywhere is refused, after its whole scans" {
 }
 
 test "any flipped bit is noticed, and no wrong scan comes out" {
-  bytes = packed(sample)
+  bytes = if each(1, 2) == 1 { packed_in_format_1(sample) } else { packed(sample) }
   for bit in 0..8 * bytes.size {
     var damaged = copy bytes
     damaged[bit / 8] ^= u8(1) << (bit % 8)

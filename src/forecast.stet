@@ -159,15 +159,19 @@ pub inline fn Forecaster.study(edit self, slot: Slot, pace: F32) {
   (class, led) = (class_of(row.latest[k]), Int(row.trust[k] > 0.5))
   usual = @habits.usual_errors[0][class]
   clues = [row.change[k], row.earlier_change[k], row.quick_slope[k], row.slow_slope[k], usual]
-  var size = usual * usual
-  for clue in clues { size = clue.mul_add(clue, size) }
+  kind = kind_of(class, row.sightings[k])
+
+  // The weights may have moved since the forecast, so the miss is measured with the present ones.
+  var size = usual * usual, miss = log_2(row.now[k] / row.latest[k])
+  for j, clue in clues {
+    size = clue.mul_add(clue, size)
+    miss = clue.mul_add(-@habits.weights[j][kind], miss)
+  }
 
   // A peak that's far off, such as a stray that took the track, mustn't undo what's been learned.
-  step = pace * limited(log_2(row.now[k] / row.own[k]), 4.0 * usual) / size
-  kind = kind_of(class, row.sightings[k])
+  step = pace * limited(miss, 4.0 * usual) / size
   for j in 0..clue_count { @habits.weights[j][kind] += step * clues[j] }
 
-  // The spread was set before the scan, and the usual error may have moved since.
   error = (row.now[k] - row.guess(k)).abs() / (row.own[k] * row.roughness[k])
   edit usual_error = @habits.usual_errors[led][class]
   edit usual_pace = @habits.paces[led][class]

@@ -51,7 +51,7 @@ fn pack(options: Pack, out: Path?) {
       output.clear()
     }
 
-    packer.finish(edit output)
+    packer.framer.finish(edit output)
     add(output)
   })
 }

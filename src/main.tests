@@ -41,6 +41,14 @@ test "the format hasn't changed" with scenarios {
   })
 }
 
+const example_in_format_1: [u8] = embed "../examples/format1.pk"
+
+test "a run that was packed in format 1 still opens" with scenarios {
+  with_tool(() => {
+    expect run_command("unpack", input: example_in_format_1).stdout.bytes == example_text
+  })
+}
+
 test "unpack needs no settings, since it finds them in the run" with scenarios {
   with_tool(() => {
     expect run_command("pack run.txt -o new.pk --tolerance 60 --max-absence 0") == CommandResult {}

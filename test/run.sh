@@ -9,6 +9,7 @@ printf '100:50 200:7000\n\n101:60 200:7100\n' > run.txt
 examples=$(dirname "$0")/../examples
 "$PROGRAM" pack "$examples/run.txt" | cmp - "$examples/run.pk"
 "$PROGRAM" unpack "$examples/run.pk" | cmp - "$examples/run.txt"
+"$PROGRAM" unpack "$examples/format1.pk" | cmp - "$examples/run.txt"
 
 # Each scan has to come out of the far end before the next is sent. If one doesn't, the timeout ends
 # the wait.

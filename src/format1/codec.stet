@@ -1,3 +1,5 @@
+// Format 1, which is kept so that old runs still open. Only tests encode with it now.
+//
 // Turns each scan of a run into bytes, and back. A Codec learns from every scan, so the one that
 // decodes a run has to see the same scans in the same order as the one that encoded it.
 //
