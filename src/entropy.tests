@@ -13,7 +13,7 @@ fn encoded(edit encoder: Encoder, items: [Item]) -> List<u8> {
 
 // Returns how many bytes the last message took.
 fn expect_round_trip(messages: [List<Item>]) -> ignorable Size {
-  var encoder = Encoder(), decoder = Decoder(), size: Size = 0
+  var encoder = Encoder(), decoder = Decoder(), bulk_decoder = Decoder(), size: Size = 0
   for items in messages {
     bytes = encoded(edit encoder, items)
     message = Message(bytes)
@@ -24,6 +24,11 @@ fn expect_round_trip(messages: [List<Item>]) -> ignorable Size {
     }
 
     expect reader.finish(edit decoder).is_empty()
+    var bulk_reader = Reader(message)
+    var tokens = items.map(item => blank(u32(item.context), u32(item.count)))
+    bulk_reader.fill(edit bulk_decoder, edit tokens, items.any(item => item.count > 0))
+    expect tokens == items.map(item => token(item.context, item.symbol, item.count, item.raw))
+    expect bulk_reader.finish(edit bulk_decoder).is_empty()
     size = bytes.size
   }
 
@@ -35,12 +40,13 @@ fn plain(symbol: Symbol) -> Item { Item { context: 0, symbol, count: 0, raw: 0 }
 test "decoding undoes encoding" (messages: List<List<Item>>) { expect_round_trip(messages) }
 
 test "messages come back, on either side of each size that changes their layout" {
-  size = each(min_for_two_states, block_size, 2 * block_size) + each(-1, 0, 1)
+  size = each(min_for_four_states, block_size, 2 * block_size) + each(-1, 0, 1, 2)
+  max_count = each(0, max_raw_bits)
   var rng = random.new(size)
   expect_round_trip(List.filled_by(2, _ => List.filled_by(size, _ => Item {
     context: 21 * rng.below(4),
     symbol: min(rng.below(16), rng.below(16)),
-    count: rng.below(max_raw_bits + 1),
+    count: rng.below(max_count + 1),
     raw: u32.wrap(rng.next()),
   })))
 }
@@ -62,10 +68,15 @@ test "symbols cost little more than their information" {
   expect 8 * expect_round_trip(messages) < 8000 * 153 / 100
 }
 
+test "both ends agree on which blocks are counted, in a long run" {
+  set_time_limit(120s)
+  expect_round_trip(List.filled_by(40, i => List.filled(14_000, plain(i / 3))))
+}
+
 test "any counts give every symbol a state, and every state a symbol" (counts: [u16; 16]) {
   var learned = Odds(), dealt: List<Shares> = [odds.first_shares]
   for symbol, count in counts {
-    for _ in 0..count % 3000 { learned.count(symbol) }
+    for _ in 0..count % 3000 { learned.count(u32(symbol)) }
   }
 
   learned.review(1, (_, shares) => dealt.push(shares))

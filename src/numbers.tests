@@ -27,7 +27,7 @@ fn expect_round_trip(numbers: [(Steps, u64)]) {
 test "any numbers come back" (numbers: List<(Steps, u64)>) { expect_round_trip(numbers) }
 
 test "numbers of every width come back, in steps of any width" {
-  steps = Steps { context: 9, bits: each(0, 1, 21, 22, 42, 43, 60, 63), far: 0 }
+  steps = Steps { context: 9, bits: each(0, 1, 17, 18, 34, 35, 51, 52, 60, 63), far: 0 }
   expect_round_trip(List.filled_by(64, width => u64(1) << width).flat_map(power => {
     [power - 1, power, power + 1, power - 1 + power].map(number => (steps, number))
   }))

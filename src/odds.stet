@@ -2,7 +2,7 @@
 // context's shares are dealt again once it has seen enough to be worth new tables.
 
 pub const context_count = 64
-pub const state_bits = 10
+pub const state_bits = 9
 pub const state_count = 1 << state_bits
 
 pub type Context = Int where 0 <= it < context_count
@@ -12,14 +12,18 @@ pub type Symbol = Int where 0 <= it < 16
 // always be coded, and they add up to `state_count`.
 pub type Shares = [Int; 16]
 
-// `fresh` has the counts since each context's last deal, and `settled` those from before.
+// `fresh` has the counts since each context's last deal, and `settled` those from before. Once a
+// run is under way, only a quarter of its blocks are counted, as `dice` says.
 pub type Odds {
   fresh: [u32; context_count * 16] = [0; context_count * 16],
   settled: [u32; context_count * 16] = [0; context_count * 16],
+  pub readonly is_counting: Bool = true,
+  dice: u64 = 0,
   reviewed: Size = 0,
   unreviewed: Size = 0,
 }
 
+const always_counted = 500_000
 const max_between_reviews = 16_384
 
 // Counts are halved above this, so that old symbols fade.
@@ -27,14 +31,22 @@ const max_settled = 131_072
 
 pub fn Odds.new() -> Odds { Odds {} }
 
-// `entry` is 16 times the context, plus the symbol. No count gets near 2^32 between reviews.
-pub inline fn Odds.count(edit self, entry: Int) { @fresh[entry] = @fresh[entry] +% 1 }
+// The lowest ten bits of `entry` are 16 times the context, plus the symbol. No count gets near 2^32
+// between reviews.
+pub inline fn Odds.count(edit self, entry: u32) { @fresh[entry & 1023] +%= 1 }
+
+pub inline fn Odds.count_all(edit self, entries: [u32]) {
+  if not @is_counting { return }
+  for entry in entries { @count(entry) }
+}
 
 // Call this after each block of symbols. It passes on the shares of each context that has new ones.
 pub fn Odds.review(edit self, block_size: Size, deal: fn(Context, Shares)) {
-  @unreviewed += block_size
-  if @unreviewed <= @reviewed / 8 { return }
-  @reviewed = min(@reviewed + @unreviewed, 8 * max_between_reviews)
+  if @is_counting { @unreviewed += block_size }
+  @dice +%= 0x9e37_79b9_7f4a_7c15
+  @is_counting = @reviewed < always_counted or @dice >> 62 == 0
+  if @unreviewed <= min(@reviewed / 8, max_between_reviews) { return }
+  @reviewed = min(@reviewed + @unreviewed, always_counted)
   @unreviewed = 0
   for context in 0..context_count {
     edit fresh = @fresh[16 * context..16 * context + 16]

@@ -6,10 +6,9 @@
 //   2. the shift of each track that's far
 //   3. the number of strays, the mass of the first, and the gaps between the rest
 import leb128
-import ./entropy { Decoder, Garbled, Message, Reader, Token, token }
+import ./entropy { Decoder, Garbled, Message, Reader, Token, blank, symbol_in }
 import ./matching { Matches, Shift, absent }
 import ./numbers { SizeKind, Steps, read_size, read_steps, write_size, write_steps }
-import ./odds { Context, Symbol }
 import ./scans { Whole }
 
 // The contexts below these are for tracks.
@@ -36,13 +35,15 @@ pub simd fn Positions.write(edit self, matches: Matches) -> List<Token> {
   tokens.grow_to(matches.shifts.size, 0)
   for i, shift in matches.shifts {
     symbol = symbol_for(@wanders[i], shift)
-    tokens[i] = token(0, 0) | (context_of(@wanders[i]) <<% 4) | symbol
+    tokens[i] = blank(context_of(@wanders[i]), 0) | symbol
     far_count += Int(symbol == far_symbol)
   }
 
   if far_count > 0 {
     for i, shift in matches.shifts {
-      if tokens[i] % 16 == far_symbol { write_size(edit tokens, far_shifts, leb128.zigzag(shift)) }
+      if symbol_in(tokens[i]) == far_symbol {
+        write_size(edit tokens, far_shifts, leb128.zigzag(shift))
+      }
     }
   }
 
@@ -57,10 +58,9 @@ pub simd fn Positions.read(
   message: Message,
 ) -> (Matches, Message) {
   var reader = Reader(message), symbols = List.filled(@wanders.size, u32(0))
-  for i, wander in @wanders { symbols[i] = context_of(wander) }
-  for edit each in symbols {
-    each = u32(reader.symbol(edit decoder, each % odds.context_count))
-  }
+  for i, wander in @wanders { symbols[i] = blank(context_of(wander), 0) }
+  reader.fill(edit decoder, edit symbols, has_raw_bits: false)
+  for edit each in symbols { each = symbol_in(each) }
 
   var shifts = List.filled(symbols.size, absent), far_count = 0
   for i, symbol in symbols {
