@@ -1,5 +1,7 @@
 // Decides which track each peak continues.
-import ./scans { Peak, Whole }
+import hint
+import ./columns
+import ./scans { Whole }
 
 // How far a track's mass moves in a scan. No two masses are as far apart as `absent`.
 pub type Shift = Int
@@ -10,28 +12,42 @@ pub data Matches { shifts: List<Shift>, strays: List<Whole> }
 
 // Makes the same choices as `link`, in one merging pass. Nearly every peak has at most one track in
 // reach, and is settled with no branch that's hard to predict.
-pub simd fn find(peaks: [Peak], tracks: [Whole], tolerance: Whole) -> Matches {
-  tested claim if is_ascending(peaks.map(peak => peak.mass)) and is_ascending(tracks) {
+pub simd fn find(peaks: [Whole], tracks: [Whole], tolerance: Whole) -> Matches {
+  tested claim if is_ascending(peaks) and is_ascending(tracks) {
     result == find_plainly(peaks, tracks, tolerance)
   }
 
+  // These are the tracks that one peak could reach along with the next.
+  reach = 2 * u64(tolerance)
+  close = columns.mark(max(tracks.size - 1, 0), i => u64.wrap(tracks[i + 1] - tracks[i]) <= reach)
   var shifts = List.filled(tracks.size, absent), strays = List<Whole>.filled(peaks.size, 0)
   var at = Cursor {}, behind = List<Size>()
-  while at.peak < peaks.size {
-    at = match_lone_peaks(peaks, tracks, tolerance, at, edit shifts, edit strays)
-    at = match_crowd(peaks, tracks, tolerance, at, edit shifts, edit strays, edit behind)
+  for end in close.indexes().map(i => Int(i)) + [tracks.size - 1] {
+    if at.track < end {
+      at = match_lone(peaks, tracks[..=end], tolerance, at, edit shifts[..=end], edit strays)
+    }
+
+    while at.track <= end and at.peak < peaks.size {
+      at = match_crowd(peaks, tracks, tolerance, at, edit shifts, edit strays, edit behind)
+    }
   }
 
+  // Some of the tracks that `match_lone` passed or stopped at were left with a shift out of reach.
+  columns.each_index(shifts.size, i => {
+    shifts[i] = if -tolerance <= shifts[i] <= tolerance { shifts[i] } else { absent }
+  })
+
   strays.truncate(at.stray)
+  strays.extend(peaks[at.peak..])
   Matches { shifts, strays }
 }
 
 // The next peak, track and stray. The tracks before this one are taken or out of reach.
 data Cursor { peak: Size = 0, track: Size = 0, stray: Size = 0 }
 
-// Stops at the last track, or at a peak that has a choice.
-inline fn match_lone_peaks(
-  peaks: [Peak],
+// Goes up to the last peak or the last track. No peak can reach two of the tracks.
+simd fn match_lone(
+  peaks: [Whole],
   tracks: [Whole],
   tolerance: Whole,
   from: Cursor,
@@ -40,17 +56,24 @@ inline fn match_lone_peaks(
 ) -> Cursor {
   require shifts.size == tracks.size, strays.size == peaks.size, from.stray <= from.peak
 
+  hint.no_inline()
   var peak = from.peak, track = from.track, stray = from.stray
-  while peak < peaks.size and track + 1 < tracks.size {
-    mass = peaks[peak].mass
-    shift = mass - tracks[track]
-    (is_passed, is_stray) = (shift > tolerance, shift < -tolerance)
-    if (shift <= tolerance) & (tracks[track + 1] - mass <= tolerance) { break }
-    shifts[track] = if is_passed | is_stray { absent } else { shift }
+  var mass = peaks.get(peak) else return from
+  var track_mass = tracks[track]
+  while peak < peaks.size - 1 and track < tracks.size - 1 {
+    invariant 0 <= stray <= peak
+
+    // Both are loaded before it's known which is needed, so that no step waits for a load.
+    (next_mass, next_track_mass) = (peaks[peak + 1], tracks[track + 1])
+    shift = mass - track_mass
+    shifts[track] = shift
     strays[stray] = mass
+    is_stray = shift < -tolerance
     stray += Int(is_stray)
     track += Int(not is_stray)
-    peak += Int(not is_passed)
+    track_mass = if is_stray { track_mass } else { next_track_mass }
+    peak += Int(shift <= tolerance)
+    mass = if shift <= tolerance { next_mass } else { mass }
   }
 
   Cursor { peak, track, stray }
@@ -58,7 +81,7 @@ inline fn match_lone_peaks(
 
 // Matches peaks as `link` does, until no track that it has passed is in reach of the next peak.
 inline fn match_crowd(
-  peaks: [Peak],
+  peaks: [Whole],
   tracks: [Whole],
   tolerance: Whole,
   from: Cursor,
@@ -69,7 +92,7 @@ inline fn match_crowd(
   var at = from
   behind.clear()
   while at.peak < peaks.size {
-    mass = peaks[at.peak].mass
+    mass = peaks[at.peak]
     if at.peak > from.peak and behind.last().map(top => mass - tracks[top] <= tolerance) != true {
       break
     }
@@ -98,10 +121,10 @@ inline fn match_crowd(
   at
 }
 
-fn find_plainly(peaks: [Peak], tracks: [Whole], tolerance: Whole) -> Matches {
+fn find_plainly(peaks: [Whole], tracks: [Whole], tolerance: Whole) -> Matches {
   var shifts = List.filled(tracks.size, absent), strays = List<Whole>()
-  for i, choice in link(peaks.map(peak => peak.mass), tracks, tolerance) {
-    mass = peaks[i].mass
+  for i, choice in link(peaks, tracks, tolerance) {
+    mass = peaks[i]
     if choice is some(track) { shifts[track] = mass - tracks[track] } else { strays.push(mass) }
   }
 

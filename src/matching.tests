@@ -5,8 +5,7 @@ fn taken(peaks: [Whole], tracks: [Whole], tolerance: Whole) -> List<Whole?> {
   links = link(peaks, tracks, tolerance)
   indexes = links.filter_map(index => index)
   expect Set.of(indexes).size == indexes.size
-  scan = peaks.map(mass => Peak { mass, strength: 0 })
-  expect find(scan, tracks, tolerance) == find_plainly(scan, tracks, tolerance)
+  expect find(peaks, tracks, tolerance) == find_plainly(peaks, tracks, tolerance)
   links.map(choice => choice.map(index => tracks[index]))
 }
 

@@ -34,7 +34,7 @@ pub type Tracks {
 pub fn Tracks.new(settings: Settings) -> Tracks { Tracks { settings } }
 
 pub fn Tracks.find(self, peaks: [Peak]) -> Matches {
-  matching.find(peaks, @masses, @settings.tolerance)
+  matching.find(peaks.map(peak => peak.mass), @masses, @settings.tolerance)
 }
 
 // Returns how many tracks are present, or none if a shift would take one out of range.
