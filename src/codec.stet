@@ -8,10 +8,11 @@
 //
 // Each field of a ScanWriter or a ScanReader is a stage that shares no state with the others, so
 // that they can work on different scans at once.
+import ./columns { each_index }
 import ./entropy { Decoder, Encoder, Garbled, Message, Token }
 import ./matching { Matches }
 import ./positions { Positions }
-import ./scans { Peak, is_in_mass_order }
+import ./scans { Peak, Whole, is_in_mass_order }
 import ./settings { Settings }
 import ./strengths { Strengths }
 import ./tracks { Outcome, Tracks }
@@ -30,17 +31,40 @@ pub fn ScanWriter.new(settings: Settings) -> ScanWriter {
 pub fn ScanWriter.encode(edit self, peaks: [Peak]) -> List<u8> {
   proved require is_in_mass_order(peaks)
 
-  (matches, outcome) = link(edit @tracks, peaks)
+  scan = Columns.of(peaks)
+  (matches, outcome) = link(edit @tracks, scan)
   var body = @masses.start_body(matches, outcome)
-  @encoder.write(@strengths.write(peaks, outcome), edit body)
+  @encoder.write(@strengths.write(scan.masses, scan.strengths, outcome), edit body)
   body
 }
 
-pub simd fn link(edit tracks: Tracks, peaks: [Peak]) -> (Matches, Outcome) {
+// A scan's peaks, in the form that vector code wants.
+pub type Columns { pub readonly masses: List<Whole>, pub readonly strengths: List<Whole> }
+  where masses.size == strengths.size
+
+pub simd fn Columns.of(peaks: [Peak]) -> Columns {
   proved require is_in_mass_order(peaks)
 
-  matches = tracks.find(peaks)
-  outcome = tracks.advance(matches, (_, _) => {})
+  var masses = List<Whole>.filled(peaks.size, 0), strengths = List<Whole>.filled(peaks.size, 0)
+  each_index(peaks.size, i => {
+    (masses[i], strengths[i]) = (peaks[i].mass, peaks[i].strength)
+  })
+
+  Columns { masses, strengths }
+}
+
+pub simd fn Columns.peaks(self) -> List<Peak> {
+  var peaks = List.filled(@masses.size, Peak { mass: 0, strength: 0 })
+  each_index(peaks.size, i => {
+    peaks[i] = Peak { mass: @masses[i], strength: @strengths[i] }
+  })
+
+  peaks
+}
+
+pub fn link(edit tracks: Tracks, scan: Columns) -> (Matches, Outcome) {
+  matches = tracks.find(scan.masses)
+  outcome = tracks.advance(matches)
   (matches, outcome)
 }
 
@@ -64,27 +88,25 @@ pub fn ScanReader.new(settings: Settings) -> ScanReader {
 }
 
 pub fn ScanReader.decode(edit self, body: [u8]) -> List<Peak> fails Garbled {
-  @strengths.finish(@masses.start(body))
+  @strengths.finish(@masses.start(body)).peaks()
 }
 
 // A scan whose peaks have their masses, and the message that has their strengths.
-pub type HalfRead { peaks: List<Peak>, outcome: Outcome, strengths: Message }
+pub type HalfRead { masses: List<Whole>, outcome: Outcome, strengths: Message }
 
 pub type MassReader { tracks: Tracks, positions: Positions, decoder: Decoder }
 
-pub simd fn MassReader.start(edit self, body: [u8]) -> HalfRead fails Garbled {
+pub fn MassReader.start(edit self, body: [u8]) -> HalfRead fails Garbled {
   (matches, strengths) = @positions.read(edit @decoder, Message(body))
-  count = (@tracks.count_present(matches.shifts) else fail Garbled {}) + matches.strays.size
-  var peaks = List.filled(count + 1, Peak { mass: 0, strength: 0 })
-  outcome = @tracks.advance(matches, (index, mass) => { peaks[index].mass = mass })
+  if not @tracks.can_shift(matches.shifts) { fail Garbled {} }
+  outcome = @tracks.advance(matches)
   @positions.follow(matches, outcome.sources)
-  peaks.truncate(count)
-  HalfRead { peaks, outcome, strengths }
+  HalfRead { masses: @tracks.peak_masses(), outcome, strengths }
 }
 
 pub type StrengthReader { strengths: Strengths, decoder: Decoder }
 
-pub fn StrengthReader.finish(edit self, take scan: HalfRead) -> List<Peak> fails Garbled {
-  @strengths.read(edit @decoder, scan.strengths, edit scan.peaks, scan.outcome)
-  take scan.peaks
+pub fn StrengthReader.finish(edit self, take scan: HalfRead) -> Columns fails Garbled {
+  strengths = @strengths.read(edit @decoder, scan.strengths, scan.masses, scan.outcome)
+  Columns { masses: take scan.masses, strengths }
 }

@@ -45,6 +45,13 @@ test "the faintest and strongest peaks come back, at either end of the masses" {
   ]))
 }
 
+test "leaders and companions come back however strong they are" {
+  scale = each(10, 1 << 20, 1 << 40)
+  expect_round_trip(pairs(_ => 1003)[..80].map(scan => {
+    scan.map(peak => Peak { ..peak, strength: peak.strength * scale })
+  }))
+}
+
 test "a track can leap across all the masses" {
   top = Int.max_value()
   run: List<List<Peak>> =

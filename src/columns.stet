@@ -49,7 +49,7 @@ pub simd fn Marks.indexes(self) -> List<u32> {
   require @bytes.size <= 1 << 29
 
   if @count == 0 { return [] }
-  var found = List.filled(@count + 8, u32(0)), end: Size = 0
+  var found = List.filled(@count + spare, u32(0)), end: Size = 0
   for row, byte in @bytes {
     edit room = found[end..end + 8]
     for k in 0..8 { room[k] = places[byte][k] +% u32(8 * row) }
@@ -64,7 +64,7 @@ pub simd fn Marks.indexes(self) -> List<u32> {
 pub simd fn Marks.pick(self, items: [u32]) -> List<u32> {
   require items.size / 8 < @bytes.size
 
-  var found = List.filled(@count + 8, u32(0)), end: Size = 0
+  var found = List.filled(@count + spare, u32(0)), end: Size = 0
   for row in 0..items.size / 8 {
     var eight = [u32(0); 8]
     for k in 0..8 { eight[k] = items[8 * row + k] }
@@ -80,13 +80,29 @@ pub simd fn Marks.pick(self, items: [u32]) -> List<u32> {
   found
 }
 
+// Callers often pad a list with one more row.
+const spare = 16
+
 // Returns the item at each index. `filler` is a value to fill the list with first.
 pub inline fn gather<T: Plain>(items: [T], indexes: [u32], filler: T) -> List<T> {
-  var found = List.filled(indexes.size, filler)
+  var found = List<T>()
+  found.reserve(indexes.size + spare)
+  found.grow_to(indexes.size, filler)
   for four in 0..indexes.size / 4 {
     for k in 0..4 { found[4 * four + k] = items[indexes[4 * four + k]] }
   }
 
   for i in indexes.size / 4 * 4..indexes.size { found[i] = items[indexes[i]] }
   found
+}
+
+// Stores each item at its index.
+pub inline fn scatter<T: Plain>(items: [T], indexes: [u32], edit target: [T]) {
+  require items.size == indexes.size
+
+  for four in 0..indexes.size / 4 {
+    for k in 0..4 { target[indexes[4 * four + k]] = items[4 * four + k] }
+  }
+
+  for i in indexes.size / 4 * 4..indexes.size { target[indexes[i]] = items[i] }
 }

@@ -4,6 +4,9 @@ test "the loops agree with plain ones" (first: List<u32>, repeats: u8) {
   odd = items.filter(item => item % 2 == 1)
   expect marks.count == odd.size and marks.pick(items) == odd
   expect gather(items, marks.indexes(), 0) == odd
+  var scattered = items.map(item => if item % 2 == 1 { 0 } else { item })
+  scatter(odd, marks.indexes(), edit scattered)
+  expect scattered == items
 
   var visited = List<Int>()
   each_index(items.size, i => visited.push(i))

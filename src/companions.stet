@@ -6,9 +6,11 @@
 // compared with all the others, and the distance to its best match gets a vote. Other tracks only
 // look for a leader at the distances that have won votes. Both ends do all this from the scans that
 // they've seen, so it takes no room in the packed run.
+import masks
+import ./columns
 import ./forecast { Forecaster }
-import ./scans { Peak, Whole }
-import ./tracks { Link }
+import ./scans { Whole }
+import ./tracks { Outcome, Slot, no_slot }
 
 data Distance { size: Whole, votes: Int }
 
@@ -28,108 +30,125 @@ const scout_sightings = 8
 
 // A scout is sent after every scan at first, and then only after some.
 const eager_reviews = 256
-const reviews_between_scouts = 16
+const reviews_between_scouts = 17
 
 // The most that a ratio may wobble, as a part of how much the strengths themselves change.
 const scout_wobble: F32 = 0.3
-const leader_wobble: F32 = 0.9
+const leader_wobble: F32 = 0.6
 
 pub fn Companions.new(tolerance: Whole) -> Companions { Companions { tolerance } }
 
-// Call this once the forecaster has learned from a scan. `links` are the peaks that continued a
-// track, and `seekers` has the indexes of those among them that want a leader.
+// How many scans there are between a grown track's chances to look for a leader.
+const scans_between_looks = 16
+
+// Call this once the forecaster has learned from a scan. A track looks for a leader at its second
+// peak, and then now and again until it has a firm one.
 pub simd fn Companions.review(
   edit self,
-  peaks: [Peak],
-  links: [Link],
-  seekers: [u32],
+  masses: [Whole],
+  outcome: Outcome,
   edit forecaster: Forecaster,
 ) {
+  require masses.size == outcome.slots.size
+
+  slots = outcome.slots[..]
   trusted = @distances.first_items(max_trusted).count(each => each.votes >= votes_for_trust)
-  var scout: Link? = none, scout_strength = -1
-  for index in seekers {
-    seeker = links[index]
-    peak = peaks[seeker.peak]
-    is_young = forecaster.sightings(seeker.slot) < scout_sightings
-    if not is_young and peak.strength > scout_strength {
-      (scout, scout_strength) = (seeker, peak.strength)
-    }
 
-    // The searches come first, so that they can overlap.
-    var places = [Size(0); max_trusted]
-    for k in 0..trusted {
-      places[k] = first_within(peaks, links[..=index], @distances[k].size, @tolerance)
-    }
+  // A young track has no history to compare, so it takes the strongest, which is the least noisy.
+  for each in outcome.promotions {
+    var best = Match { found: no_slot, cost: 0.0 }
+    @each_candidate(trusted, masses, slots, each.peak, other => {
+      head = forecaster.head_of(other)
+      best.consider(head, -forecaster.latest(head))
+    })
 
-    // A young track has no history to compare, so it takes the strongest, which is the least noisy.
-    var best = Match { link: seeker, cost: if is_young { 1.0 } else { leader_wobble } }
-    for k in 0..trusted {
-      other = links[places[k]]
-      distance = peak.mass - peaks[other.peak].mass
-      if places[k] == index or (distance - @distances[k].size).abs() > @tolerance { continue }
-      best.consider(
-        other,
-        if is_young {
-          -F32(peaks[other.peak].strength)
-        } else {
-          forecaster.wobble(seeker.slot, other.slot)
-        },
-      )
-    }
-
-    if best.link != seeker { forecaster.follow(seeker.slot, best.link.slot) }
+    if best.found != no_slot { forecaster.follow(slots[each.peak], best.found) }
   }
 
   @reviews += 1
-  if scout is some(link) and (@reviews < eager_reviews or @reviews % reviews_between_scouts == 0) {
-    @send_scout(peaks, links, link, forecaster)
+  var scout: u32? = none, scout_amount = F32(0)
+  turn = u32(@reviews % scans_between_looks)
+  for peak in columns.mark(slots.size, i => slots[i] % scans_between_looks == turn).indexes() {
+    slot = slots[peak]
+    if (forecaster.sightings(slot) < scout_sightings) | forecaster.has_firm_leader(slot) {
+      continue
+    }
+
+    if forecaster.latest(slot) > scout_amount {
+      (scout, scout_amount) = (peak, forecaster.latest(slot))
+    }
+
+    var best = Match { found: no_slot, cost: leader_wobble }
+    @each_candidate(trusted, masses, slots, peak, other => {
+      head = forecaster.head_of(other)
+      if head != slot { best.consider(head, forecaster.wobble(slot, head)) }
+    })
+
+    if best.found != no_slot { forecaster.follow(slot, best.found) }
+  }
+
+  if scout is some(peak) and (@reviews < eager_reviews or @reviews % reviews_between_scouts == 0) {
+    @send_scout(masses, slots, peak, forecaster)
   }
 }
 
-// Returns the index of the lightest link that's at most `distance` and the tolerance below the
-// last. It's usually close by, so the search starts with a short stretch.
-inline fn first_within(peaks: [Peak], links: [Link], distance: Whole, tolerance: Whole) -> Size {
-  last = links.size - 1
-  lightest = max(peaks[links[last].peak].mass - distance, 0) - tolerance
-  var step = 32
-  while step <= last and peaks[links[last - step].peak].mass >= lightest { step *= 4 }
-  var at = last
-  while step > 1 {
-    step /= 2
-    probe = max(at - step, 0)
-    at = if peaks[links[probe].peak].mass >= lightest { probe } else { at }
+// Visits the tracks that are at one of the first `trusted` distances below a peak.
+inline fn Companions.each_candidate(
+  self,
+  trusted: Size,
+  masses: [Whole],
+  slots: [Slot],
+  peak: Size,
+  visit: fn(Slot),
+) {
+  // Few distances have a track, so they're all tried without a branch before any is visited.
+  var found = [no_slot; max_trusted], count = 0
+  for distance in @distances[..trusted] {
+    other = first_from(masses[..=peak], max(masses[peak] - distance.size, 0) - @tolerance)
+    found[count] = slots[other]
+    miss = masses[peak] - masses[other] - distance.size
+    count += Int((other < peak) & (slots[other] != no_slot) & (miss.abs() <= @tolerance))
   }
 
-  at
+  for slot in found[..count] { visit(slot) }
 }
 
-// The best track among those considered so far.
-data Match { link: Link, cost: F32 }
+// Returns the index of the first mass that's at least `lightest`, as the last one has to be. It's
+// usually close to the last.
+inline fn first_from(masses: [Whole], lightest: Int) -> Size {
+  if masses.size < 64 or masses[masses.size - 64] >= lightest {
+    return masses.partition_point(mass => mass < lightest)
+  }
 
-inline fn Match.consider(edit self, link: Link, cost: F32) {
-  if cost < @cost { self = Match { link, cost } }
+  near = masses[masses.size - 64..]
+  start = 16 * (Int(near[16] < lightest) + Int(near[32] < lightest) + Int(near[48] < lightest))
+  row = near[start..start + 16]
+  masses.size - 64 + start + masks.bitmask_x16(k => row[k] < lightest).count_ones()
+}
+
+// The best track or peak among those considered so far.
+data Match { found: u32, cost: F32 }
+
+inline fn Match.consider(edit self, found: u32, cost: F32) {
+  if cost < @cost { self = Match { found, cost } }
 }
 
 inline fn Companions.send_scout(
   edit self,
-  peaks: [Peak],
-  links: [Link],
-  scout: Link,
+  masses: [Whole],
+  slots: [Slot],
+  scout: u32,
   forecaster: Forecaster,
 ) {
-  var best = Match { link: scout, cost: scout_wobble }
-  for other in links {
-    wobble = forecaster.wobble(scout.slot, other.slot)
-    if wobble < best.cost
-        and other != scout
-        and forecaster.sightings(other.slot) >= scout_sightings {
-      best.consider(other, wobble)
+  var best = Match { found: scout, cost: scout_wobble }
+  for peak, slot in slots {
+    wobble = forecaster.wobble(slots[scout], slot)
+    if wobble < best.cost and peak != scout and forecaster.sightings(slot) >= scout_sightings {
+      best.consider(u32(peak), wobble)
     }
   }
 
-  if best.link != scout {
-    @vote((peaks[best.link.peak].mass - peaks[scout.peak].mass).abs())
-  }
+  if best.found != scout { @vote((masses[best.found] - masses[scout]).abs()) }
 }
 
 fn Companions.vote(edit self, size: Whole) {

@@ -1,53 +1,36 @@
 import random
 
-// Tracks of these masses that have had these strengths, in the slots 0 and up.
-data Scene { peaks: List<Peak>, links: List<Link>, forecaster: Forecaster }
+// Tracks of these masses that have had these strengths, in the slots from 1 up.
+data Scene { masses: List<Whole>, outcome: Outcome, forecaster: Forecaster }
 
 fn scene_of(tracks: [(Whole, List<Whole>)]) -> Scene {
   var forecaster = Forecaster()
   forecaster.make_room(16)
-  for scan in 0..scout_sightings {
+  for i, (_, strengths) in tracks { forecaster.start(u32(i + 1), strengths[0]) }
+  for scan in 1..scout_sightings {
     forecaster.forecast([0])
-    for slot, (_, strengths) in tracks {
-      if scan == 0 {
-        forecaster.start(u32(slot), strengths[0])
-      } else {
-        forecaster.code(u32(slot), (_, _) => strengths[scan])
-      }
-    }
-
+    for i, (_, strengths) in tracks { forecaster.amounts[i + 1] = F32(strengths[scan]) }
     forecaster.learn([0])
   }
 
+  slots = List.filled_by(tracks.size, i => u32(i + 1))
   Scene {
-    peaks: tracks.map(((mass, strengths)) => Peak {
-      mass,
-      strength: strengths[scout_sightings - 1],
-    }),
-    links: List.filled_by(tracks.size, i => Link { peak: u32(i), slot: u32(i) }),
+    masses: tracks.map(((mass, _)) => mass),
+    outcome: Outcome { sources: [], slots, promotions: [], slot_count: 16 },
     forecaster,
   }
 }
 
-fn Scene.review(edit self, edit companions: Companions, seekers: [u32]) {
-  companions.review(@peaks, @links, seekers, edit @forecaster)
+// Gives every track one chance to look for a leader.
+fn Scene.review(edit self, edit companions: Companions) {
+  for _ in 0..scans_between_looks { companions.review(@masses, @outcome, edit @forecaster) }
 }
 
-// A track has a leader if its guess depends on that leader's strength.
-fn Scene.leader_of(self, slot: u32) -> Int? {
-  guesses = List.filled_by(Int(slot) + 1, other => {
-    var forecaster = copy @forecaster, found = 0
-    forecaster.forecast([0])
-    if other < slot { forecaster.code(u32(other), (_, _) => 100_000_000) }
-    forecaster.code(slot, (guess, _) => {
-      found = guess
-      0
-    })
-
-    found
+// Returns the index of each track's leader.
+fn Scene.leaders(self) -> List<Int?> {
+  @outcome.slots.map(slot => {
+    if @forecaster.is_led(slot) { Int(@forecaster.head_of(slot)) - 1 } else { none }
   })
-
-  guesses.find_where(guess => guess != guesses[slot])
 }
 
 fn flickering(seed: Int) -> List<Whole> {
@@ -72,25 +55,29 @@ test "a distance is learned, and then gives a leader to the tracks with a steady
     (422, List<Whole>.filled_by(8, i => 1000 + i)),  // This is in the right place, but unrelated.
   ])
 
-  for _ in 0..votes_for_trust { scene.review(edit companions, [0]) }
-  expect companions.distances == [Distance { size: 22, votes: votes_for_trust }]
+  for _ in 0..votes_for_trust {
+    expect scene.leaders().all(leader => leader is none)
+    companions.send_scout(scene.masses, scene.outcome.slots, 0, scene.forecaster)
+  }
 
-  everyone = scene.links.map(link => link.slot)
-  expect everyone.all(slot => scene.leader_of(slot) is none)
-  scene.review(edit companions, everyone)
-  expect everyone.map(slot => scene.leader_of(slot))
-    == [none, none, 0, 1, none, 4, none, none, none, none]
+  expect companions.distances == [Distance { size: 22, votes: votes_for_trust }]
+  companions.reviews = eager_reviews
+  scene.review(edit companions)
+  expect scene.leaders() == [none, none, 0, 1, none, 4, none, none, none, none]
 }
 
-test "the search finds what a plain one does" (masses: List<Whole>, distance: Whole, reach: u8) {
-  peaks = (masses + List<Whole>.filled_by(200, i => i / 2)).sorted()
-    .map(mass => Peak { mass, strength: 0 })
-  links = List.filled_by(peaks.size, i => Link { peak: u32(i), slot: 0 })
-  last = each(0, 31, 32, 199, peaks.size - 1)
-  for size in [distance, distance % 100] {
-    expect first_within(peaks, links[..=last], size, reach % 4)
-      == peaks.find_where(peak => i128(peaks[last].mass - peak.mass) - size <= reach % 4)
-  }
+test "unrelated tracks teach it nothing" {
+  var companions = Companions(1)
+  var scene = scene_of(List.filled_by(4, i => (Whole(10 * i), flickering(i))))
+  scene.review(edit companions)
+  expect companions.distances.is_empty()
+}
+
+test "the search finds what a plain one does" (more: List<Whole>, below: u8) {
+  masses = (more + List<Whole>.filled_by(200, i => i / 2)).sorted()
+  last = each(0, 62, 63, 64, 199, masses.size - 1)
+  lightest = masses[last] - below % 50
+  expect first_from(masses[..=last], lightest) == masses.find_where(mass => mass >= lightest)
 }
 
 test "a common distance outlasts chance ones, and gives way to a later one" {

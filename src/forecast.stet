@@ -7,41 +7,45 @@
 // Both ends have to guess alike, to the last bit. So floats are only put through operations whose
 // results IEEE 754 fixes, and never through a library's log or exp. A bad guess only costs bits.
 import masks { Lane16 }
-import ./odds { Context }
+import ./entropy { Token, blank, filled, max_raw_bits, raw_count, raw_in, symbol_in }
+import ./numbers { far_symbol }
 import ./scans { Whole }
-import ./tracks { Slot }
+import ./tracks { Slot, no_slot }
 
 type Lanes = [F32; 16]
 
 // The tracks of sixteen slots. A strength is held as an amount, which is 1 more so that it has a
 // logarithm.
 data Row {
-  // These are set for each scan. `now` is 0 until the track's peak has been coded, and `lead` is
-  // what its leader's `now` was then. `spread` is the expected error, as a part of `own`.
+  // These are set for each scan. `own` is the forecast from the track's own past, and `spread` is
+  // the expected error. `lead` is the leader's amount, or 0 if that's absent or is led itself.
   own: Lanes = [1.0; 16],
   spread: Lanes = [1.0; 16],
-  plan: [u32; 16] = [0; 16],
-  now: Lanes = [0.0; 16],
   lead: Lanes = [0.0; 16],
 
   // `ratio` is the track's amount over its leader's, or 0 if it has none. `trust` is how far to
   // move from its own forecast to the leader's. Each weight is the evidence for what's above it.
-  leader: [Slot; 16] = [0; 16],
+  leader: [Slot; 16] = [no_slot; 16],
   ratio: Lanes = [0.0; 16],
   ratio_weight: Lanes = [1.0; 16],
   trust: Lanes = [0.0; 16],
   trust_weight: Lanes = [1.0; 16],
 
   // The slopes are running means of the changes. `roughness` is how far off the track's guesses
-  // are, as a multiple of the usual error. `sightings` is 0 for a track that this scan starts.
+  // are, as a multiple of the usual error.
   latest: Lanes = [1.0; 16],
   change: Lanes = [0.0; 16],
   earlier_change: Lanes = [0.0; 16],
   quick_slope: Lanes = [0.0; 16],
   slow_slope: Lanes = [0.0; 16],
   roughness: Lanes = [1.0; 16],
-  sightings: [u32; 16] = [0; 16],
+  sightings: [u32; 16] = [1; 16],
 }
+
+// A track with less trust than this isn't led, and so can lead others. One with more than the
+// second figure has a companion's smaller errors.
+const least_trust: F32 = 0.25
+const firm_trust: F32 = 0.5
 
 const clue_count = 5
 
@@ -53,12 +57,23 @@ data Habits {
   paces: [Lanes; 2] = [[0.25; 16]; 2],
 }
 
-pub type Forecaster { rows: List<Row> = [], habits: Habits = Habits {} }
+// Each list but `rows` has an item for each slot, and is set for each scan. An amount is 0 if its
+// track is absent, and `leads` has only those of the tracks that aren't led.
+pub type Forecaster {
+  rows: List<Row> = [],
+  habits: Habits = Habits {},
+  pub tokens: List<Token> = [],
+  pub amounts: List<F32> = [],
+  leads: List<F32> = [],
+}
 
 pub fn Forecaster.new() -> Forecaster { Forecaster {} }
 
 pub fn Forecaster.make_room(edit self, slot_count: Size) {
   @rows.grow_to(slot_count.ceil_div(16), Row {})
+  @tokens.grow_to(16 * @rows.size, 0)
+  @amounts.grow_to(16 * @rows.size, 0.0)
+  @leads.grow_to(16 * @rows.size, 0.0)
 }
 
 pub fn Forecaster.row_count(self) -> Size { @rows.size }
@@ -66,17 +81,32 @@ pub fn Forecaster.row_count(self) -> Size { @rows.size }
 pub inline fn row_of(slot: Slot) -> u32 { slot >> 4 }
 inline fn lane_of(slot: Slot) -> Lane16 { Int(slot & 15) }
 
-// How to code a strength's error: in steps of 2^`step_bits`, in a context below `plan_contexts`.
-// `wants_leader` is whether the track should look for a leader after this scan.
-pub data Plan { context: Context, step_bits: Int where 0 <= it < 64, wants_leader: Bool }
+pub inline fn amount_of(strength: Whole) -> F32 { F32(strength) + 1.0 }
 
-pub const plan_contexts = 32
+// A float holds every whole amount up to this. Vector code deals with those, and any other is far.
+const exact_limit = 1 << 24
 
-// Makes a forecast for each track in these rows.
+// Returns the strength of an amount that isn't far.
+pub inline fn strength_of(amount: F32) -> Whole { amount.to_int_clamped(1, exact_limit) - 1 }
+
+// Sets a track up from its first peak.
+pub inline fn Forecaster.start(edit self, slot: Slot, strength: Whole) {
+  edit row = @rows[row_of(slot)]
+  k = lane_of(slot)
+  (row.ratio[k], row.trust[k], row.sightings[k]) = (0.0, 0.0, 1)
+  (row.latest[k], row.roughness[k]) = (amount_of(strength), 1.3)
+  (row.change[k], row.earlier_change[k]) = (0.0, 0.0)
+  (row.quick_slope[k], row.slow_slope[k]) = (0.0, 0.0)
+}
+
+// Makes a forecast for each track in these rows. That leaves it absent, and its token blank but for
+// a far symbol.
 pub simd fn Forecaster.forecast(edit self, rows: [u32]) {
   habits = @habits
   for index in rows {
     edit row = @rows[index]
+    edit tokens = @tokens[16 * Int(index)..16 * Int(index) + 16]
+    edit amounts = @amounts[16 * Int(index)..16 * Int(index) + 16]
     for k in 0..16 {
       (class, count) = (class_of(row.latest[k]), row.sightings[k])
       kind = kind_of(class, count)
@@ -87,82 +117,138 @@ pub simd fn Forecaster.forecast(edit self, rows: [u32]) {
       change = habits.weights[1][kind].mul_add(row.earlier_change[k], change)
       change = habits.weights[0][kind].mul_add(row.change[k], change)
       own = row.latest[k] * power_of_two(change)
-      is_led = row.trust[k] > 0.5
-      spread = row.roughness[k] * if is_led { habits.usual_errors[1][class] } else { usual }
+      usual_error = if row.trust[k] > firm_trust { habits.usual_errors[1][class] } else { usual }
       row.own[k] = own
-      row.spread[k] = spread
-      row.plan[k] = packed_plan(own * spread, count, is_led)
+      row.spread[k] = own * (row.roughness[k] * usual_error)
+      plan = row.plan(k)
+      tokens[k] = far_symbol
+        | if plan.is_wide { wide_blank } else { blank(plan.context, plan.bits) }
+      amounts[k] = 0.0
     }
   }
 }
 
+// How to code a strength's error: in steps of 2^`bits`. A wide one is always far, since it's likely
+// to be too large for a token.
+pub data Plan { context: u32, bits: u32, is_wide: Bool }
+
+pub const plan_contexts = 33
+const wide_blank = blank(plan_contexts - 1, 0)
+
 // Spreads are graded four to an octave, from 1/8 up. Above 2 the steps grow with the spread, so the
-// same contexts serve all octaves. A track looks for a leader at its second peak, and then now and
-// again until it has one that it trusts.
-inline fn packed_plan(spread: F32, sightings: u32, is_led: Bool) -> u32 {
+// same contexts serve all octaves.
+inline fn Row.plan(self, k: Lane16) -> Plan {
   lowest = F32(0.125).bits() >> 21
-  grade = min(max(spread.bits() >> 21, lowest) -% lowest, 255)
-  group = if sightings < 3 { sightings +% 1 } else { u32(is_led) }
-  steps = if grade < 16 {
-    grade
-  } else {
-    ((grade / 4 -% 3) <<% 8) | (16 + 4 * (group & 3) + grade % 4)
+  grade = min(max(@spread[k].bits() >> 21, lowest) -% lowest, 255)
+  group = if @sightings[k] < 3 { @sightings[k] +% 1 } else { u32(@trust[k] > firm_trust) }
+  bits = max(grade / 4, 3) - 3
+  Plan {
+    context: if grade < 16 { grade } else { 16 + 4 * (group & 3) + grade % 4 },
+    bits,
+    is_wide: (bits > max_raw_bits) | (@own[k] > F32(exact_limit / 2)),
+  }
+}
+
+pub inline fn Forecaster.plan(self, slot: Slot) -> Plan { @rows[row_of(slot)].plan(lane_of(slot)) }
+
+// A companion's guess is only right once `lead` has been set.
+inline fn Row.guess(self, k: Lane16) -> F32 {
+  led = @trust[k].mul_add(@ratio[k].mul_add(@lead[k], -@own[k]), @own[k])
+  if (@trust[k] >= least_trust) & (@lead[k] > 0.0) { led } else { @own[k] }
+}
+
+inline fn rounded(amount: F32) -> i32 { i32((amount + 0.5).to_int_clamped(1, exact_limit)) }
+
+// Returns the guess at a strength that's far.
+pub inline fn Forecaster.far_guess(self, slot: Slot) -> Whole {
+  (@rows[row_of(slot)].guess(lane_of(slot)) - 0.5).to_int_clamped(0, 1 << 62)
+}
+
+inline fn Row.find_leads(edit self, leads: [F32]) {
+  for k in 0..16 { @lead[k] = leads[@leader[k]] }
+}
+
+// Once the amounts have been set, this fills the tokens of those that aren't far with their errors.
+// The errors 0, -1, 1, -2, 2… have the codes 0, 1, 2, 3, 4…
+pub simd fn Forecaster.amounts_to_tokens(edit self, rows: [u32]) {
+  for index in rows {
+    (row, amounts) = (@rows[index], @amounts[16 * Int(index)..16 * Int(index) + 16])
+    edit leads = @leads[16 * Int(index)..16 * Int(index) + 16]
+    for k in 0..16 {
+      leads[k] = if row.trust[k] < least_trust { amounts[k] } else { 0.0 }
+    }
   }
 
-  wants_leader = (sightings == 1) | ((sightings % 16 == 7) & (not is_led))
-  steps | (u32(wants_leader) << 16)
+  for index in rows {
+    edit row = @rows[index]
+    row.find_leads(@leads)
+    amounts = @amounts[16 * Int(index)..16 * Int(index) + 16]
+    edit tokens = @tokens[16 * Int(index)..16 * Int(index) + 16]
+    for k in 0..16 {
+      error = i32(amounts[k].to_int_clamped(0, exact_limit)) - rounded(row.guess(k))
+      code = u32.wrap((error <<% 1) ^ (error >> 31))
+      unfilled = tokens[k] ^ far_symbol
+      symbol = code >> raw_count(unfilled)
+      is_near = (symbol < far_symbol) & (amounts[k] < F32(exact_limit)) & (unfilled != wide_blank)
+      tokens[k] = if is_near { filled(unfilled, symbol, code) } else { tokens[k] }
+    }
+  }
 }
 
-// Calls `code` with a guess at a continued track's strength, and records the strength it returns.
-// A leader only helps if it's been coded already.
-pub inline fn Forecaster.code<E>(edit self, slot: Slot, code: fn(Whole, Plan) -> Whole fails E) {
-  k = lane_of(slot)
-  leader = @rows[row_of(slot)].leader[k]
-  lead = @rows[row_of(leader)].now[lane_of(leader)]
-  edit row = @rows[row_of(slot)]
-  row.lead[k] = lead
-  plan = row.plan[k]
-  strength = code((row.guess(k) - 0.5).to_int_clamped(0, 1 << 62), Plan {
-    context: Int(plan & 63),
-    step_bits: Int((plan >> 8) & 63),
-    wants_leader: (plan >> 16) & 1 == 1,
-  })
-
-  row.now[k] = F32(strength) + 1.0
+// Undoing that takes two passes. This one is for the tracks that aren't led, and then `set_lead`
+// has to be called for the far ones.
+pub simd fn Forecaster.tokens_to_leads(edit self, rows: [u32]) {
+  for index in rows {
+    (row, tokens) = (@rows[index], @tokens[16 * Int(index)..16 * Int(index) + 16])
+    edit leads = @leads[16 * Int(index)..16 * Int(index) + 16]
+    for k in 0..16 {
+      amount = amount_in(tokens[k], row.own[k])
+      leads[k] = if row.trust[k] < least_trust { amount } else { 0.0 }
+    }
+  }
 }
 
-inline fn Row.guess(self, k: Lane16) -> F32 {
-  pull = @trust[k] * at_most(@lead[k], 1.0)
-  pull.mul_add(@ratio[k].mul_add(@lead[k], -@own[k]), @own[k])
+pub inline fn Forecaster.is_led(self, slot: Slot) -> Bool {
+  not (@rows[row_of(slot)].trust[lane_of(slot)] < least_trust)
 }
 
-// Starts a track. Call this after the continued ones have been coded, since one of them may still
-// name the slot's last track as its leader.
-pub inline fn Forecaster.start(edit self, slot: Slot, strength: Whole) {
-  edit row = @rows[row_of(slot)]
-  row.now[lane_of(slot)] = F32(strength) + 1.0
-  row.sightings[lane_of(slot)] = 0
+pub inline fn Forecaster.set_lead(edit self, slot: Slot, strength: Whole) {
+  @leads[slot] = amount_of(strength)
+}
+
+// This one sets all the amounts that aren't far.
+pub simd fn Forecaster.tokens_to_amounts(edit self, rows: [u32]) {
+  for index in rows {
+    edit row = @rows[index]
+    row.find_leads(@leads)
+    tokens = @tokens[16 * Int(index)..16 * Int(index) + 16]
+    edit amounts = @amounts[16 * Int(index)..16 * Int(index) + 16]
+    for k in 0..16 { amounts[k] = amount_in(tokens[k], row.guess(k)) }
+  }
+}
+
+// A token's code has at most 21 bits, so nothing wraps.
+inline fn amount_in(token: Token, guess: F32) -> F32 {
+  code = i32.wrap((symbol_in(token) <<% raw_count(token)) | raw_in(token))
+  amount = F32(rounded(guess) +% ((code >> 1) ^ (0 -% (code & 1))))
+  if symbol_in(token) == far_symbol { 0.0 } else { amount }
 }
 
 // Keeps running means above the subnormal floats, which are very slow.
 const tiny: F32 = 1e-9
 
-// Returns how much more than expected a guess was off. A wild one counts as six spreads.
-inline fn Row.surprise(self, k: Lane16) -> F32 {
-  at_most((@now[k] - @guess(k)).abs() / (@own[k] * @spread[k]), 6.0) - 1.0
-}
-
 // Learns the habits of all tracks from one that's just been coded, by normalized least mean
 // squares.
 pub inline fn Forecaster.study(edit self, slot: Slot, pace: F32) {
   (row, k) = (@rows[row_of(slot)], lane_of(slot))
-  (class, led) = (class_of(row.latest[k]), Int(row.trust[k] > 0.5))
+  now = @amounts[slot]
+  (class, led) = (class_of(row.latest[k]), Int(row.trust[k] > firm_trust))
   usual = @habits.usual_errors[0][class]
   clues = [row.change[k], row.earlier_change[k], row.quick_slope[k], row.slow_slope[k], usual]
   kind = kind_of(class, row.sightings[k])
 
   // The weights may have moved since the forecast, so the miss is measured with the present ones.
-  var size = usual * usual, miss = log_2(row.now[k] / row.latest[k])
+  var size = usual * usual, miss = log_2(now / row.latest[k])
   for j, clue in clues {
     size = clue.mul_add(clue, size)
     miss = clue.mul_add(-@habits.weights[j][kind], miss)
@@ -172,7 +258,7 @@ pub inline fn Forecaster.study(edit self, slot: Slot, pace: F32) {
   step = pace * limited(miss, 4.0 * usual) / size
   for j in 0..clue_count { @habits.weights[j][kind] += step * clues[j] }
 
-  error = (row.now[k] - row.guess(k)).abs() / (row.own[k] * row.roughness[k])
+  error = (now - row.guess(k)).abs() / (row.own[k] * row.roughness[k])
   edit usual_error = @habits.usual_errors[led][class]
   edit usual_pace = @habits.paces[led][class]
   usual_error += (at_most(error, 6.0 * usual_error) + tiny - usual_error) * usual_pace
@@ -180,19 +266,23 @@ pub inline fn Forecaster.study(edit self, slot: Slot, pace: F32) {
   usual_pace += (1.0 / 128.0 - usual_pace) / 16.0
 }
 
-// Brings the tracks in these rows up to date with the strengths that were recorded.
+// Brings the tracks in these rows up to date with their amounts.
 pub simd fn Forecaster.learn(edit self, rows: [u32]) {
   usual_errors = @habits.usual_errors[0]
   for index in rows {
     edit row = @rows[index]
+    amounts = @amounts[16 * Int(index)..16 * Int(index) + 16]
     for k in 0..16 {
-      (now, own, lead, ratio) = (row.now[k], row.own[k], row.lead[k], row.ratio[k])
-      event = Event { is_present: now > 0.0, is_new: row.sightings[k] == 0 }
-      roughness = row.roughness[k] * row.surprise(k).mul_add(0.06, 1.0)
-      row.roughness[k] = event.pick(row.roughness[k], 1.3, roughness.mul_add(0.94, 0.06))
+      (now, own, lead, ratio) = (amounts[k], row.own[k], row.lead[k], row.ratio[k])
+      is_present = now > 0.0
+
+      // A wild guess counts as six spreads.
+      surprise = at_most((now - row.guess(k)).abs() / row.spread[k], 6.0)
+      roughness = row.roughness[k].mul_add(surprise.mul_add(0.0564, 0.8836), 0.06)
+      update(edit row.roughness[k], is_present, roughness)
 
       // Trust is a regression of the track's own error on the one that its leader foretold, in
-      // which no peak counts for too much. A track whose leader was absent lets go of it.
+      // which no peak counts for too much. A track whose leader gave no lead lets go of it.
       (foretold, error) = (ratio.mul_add(lead, -own), now - own)
       noise = own * usual_errors[class_of(row.latest[k])]
       weighted = foretold / (0.1 * foretold).mul_add(foretold, noise * noise)
@@ -200,37 +290,41 @@ pub simd fn Forecaster.learn(edit self, rows: [u32]) {
       trust = row.trust[k] + weighted * row.trust[k].mul_add(-foretold, error) / trust_weight
       ratio_weight = row.ratio_weight[k].mul_add(0.9, lead + tiny)
       new_ratio = ratio + ratio.mul_add(-lead, now) / ratio_weight
-      is_led = (ratio > 0.0) & (lead > 0.0)
-      row.trust[k] = event.pick(
-        row.trust[k],
-        0.0,
-        if is_led { at_most(at_least(trust, tiny), 1.0) } else { 0.0 },
-      )
-      row.ratio[k] = event.pick(ratio, 0.0, if is_led { new_ratio } else { 0.0 })
-      row.trust_weight[k] = if event.is_present { trust_weight } else { row.trust_weight[k] }
-      row.ratio_weight[k] = if event.is_present { ratio_weight } else { row.ratio_weight[k] }
+      has_lead = (ratio > 0.0) & (lead > 0.0)
+      new_trust = if has_lead { at_most(at_least(trust, tiny), 1.0) } else { 0.0 }
+      update(edit row.trust[k], is_present, new_trust)
+      update(edit row.trust_weight[k], is_present, trust_weight)
+      update(edit row.ratio[k], is_present, if has_lead { new_ratio } else { 0.0 })
+      update(edit row.ratio_weight[k], is_present, ratio_weight)
 
       change = log_2(now / row.latest[k]) + tiny * tiny
       (quick, slow) = (row.quick_slope[k], row.slow_slope[k])
-      row.quick_slope[k] = event.pick(quick, 0.0, (change - quick).mul_add(0.3, quick))
-      row.slow_slope[k] = event.pick(slow, 0.0, (change - slow).mul_add(0.12, slow))
-      row.earlier_change[k] = event.pick(row.earlier_change[k], 0.0, row.change[k])
-      row.change[k] = event.pick(row.change[k], 0.0, change)
-      row.latest[k] = if event.is_present { now } else { row.latest[k] }
-
-      // An old track's count goes round a loop, since only its last four bits matter.
-      count = row.sightings[k] +% u32(event.is_present)
-      row.sightings[k] = if count == 32 { 16 } else { count }
-      row.now[k] = 0.0
+      update(edit row.quick_slope[k], is_present, (change - quick).mul_add(0.3, quick))
+      update(edit row.slow_slope[k], is_present, (change - slow).mul_add(0.12, slow))
+      update(edit row.earlier_change[k], is_present, row.change[k])
+      update(edit row.change[k], is_present, change)
+      update(edit row.latest[k], is_present, now)
+      row.sightings[k] = min(row.sightings[k] +% u32(is_present), 16)
     }
   }
 }
 
-data Event { is_present: Bool, is_new: Bool }
+inline fn update(edit value: F32, is_present: Bool, new_value: F32) {
+  value = if is_present { new_value } else { value }
+}
 
-inline fn Event.pick(self, if_absent: F32, if_new: F32, if_continued: F32) -> F32 {
-  if_present = if @is_new { if_new } else { if_continued }
-  if @is_present { if_present } else { if_absent }
+pub inline fn Forecaster.latest(self, slot: Slot) -> F32 {
+  @rows[row_of(slot)].latest[lane_of(slot)]
+}
+
+pub inline fn Forecaster.has_firm_leader(self, slot: Slot) -> Bool {
+  @rows[row_of(slot)].trust[lane_of(slot)] > firm_trust
+}
+
+// Returns a track's leader, or the track itself if it isn't led.
+pub inline fn Forecaster.head_of(self, slot: Slot) -> Slot {
+  leader = @rows[row_of(slot)].leader[lane_of(slot)]
+  if @is_led(slot) { leader } else { slot }
 }
 
 pub inline fn Forecaster.sightings(self, slot: Slot) -> u32 {

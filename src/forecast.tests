@@ -1,15 +1,25 @@
-// Feeds the first slots a strength each, and returns the guesses at them.
+// Feeds the slots from 1 up a strength each, and returns the guesses at them. Each strength that
+// isn't far has to come back from its token.
 fn Forecaster.see(edit self, strengths: [Whole]) -> ignorable List<Whole> {
-  var guesses = List<Whole>()
   @forecast([0])
-  for slot, strength in strengths {
-    @code(u32(slot), (guess, plan) => {
-      expect plan.context < plan_contexts
-      guesses.push(guess)
-      strength
-    })
+  var reading = copy self
+  for i, strength in strengths { @amounts[i + 1] = amount_of(strength) }
+  @amounts_to_tokens([0])
+  reading.tokens = copy @tokens
+  reading.tokens_to_leads([0])
+  for i, strength in strengths {
+    is_far = symbol_in(@tokens[i + 1]) == far_symbol
+    if is_far and not reading.is_led(u32(i + 1)) { reading.set_lead(u32(i + 1), strength) }
+  }
 
-    @study(u32(slot), 0.03)
+  reading.tokens_to_amounts([0])
+  var guesses = List<Whole>()
+  for i, strength in strengths {
+    slot = u32(i + 1)
+    expect symbol_in(@tokens[slot]) == far_symbol or strength_of(reading.amounts[slot]) == strength
+    expect reading.far_guess(slot) == @far_guess(slot) and @plan(slot).context < plan_contexts
+    guesses.push(@far_guess(slot))
+    @study(slot, 0.03)
   }
 
   @learn([0])
@@ -17,9 +27,8 @@ fn Forecaster.see(edit self, strengths: [Whole]) -> ignorable List<Whole> {
 }
 
 fn Forecaster.start_with(edit self, strengths: [Whole]) {
-  @make_room(strengths.size)
-  for slot, strength in strengths { @start(u32(slot), strength) }
-  @learn([0])
+  @make_room(16)
+  for i, strength in strengths { @start(u32(i + 1), strength) }
 }
 
 // Feeds one track these strengths, and returns the guess for each after the first.
@@ -62,15 +71,15 @@ test "a companion is forecast from a true leader, and stops trusting a false one
   var forecaster = Forecaster()
   forecaster.start_with([30_000, 10_000, 5000])
   forecaster.see([60_000, 20_000, 5000])
-  forecaster.follow(1, 0)
-  forecaster.follow(2, 0)
+  forecaster.follow(2, 1)
+  forecaster.follow(3, 1)
   for scan in 0..20 {
     strength = 10_000 + 7919 * scan * scan % 10_000
     expect (forecaster.see([3 * strength, strength, 5000])[1] - strength).abs() <= 2
   }
 
-  expect forecaster.rows[0].trust[2] < 0.1
-  expect forecaster.wobble(1, 0) < 0.01 and forecaster.wobble(2, 0) > 1.0
+  expect forecaster.rows[0].trust[3] < 0.1
+  expect forecaster.wobble(2, 1) < 0.01 and forecaster.wobble(3, 1) > 1.0
 }
 
 test "no strengths leave it unable to learn" (strengths: List<(Whole, Whole)>) {
@@ -78,10 +87,16 @@ test "no strengths leave it unable to learn" (strengths: List<(Whole, Whole)>) {
   forecaster.start_with([0, 0])
   for (leader, companion) in strengths {
     forecaster.see([leader, companion])
-    forecaster.follow(1, 0)
+    forecaster.follow(2, 1)
   }
 
   habits = forecaster.habits
   expect habits.weights.all(lanes => lanes.all(weight => weight.is_finite()))
   expect habits.usual_errors.all(lanes => lanes.all(error => 0.0 < error <= 1e3))
+}
+
+test "strengths come back on either side of where floats stop being exact" {
+  var forecaster = Forecaster()
+  middle = each(exact_limit / 2, exact_limit)
+  _ = forecaster.guesses(List<Whole>.filled_by(60, i => middle + i * i % 7 - 3))
 }

@@ -1,6 +1,7 @@
 // Codes whole numbers with the entropy coder, either by their size or in steps of a known width.
 import hint
-import ./entropy { Decoder, Garbled, Reader, Token, max_raw_bits, token }
+import ./columns
+import ./entropy { Decoder, Garbled, Reader, Token, max_raw_bits, symbol_in, token }
 import ./odds { Context, context_count }
 
 // A kind of number that's coded by its size takes this many contexts, from its first on.
@@ -39,11 +40,16 @@ pub data Steps { context: Context, bits: Width, far: SizeKind }
 
 pub type Width = Int where 0 <= it < 64
 
-const far = 15
+pub const far_symbol = 15
+
+// Returns the index of each token whose symbol is far.
+pub inline fn far_among(tokens: [Token]) -> List<u32> {
+  columns.mark(tokens.size, i => symbol_in(tokens[i]) == far_symbol).indexes()
+}
 
 pub inline fn write_steps(edit tokens: List<Token>, steps: Steps, number: u64) {
   count = number >> steps.bits
-  if count < far and steps.bits <= max_raw_bits {
+  if count < far_symbol and steps.bits <= max_raw_bits {
     tokens.push(token(steps.context, Int(count), steps.bits, number))
   } else {
     write_unusual_steps(edit tokens, steps, number)
@@ -53,18 +59,18 @@ pub inline fn write_steps(edit tokens: List<Token>, steps: Steps, number: u64) {
 fn write_unusual_steps(edit tokens: List<Token>, steps: Steps, number: u64) {
   hint.no_inline()
   count = number >> steps.bits
-  write_with_bits(edit tokens, steps.context, Int(min(count, far)), steps.bits, number)
-  if count >= far { write_size(edit tokens, steps.far, count - far) }
+  write_with_bits(edit tokens, steps.context, Int(min(count, far_symbol)), steps.bits, number)
+  if count >= far_symbol { write_size(edit tokens, steps.far, count - far_symbol) }
 }
 
 pub inline fn read_steps(edit reader: Reader, edit decoder: Decoder, steps: Steps) -> u64
     fails Garbled {
   var count = u64(reader.symbol(edit decoder, steps.context))
   raw = read_bits(edit reader, edit decoder, steps.bits)
-  if count == far {
+  if count == far_symbol {
     hint.cold_path()
     more = read_size(edit reader, edit decoder, steps.far)
-    if i128(more) + far > u64.max_value() >> steps.bits { fail Garbled {} }
+    if i128(more) + far_symbol > u64.max_value() >> steps.bits { fail Garbled {} }
     count += more
   }
 

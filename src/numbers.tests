@@ -35,7 +35,7 @@ test "numbers of every width come back, in steps of any width" {
 
 test "more steps than a number can hold are refused" {
   var tokens = List<Token>()
-  write_with_bits(edit tokens, 9, far, 60, 0)
+  write_with_bits(edit tokens, 9, far_symbol, 60, 0)
   write_size(edit tokens, 0, each(u64(1), u64.max_value()))
   message = message_of(tokens)
   var decoder = Decoder(), reader = Reader(message)

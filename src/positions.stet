@@ -6,9 +6,12 @@
 //   2. the shift of each track that's far
 //   3. the number of strays, the mass of the first, and the gaps between the rest
 import leb128
+import ./columns { each_index, gather }
 import ./entropy { Decoder, Garbled, Message, Reader, Token, blank, symbol_in }
 import ./matching { Matches, Shift, absent }
-import ./numbers { SizeKind, Steps, read_size, read_steps, write_size, write_steps }
+import ./numbers {
+  SizeKind, Steps, far_among, far_symbol, read_size, read_steps, write_size, write_steps,
+}
 import ./scans { Whole }
 
 // The contexts below these are for tracks.
@@ -19,7 +22,6 @@ const first_masses: SizeKind = 42
 const far_gaps: SizeKind = 49
 
 const absent_symbol = 0
-const far_symbol = 15
 
 // `wanders` has an item for each track.
 pub type Positions { wanders: List<Wander> = [], usual_gap: Whole = 0 }
@@ -30,21 +32,16 @@ pub fn Positions.new() -> Positions { Positions {} }
 pub simd fn Positions.write(edit self, matches: Matches) -> List<Token> {
   require matches.shifts.size == @wanders.size
 
-  var tokens = List<Token>(), far_count = 0
-  tokens.reserve(matches.shifts.size + matches.strays.size + 64)
-  tokens.grow_to(matches.shifts.size, 0)
-  for i, shift in matches.shifts {
-    symbol = symbol_for(@wanders[i], shift)
-    tokens[i] = blank(context_of(@wanders[i]), 0) | symbol
-    far_count += Int(symbol == far_symbol)
-  }
+  (shifts, wanders) = (matches.shifts[..], @wanders[..])
+  var tokens = List<Token>()
+  tokens.reserve(shifts.size + matches.strays.size + 64)
+  tokens.grow_to(shifts.size, 0)
+  each_index(shifts.size, i => {
+    tokens[i] = blank(context_of(wanders[i]), 0) | symbol_for(wanders[i], shifts[i])
+  })
 
-  if far_count > 0 {
-    for i, shift in matches.shifts {
-      if symbol_in(tokens[i]) == far_symbol {
-        write_size(edit tokens, far_shifts, leb128.zigzag(shift))
-      }
-    }
+  for i in far_among(tokens) {
+    write_size(edit tokens, far_shifts, leb128.zigzag(shifts[i]))
   }
 
   @write_strays(matches.strays, edit tokens)
@@ -57,22 +54,19 @@ pub simd fn Positions.read(
   edit decoder: Decoder,
   message: Message,
 ) -> (Matches, Message) {
-  var reader = Reader(message), symbols = List.filled(@wanders.size, u32(0))
-  for i, wander in @wanders { symbols[i] = blank(context_of(wander), 0) }
-  reader.fill(edit decoder, edit symbols, has_raw_bits: false)
-  for edit each in symbols { each = symbol_in(each) }
+  wanders = @wanders[..]
+  var reader = Reader(message), tokens = List<Token>.filled(wanders.size, 0)
+  each_index(wanders.size, i => { tokens[i] = blank(context_of(wanders[i]), 0) })
+  reader.fill(edit decoder, edit tokens, has_raw_bits: false)
 
-  var shifts = List.filled(symbols.size, absent), far_count = 0
-  for i, symbol in symbols {
-    shifts[i] = if symbol == absent_symbol { absent } else { Int(shift_for(@wanders[i], symbol)) }
-    far_count += Int(symbol == far_symbol)
-  }
+  var shifts = List.filled(wanders.size, 0)
+  each_index(wanders.size, i => {
+    symbol = symbol_in(tokens[i])
+    shifts[i] = if symbol == absent_symbol { absent } else { Int(shift_for(wanders[i], symbol)) }
+  })
 
-  if far_count > 0 {
-    for i, symbol in symbols {
-      if symbol != far_symbol { continue }
-      shifts[i] = leb128.from_zigzag(read_size(edit reader, edit decoder, far_shifts))
-    }
+  for i in far_among(tokens) {
+    shifts[i] = leb128.from_zigzag(read_size(edit reader, edit decoder, far_shifts))
   }
 
   strays = @read_strays(edit reader, edit decoder)
@@ -83,9 +77,11 @@ pub simd fn Positions.read(
 pub simd fn Positions.follow(edit self, matches: Matches, sources: [u32]) {
   require matches.shifts.size == @wanders.size
 
-  for i, shift in matches.shifts { @wanders[i] = learned(@wanders[i], shift) }
+  shifts = matches.shifts[..]
+  edit wanders = @wanders[..]
+  each_index(shifts.size, i => { wanders[i] = learned(wanders[i], shifts[i]) })
   @wanders.grow_by(matches.strays.size, newborn)
-  @wanders = sources.map(source => @wanders[source])
+  @wanders = gather(@wanders, sources, 0)
 }
 
 // Strays are denser in some parts of a scan, so a gap's steps suit the latest groups of gaps.

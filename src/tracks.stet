@@ -1,169 +1,216 @@
 // The tracks that are being followed: how they start, continue and are retired. Packing and
 // unpacking both keep their tracks here, and tell it nothing but each scan's matches.
 import hint
+import masks
+import ./columns { each_index, gather, mark }
 import ./matching { Matches, Shift, absent }
-import ./scans { Peak, Whole }
+import ./scans { Whole }
 import ./settings { Settings }
 
-// A number that a track keeps for life, so that what's learned about it needn't move as others come
-// and go. It's given out again once the track is retired.
+// A number that a track gets at its second peak and keeps for life, so that what's learned about it
+// needn't move as others come and go. It's given out again once the track is retired.
 pub type Slot = u32
+pub const no_slot: Slot = 0
 
-// A peak, by its index in the scan, and the track that it continues or starts.
-pub data Link { peak: u32, slot: Slot }
+// A track's second peak, by its index in the scan. Its first was this stray of the scan before.
+pub data Promotion { peak: u32, stray: u32 }
 
 // What a scan did to the tracks. `sources` has each track's index before the scan, counting the
-// strays as if they came after the old tracks. Every slot is below `slot_count`.
+// strays as if they came after the old tracks. `slots` has each peak's track, or `no_slot` for a
+// stray, and all are below `slot_count`.
 pub data Outcome {
   sources: List<u32>,
-  continued: List<Link>,
-  started: List<Link>,
+  slots: List<Slot>,
+  promotions: List<Promotion>,
   slot_count: Size,
 }
 
-// Each list but `free_slots` has an item for each track, in order of mass. `patience` is how many
-// more scans in a row the track may miss.
+// A track's slot, or for a track of one peak, `young` and its number among that scan's strays. It
+// also has `unmatched` if no peak of the latest scan continued it.
+type Tag = u32
+const young: Tag = 1 << 31
+const unmatched: Tag = 1 << 30
+
+// A track has missed `count` scans in a row, up to and including `last_scan`.
+data Absence { count: Int = 0, last_scan: Int = -1 }
+
+// `masses` and `tags` have an item for each track, in order of mass, and `absences` for each slot.
 pub type Tracks {
   pub readonly settings: Settings,
   pub readonly masses: List<Whole> = [],
-  patience: List<Int> = [],
-  slots: List<Slot> = [],
+  tags: List<Tag> = [],
+  absences: List<Absence> = [Absence {}],
   free_slots: List<Slot> = [],
+  scan: Int = 0,
 }
 
 pub fn Tracks.new(settings: Settings) -> Tracks { Tracks { settings } }
 
-pub fn Tracks.find(self, peaks: [Peak]) -> Matches {
-  matching.find(peaks.map(peak => peak.mass), @masses, @settings.tolerance)
+pub fn Tracks.find(self, masses: [Whole]) -> Matches {
+  matching.find(masses, @masses, @settings.tolerance)
 }
 
-// Returns how many tracks are present, or none if a shift would take one out of range.
-pub simd fn Tracks.count_present(self, shifts: [Shift]) -> Size? {
+// Whether the shifts leave every track's mass in range, as those from `find` do.
+pub simd fn Tracks.can_shift(self, shifts: [Shift]) -> Bool {
   require shifts.size == @masses.size
 
-  var count = 0, signs = 0
-  for i, shift in shifts {
-    count += Int(shift != absent)
-    signs |= if shift == absent { 0 } else { @masses[i] +% shift }  // An overflow is negative too.
-  }
-
-  if signs < 0 { none } else { count }
+  // A sum that overflows is negative too.
+  mark(shifts.size, i => (shifts[i] != absent) & (@masses[i] +% shifts[i] < 0)).count == 0
 }
 
 // Continues the tracks that are present, starts one for each stray, and retires those that have
-// been absent too long. It calls `place` with each peak's index and mass, and may call it first
-// with a wrong mass, or with the index after the last.
-pub inline fn Tracks.advance(edit self, matches: Matches, place: fn(Int, Whole)) -> Outcome {
-  require matches.shifts.size == @masses.size
-
-  old_count = @masses.size
-  @move_masses(matches.shifts)
+// been absent too long. `can_shift` has to hold.
+pub simd fn Tracks.advance(edit self, matches: Matches) -> Outcome {
+  shift_all(matches.shifts, edit @masses, edit @tags)
+  @count_absences()
 
   // A track of one peak is most likely noise, so it's given no time to come back.
-  @masses.extend(matches.strays)
-  @patience.grow_by(matches.strays.size, 0)
-  sources = @survivors(matches.shifts)
-  @give_slots(matches.strays.size, sources.size)
+  old_tags = @tags[..]
+  var kept = mark(old_tags.size, i => old_tags[i] < (young | unmatched)).indexes()
+  kept_masses = put_in_order(edit kept, @masses, matches.shifts)
+  (sources, masses) = merge(kept, kept_masses, matches.strays, old_tags.size)
 
-  count = sources.size
-  var masses = List<Whole>.filled(count, 0), patience = List.filled(count, 0)
-  var slots = List<Slot>.filled(count, 0)
-  var continued = List.filled(count + 1, Link { peak: 0, slot: 0 })
-  var started = List.filled(matches.strays.size + 1, Link { peak: 0, slot: 0 })
-  var continued_count = 0, started_count = 0
-  max_absence = @settings.max_absence
-  for i, source in sources {
-    (mass, left, slot) = (@masses[source], @patience[source], @slots[source])
-    (masses[i], patience[i], slots[i]) = (mass, left, slot)
-    peak = continued_count + started_count
-    place(peak, mass)
-    continued[continued_count] = Link { peak: u32(peak), slot }
-    started[started_count] = Link { peak: u32(peak), slot }
-    continued_count += Int((source < old_count) & (left == max_absence))
-    started_count += Int(source >= old_count)
+  first_stray = @tags.size
+  @tags.grow_by(matches.strays.size, young | unmatched)
+  for number, edit tag in @tags[first_stray..] { tag |= u32.wrap(number) }
+  @tags = gather(@tags, sources, 0)
+  @masses = masses
+  @scan += 1
+
+  var slots = present(@tags).pick(@tags)
+  promotions = @promote(edit slots)
+  for edit slot in slots {
+    slot = if slot >= young { no_slot } else { slot }
   }
 
-  (@masses, @patience, @slots) = (masses, patience, slots)
-  continued.truncate(continued_count)
-  started.truncate(started_count)
-  Outcome { sources, continued, started, slot_count: count + @free_slots.size }
+  Outcome { sources, slots, promotions, slot_count: @absences.size }
 }
 
-// This leaves a track that has to be retired with a patience of -1.
-simd fn Tracks.move_masses(edit self, shifts: [Shift]) {
-  require shifts.size == @masses.size, shifts.size == @patience.size
+// Returns the masses of the latest scan's peaks.
+pub simd fn Tracks.peak_masses(self) -> List<Whole> { gather(@masses, present(@tags).indexes(), 0) }
 
-  max_absence = @settings.max_absence
-  for i, shift in shifts {
-    @masses[i] += if shift == absent { 0 } else { shift }
-    @patience[i] = if shift == absent { @patience[i] - 1 } else { max_absence }
+inline fn present(tags: [Tag]) -> columns.Marks { mark(tags.size, i => not is_waiting(tags[i])) }
+
+inline fn is_waiting(tag: Tag) -> Bool { (tag & (young | unmatched)) == unmatched }
+
+inline fn is_promoted(tag: Tag) -> Bool { (tag & (young | unmatched)) == young }
+
+inline fn shift_all(shifts: [Shift], edit masses: [Whole], edit tags: [Tag]) {
+  require masses.size == shifts.size, tags.size == shifts.size
+
+  // `absent` is only the sign bit, so the mask drops it and the mass stays as it was.
+  each_index(shifts.size, i => {
+    masses[i] = (masses[i] +% shifts[i]) & Int.max_value()
+    tags[i] = (tags[i] & ~unmatched) | if shifts[i] == absent { unmatched } else { 0 }
+  })
+}
+
+// A track that has to be retired is tagged as a young one that's unmatched.
+inline fn Tracks.count_absences(edit self) {
+  for index in mark(@tags.size, i => is_waiting(@tags[i])).indexes() {
+    slot = @tags[index] ^ unmatched
+    edit absence = @absences[slot]
+    earlier = if absence.last_scan == @scan - 1 { absence.count } else { 0 }
+    if earlier < @settings.max_absence {
+      absence = Absence { count: earlier + 1, last_scan: @scan }
+    } else {
+      absence = Absence {}
+      @free_slots.push(slot)
+      @tags[index] = young | unmatched
+    }
   }
 }
 
-// Merges the old tracks that stay with the new ones, and frees the slots of the rest.
-simd fn Tracks.survivors(edit self, shifts: [Shift]) -> List<u32> {
-  old_count = shifts.size
-  (masses, patience, slots) = (@masses[..], @patience[..old_count], @slots[..old_count])
-  var order = List.filled(masses.size, u32(0)), count = 0, next = 0
-  var freed = List<Slot>.filled(old_count, 0), freed_count = 0
+// Gives a slot to each track that has just had its second peak. `peak_tags` has each peak's tag.
+inline fn Tracks.promote(edit self, edit peak_tags: [Tag]) -> List<Promotion> {
+  peaks = mark(peak_tags.size, i => is_promoted(peak_tags[i])).indexes()
+  var promotions = List<Promotion>()
+  promotions.reserve(peaks.size)
+  for k, track in mark(@tags.size, i => is_promoted(@tags[i])).indexes() {
+    promotions.push(Promotion { peak: peaks[k], stray: @tags[track] ^ young })
+    slot = @free_slots.pop() else @new_slot()
+    (@tags[track], peak_tags[peaks[k]]) = (slot, slot)
+  }
 
-  // Now and then two tracks cross or meet, which a few swaps mend. If it takes many, it sorts.
-  var heaviest = -1, swaps_left = 4 * masses.size
-  for stray in old_count..=masses.size {
-    limit = masses.get(stray) else Int.max_value()
-    while next < old_count and masses[next] <= limit {
-      is_kept = patience[next] >= 0
-      order[count] = u32(next)
-      freed[freed_count] = slots[next]
-      if is_kept & (masses[next] <= heaviest) {
-        swaps_left -= sink_last(edit order[..=count], masses, shifts, swaps_left)
+  promotions
+}
+
+fn Tracks.new_slot(edit self) -> Slot {
+  require @absences.size < unmatched
+
+  @absences.push(Absence {})
+  u32(@absences.size - 1)
+}
+
+// Puts some tracks in order by their new masses, and returns those. Now and then two tracks cross
+// or meet, which a few swaps mend. If it takes many, it sorts.
+inline fn put_in_order(edit tracks: [u32], masses: [Whole], shifts: [Shift]) -> List<Whole> {
+  var found = gather(masses, tracks, 0), swaps_left = 4 * tracks.size, mended = 0
+  for before in mark(max(found.size - 1, 0), i => found[i] >= found[i + 1]).indexes() {
+    mended = max(mended, before + 1)
+    while mended < found.size and found[mended - 1] >= found[mended] {
+      var at = mended
+      while at > 0 and rank(tracks[at], masses, shifts) < rank(tracks[at - 1], masses, shifts) {
+        if swaps_left == 0 { return sort_by_rank(edit tracks, masses, shifts) }
+        tracks.swap(at - 1, at)
+        found.swap(at - 1, at)
+        (at, swaps_left) = (at - 1, swaps_left - 1)
       }
 
-      heaviest = max(heaviest, if is_kept { masses[next] } else { -1 })
-      count += Int(is_kept)
-      freed_count += Int(not is_kept)
-      next += 1
-    }
-
-    if stray < masses.size {
-      order[count] = u32(stray)
-      heaviest = limit
-      count += 1
+      mended += 1
     }
   }
 
-  order.truncate(count)
-  if swaps_left == 0 { order.sort_by(track => rank(track, masses, shifts)) }
-  @free_slots.extend(freed[..freed_count])
-  order
+  found
 }
 
-// Moves the last track down to its place, and returns how many swaps that took.
-fn sink_last(edit order: [u32], masses: [Whole], shifts: [Shift], max_swaps: Int) -> Int {
+fn sort_by_rank(edit tracks: [u32], masses: [Whole], shifts: [Shift]) -> List<Whole> {
   hint.no_inline()
-  last = order.size - 1
-  own_rank = rank(order[last], masses, shifts)
-  var swaps = 0
-  while swaps < min(last, max_swaps) and own_rank < rank(order[last - swaps - 1], masses, shifts) {
-    order.swap(last - swaps - 1, last - swaps)
-    swaps += 1
-  }
-
-  swaps
+  tracks.sort_by(track => rank(track, masses, shifts))
+  tracks.map(track => masses[track])
 }
 
 // Among tracks of one mass, the absent ones come first. The rest are in the order in which peaks of
-// that mass chose them, which is nearest first, and the strays come last.
-inline fn rank(track: Int, masses: [Whole], shifts: [Shift]) -> (Int, Int, Int, Int) {
-  shift = shifts.get(track) else return (masses[track], 2, 0, track)
-  if shift == absent { return (masses[track], 0, 0, track) }
-  (masses[track], 1, shift.abs(), if shift >= 0 { -track - 1 } else { track })
+// that mass chose them, which is nearest first.
+inline fn rank(track: Int, masses: [Whole], shifts: [Shift]) -> (Int, Int, Int) {
+  shift = shifts[track]
+  if shift == absent { return (masses[track], -1, track) }
+  (masses[track], shift.abs(), if shift >= 0 { -track - 1 } else { track })
 }
 
-// Gives a slot to each new track. There are `track_count` in all.
-fn Tracks.give_slots(edit self, new_count: Size, track_count: Size) {
-  reused = min(new_count, @free_slots.size)
-  @slots.extend(@free_slots.last_items(reused))
-  @free_slots.truncate(@free_slots.size - reused)
-  for slot in track_count - (new_count - reused)..track_count { @slots.push(u32(slot)) }
+// Returns the sources and masses of the kept tracks and the strays together. A stray goes after any
+// tracks of its own mass. The tracks before each are copied as a whole row, and the excess is
+// written over by the next.
+inline fn merge(
+  take kept: List<u32>,
+  take kept_masses: List<Whole>,
+  strays: [Whole],
+  first_stray: Size,
+) -> (List<u32>, List<Whole>) {
+  require kept.size == kept_masses.size, first_stray + strays.size <= unmatched
+
+  count = kept.size
+  var sources = List.filled(count + strays.size + 16, u32(0))
+  var masses = List<Whole>.filled(sources.size, 0)
+  kept.grow_by(16, 0)
+  kept_masses.grow_by(16, Int.max_value())
+  var at: Size = 0
+  for number, stray in strays {
+    loop {
+      row = kept_masses[at..at + 16]
+      run = min(masks.bitmask_x16(k => row[k] <= stray).count_ones(), count - at)
+      masses[at + number..at + number + 16].copy_from(row)
+      sources[at + number..at + number + 16].copy_from(kept[at..at + 16])
+      at += run
+      if run < 16 { break }
+    }
+
+    (sources[at + number], masses[at + number]) = (u32(first_stray + number), stray)
+  }
+
+  sources.truncate(count + strays.size)
+  masses.truncate(count + strays.size)
+  sources[at + strays.size..].copy_from(kept[at..count])
+  masses[at + strays.size..].copy_from(kept_masses[at..count])
+  (sources, masses)
 }

@@ -1,5 +1,6 @@
 import random
 import ./format1/tracks as plain
+import ./scans { Peak }
 
 // Follows a run beside format 1's tracks, whose rules are proved. After each scan the two must have
 // the same tracks, and each peak must have gone to the same one.
@@ -14,25 +15,31 @@ fn expect_followed_plainly(run: [List<Whole>], settings: Settings) {
     }
 
     model.end_scan(peaks, links)
-    old_slots = copy tracks.slots
-    var placed = List<Whole>.filled(masses.size + 1, 0)
-    outcome = tracks.advance(tracks.find(peaks), (peak, mass) => { placed[peak] = mass })
-    expect placed[..masses.size] == masses and tracks.masses == model.masses
-    expect tracks.patience == model.all.map(track => {
-      if track.sightings == 1 {
-        0
-      } else {
-        settings.max_absence - (model.scan - 1 - track.last_scan)
-      }
-    })
-
-    expect outcome.continued.size + outcome.started.size == peaks.size
-    expect outcome.started.all(link => links[link.peak] is none)
-    for link in outcome.continued {
-      expect links[link.peak].map(index => old_slots[index]) == link.slot
+    old_tags = copy tracks.tags
+    matches = tracks.find(masses)
+    expect tracks.can_shift(matches.shifts)
+    outcome = tracks.advance(matches)
+    expect tracks.peak_masses() == masses and tracks.masses == model.masses
+    for i, track in model.all {
+      (tag, absence) = (tracks.tags[i], model.scan - 1 - track.last_scan)
+      expect (tag >= young) == (track.sightings == 1) and is_waiting(tag) == (absence > 0)
+      expect absence == 0 or tracks.absences[tag ^ unmatched].count == absence
     }
 
-    expect (tracks.slots + tracks.free_slots).sorted()
+    var promotions = List<Promotion>()
+    for peak, link in links {
+      expect (link is none) == (outcome.slots[peak] == no_slot)
+      tag = old_tags[link else continue] & ~unmatched
+      if tag >= young {
+        promotions.push(Promotion { peak: u32(peak), stray: tag ^ young })
+      } else {
+        expect outcome.slots[peak] == tag
+      }
+    }
+
+    expect outcome.promotions == promotions
+    slots = tracks.tags.filter(tag => tag < young).map(tag => tag & ~unmatched)
+    expect (slots + tracks.free_slots + [no_slot]).sorted()
       == List.filled_by(outcome.slot_count, slot => u32(slot))
   }
 }
@@ -66,7 +73,7 @@ test "so do many tracks, whether few of them cross or all do" {
 
 test "a shift that leaves the range of masses is refused" {
   var tracks = Tracks(Settings { tolerance: 1, max_absence: 1 })
-  _ = tracks.advance(Matches { shifts: [], strays: [1, Int.max_value()] }, (_, _) => {})
-  expect tracks.count_present([-1, 0]) == 2 and tracks.count_present([absent, -1]) == 1
-  expect tracks.count_present(each([-2, 0], [0, 1])) is none
+  _ = tracks.advance(Matches { shifts: [], strays: [1, Int.max_value()] })
+  expect tracks.can_shift(each([-1, 0], [absent, -1]))
+  expect not tracks.can_shift(each([-2, 0], [0, 1]))
 }
