@@ -108,6 +108,8 @@ pub type Splitter {
   scan_count: Int = 0,
 }
 
+pub fn Splitter.new() -> Splitter { Splitter {} }
+
 pub fn Splitter.feed(edit self, piece: [u8]) {
   @pending.remove_range(0, @at)
   @at = 0
@@ -169,6 +171,15 @@ fn Splitter.next_frame(edit self) -> Frame? fails Damage {
   @at += end + check_size
   @crc = frame.crc
   frame
+}
+
+// Returns the settings, if these bytes hold the whole start of a run in the present format.
+pub fn peek_settings(bytes: [u8]) -> Settings? {
+  var splitter = Splitter {}
+  splitter.feed(bytes)
+  _ = splitter.next() catch _ { none }  // Any damage is reported when the run is read.
+  header = try splitter.header
+  if header.version == version { header.settings } else { none }
 }
 
 pub type AnyReader = first(format1.Codec) | second(ScanReader)

@@ -1,10 +1,18 @@
 // The command line, and all of the program's input and output.
+part pipeline
+
 import cli
+import cores
 import io
 import system
-import ./archive { Damage, Packer, Unpacker }
+import ./archive { Damage, Frame, Framer, Packer, Splitter, Unpacker }
+import ./codec { Columns, HalfRead, MassReader, MassWriter, ScanReader, ScanWriter, StrengthReader }
+import ./entropy { Encoder }
+import ./relay { Relay, Stopped, Worker }
 import ./scans { BadPeak, Peak, Whole }
 import ./settings { Settings }
+import ./strengths as strength_coding { Strengths }
+import ./tracks as tracking { Tracks }
 
 // Packs a run of mass spectra without loss. A run is text with a scan on each line, such as
 // "195:4200 196:410", which has two peaks as mass:strength, lightest first.
@@ -40,6 +48,10 @@ fn pack(options: Pack, out: Path?) {
   if out is none and Terminal.is_terminal(:output) { fail Refusal.to_terminal }
   settings = Settings { tolerance: options.tolerance, max_absence: options.max_absence }
   var input = open_input(options.file?.path(), out)
+  if is_worth_cores(input, text_per_batch) {
+    return pack_on_cores(input, settings, out, min(cores.count(), max_packers))
+  }
+
   io.save_or_print(out, add => {
     var output = List<u8>(), peaks = List<Peak>(), number = 0
     var packer = Packer.start(settings, edit output)
@@ -58,6 +70,13 @@ fn pack(options: Pack, out: Path?) {
 
 fn unpack(options: Unpack, out: Path?) {
   var input = open_input(options.file?.path(), out)
+  if is_worth_cores(input, packed_per_batch) {
+    _ = input.fill(1)
+    if archive.peek_settings(input.buffered()) is some(settings) {
+      return unpack_on_cores(input, settings, out, min(cores.count(), max_unpackers))
+    }
+  }
+
   io.save_or_print(out, add => {
     var unpacker = Unpacker(), line = List<u8>()
     while input.next() is some(piece) {
@@ -70,6 +89,11 @@ fn unpack(options: Unpack, out: Path?) {
 
     unpacker.finish()
   })
+}
+
+// A pipe has no size, and may bring any amount.
+fn is_worth_cores(input: io.Reader, batch_size: Size) -> Bool {
+  not (input.size() is some(size) and size <= batch_size) and cores.count() > 1
 }
 
 fn open_input(file: Path?, out: Path?) -> io.Reader {
@@ -92,6 +116,7 @@ fn main() -> u8 {
       Damage(damage) => report(1, "{damage}")
       Refusal(refusal) => report(2, "{refusal.message}")
       io.Error(error) => report(2, "{error}")
+      Stopped(_) => panic("workers are only stopped after another failure")
     }
   }
 

@@ -112,3 +112,50 @@ test "a run can be unpacked while it's being replaced" with scenarios {
     check_concurrent("pack other.txt -o run.pk", "unpack run.pk")
   })
 }
+
+// These 300 scans make several batches for each worker.
+fn long_run() -> Text {
+  List.filled_by(300, i => "100:{50 + i} {200 + i % 3}:{i * i} {1000 + 50 * i}:7\n").join("")
+}
+
+// Returns how the command ends, and what it leaves in the file "out".
+fn outcome_on(core_count: Int, command: Str, input: [u8]) -> (CommandResult, List<u8>?) {
+  var outcome: (CommandResult, List<u8>?) = (CommandResult {}, none)
+  scenarios.run(main, autostart: false, settings: ["STET_CORES={core_count}"], () => {
+    outcome = (run_command(command, input: input), read_file_bytes("out"))
+  })
+
+  outcome
+}
+
+fn long_run_packed() -> List<u8> {
+  outcome_on(1, "pack -o out", long_run()).1 else panic("the run is a good one")
+}
+
+test "several cores pack the same bytes as one, and unpack them" with scenarios {
+  core_count = each(2, 4)
+  packed = long_run_packed()
+  expect outcome_on(core_count, "pack -o out", long_run()) == (CommandResult {}, packed)
+  expect outcome_on(core_count, "unpack", packed).0 == CommandResult { stdout: long_run() }
+}
+
+test "several cores report the first bad line" with scenarios {
+  text = long_run() + "2:1 1:1\n" + long_run() + "x\n"
+  expect outcome_on(4, "pack -o out", text)
+    == (refusal(1, "line 301: peak 2 is lighter than the one before it"), none)
+}
+
+test "several cores stop at damage just where one does" with scenarios {
+  var bytes = long_run_packed()
+  at = each(20, bytes.size / 3, bytes.size / 2, bytes.size - 2)
+  match each(0..3) {
+    0 => bytes[at] ^= 4
+    1 => bytes.truncate(at)
+    else => bytes.push(0)
+  }
+
+  (result, _) = outcome_on(4, "unpack", bytes)
+  expect result.exit_code == 1 and long_run().starts_with(result.stdout)
+  expect result == outcome_on(1, "unpack", bytes).0
+  expect outcome_on(4, "unpack -o out", bytes).1 is none
+}

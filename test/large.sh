@@ -3,12 +3,15 @@
 set -eu
 here=$(dirname "$0")
 
-# Packs run.txt with the given options, checks that it comes back, and that it took at most $1 bytes.
+# Packs run.txt with the given options, checks that it comes back on all cores and on one, and that
+# it took at most $1 bytes.
 expect_round_trip() {
   max_bytes=$1
   shift
   "$PROGRAM" pack run.txt -o run.pk "$@"
   "$PROGRAM" unpack run.pk | cmp - run.txt
+  STET_CORES=1 "$PROGRAM" pack run.txt "$@" | cmp - run.pk
+  STET_CORES=1 "$PROGRAM" unpack run.pk | cmp - run.txt
   size=$(wc -c < run.pk)
   test "$size" -le "$max_bytes" || { echo "packed to $size bytes, not $max_bytes"; exit 1; }
 }

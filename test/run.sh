@@ -23,3 +23,13 @@ while read -r scan; do
 done < run.txt
 exec 3>&-
 wait $!
+
+# A bad line ends the command at once, though another core is waiting for more input.
+timeout 60 "$PROGRAM" pack -o bad.pk < sent 2> error.txt &
+exec 3> sent
+echo "2:1 1:1" >&3
+status=0
+wait $! || status=$?
+exec 3>&-
+test "$status" = 1
+test ! -e bad.pk
