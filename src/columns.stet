@@ -15,7 +15,7 @@ pub inline fn each_index(count: Size, visit: fn(Int)) {
 pub type Marks { bytes: List<u8>, pub readonly count: Size }
 
 pub inline fn mark(size: Size, test: fn(Int) -> Bool) -> Marks {
-  var bytes = List.filled(size / 16 * 2 + 2, u8(0)), count = 0, last_bits: u16 = 0
+  var bytes = List.filled(size / 64 * 8 + 8, u8(0)), count = 0, last_bits: u16 = 0
   for row in 0..size / 16 {
     bits = masks.bitmask_x16(k => test(16 * row + k))
     bytes.store_le16(2 * row, bits)
@@ -49,11 +49,33 @@ pub simd fn Marks.indexes(self) -> List<u32> {
   require @bytes.size <= 1 << 29
 
   if @count == 0 { return [] }
+  if @count < @bytes.size / 2 { return @few_indexes() }
   var found = List.filled(@count + spare, u32(0)), end: Size = 0
   for row, byte in @bytes {
     edit room = found[end..end + 8]
     for k in 0..8 { room[k] = places[byte][k] +% u32(8 * row) }
     end += byte.count_ones()
+  }
+
+  found.truncate(@count)
+  found
+}
+
+// It takes the first few of each word's ones whether they're there or not, to save on branches.
+inline fn Marks.few_indexes(self) -> List<u32> {
+  var found = List.filled(@count + spare, u32(0)), end: Size = 0
+  for row in 0..@bytes.size / 8 {
+    var word = @bytes.load_le64(8 * row)
+    count = word.count_ones()
+    for at in end..end + max(count, 1) by 4 {
+      edit room = found[at..at + 4]
+      for k in 0..4 {
+        room[k] = u32.wrap(64 * row + word.trailing_zeros())
+        word &= word -% 1
+      }
+    }
+
+    end += count
   }
 
   found.truncate(@count)

@@ -30,7 +30,7 @@ const scout_sightings = 8
 
 // A scout is sent after every scan at first, and then only after some.
 const eager_reviews = 256
-const reviews_between_scouts = 17
+const reviews_between_scouts = 31
 
 // The most that a ratio may wobble, as a part of how much the strengths themselves change.
 const scout_wobble: F32 = 0.3
@@ -39,7 +39,7 @@ const leader_wobble: F32 = 0.6
 pub fn Companions.new(tolerance: Whole) -> Companions { Companions { tolerance } }
 
 // How many scans there are between a grown track's chances to look for a leader.
-const scans_between_looks = 16
+const scans_between_looks = 32
 
 // Call this once the forecaster has learned from a scan. A track looks for a leader at its second
 // peak, and then now and again until it has a firm one.

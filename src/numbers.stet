@@ -1,8 +1,11 @@
 // Codes whole numbers with the entropy coder, either by their size or in steps of a known width.
 import hint
 import ./columns
-import ./entropy { Decoder, Garbled, Reader, Token, max_raw_bits, symbol_in, token }
+import ./entropy {
+  Decoder, Garbled, Reader, Token, blank, filled, max_raw_bits, raw_in, symbol_in, token,
+}
 import ./odds { Context, context_count }
+import ./scans { Whole }
 
 // A kind of number that's coded by its size takes this many contexts, from its first on.
 const size_contexts = 7
@@ -32,6 +35,59 @@ pub inline fn read_size(edit reader: Reader, edit decoder: Decoder, kind: SizeKi
 
 inline fn low_context(kind: SizeKind, high: odds.Symbol) -> Context {
   kind + min(1 + high, size_contexts - 1)
+}
+
+// A kind of number that's coded in bulk takes a context for the widths, one for each width that
+// isn't far, and then those of a size.
+pub type BulkKind = Int where 0 <= it < context_count - 16 - size_contexts
+
+// Codes many numbers that are mostly small: each one's width, then the bits below each one's
+// leading 1, of which the first four are a symbol, and then each that's far by its size.
+pub simd fn write_sizes(edit tokens: List<Token>, kind: BulkKind, numbers: [Whole]) {
+  start = tokens.size
+  tokens.grow_by(2 * numbers.size, 0)
+  edit room = tokens[start..]
+  for i, number in numbers {
+    small = i32(min(number, 1 << 14))
+    width = max(F32(small).bits() >> 23, 126) - 126
+    room[i] = blank(u32(kind), 0) | width
+    unfilled = bits_blank(kind, width)
+    below = u32(small) & (((u32(1) << Int(width & 15)) - 1) >> 1)
+    room[numbers.size + i] = filled(unfilled, (below >> entropy.raw_count(unfilled)) & 15, below)
+  }
+
+  for i in far_among(tokens[start..start + numbers.size]) {
+    write_size(edit tokens, kind + 16, u64(numbers[i]))
+  }
+}
+
+pub simd fn read_sizes(
+  edit reader: Reader,
+  edit decoder: Decoder,
+  kind: BulkKind,
+  count: Size,
+) -> List<Whole> fails Garbled {
+  var widths = List.filled(count, blank(u32(kind), 0)), rest = List<Token>.filled(count, 0)
+  reader.fill(edit decoder, edit widths, has_raw_bits: false)
+  for i in 0..count { rest[i] = bits_blank(kind, symbol_in(widths[i])) }
+  reader.fill(edit decoder, edit rest, has_raw_bits: true)
+  var numbers = List<Whole>.filled(count, 0)
+  for i in 0..count {
+    below = (symbol_in(rest[i]) <<% entropy.raw_count(rest[i])) | raw_in(rest[i])
+    numbers[i] = ((u32(1) << Int(symbol_in(widths[i]))) >> 1) | below
+  }
+
+  for i in far_among(widths) {
+    numbers[i] = Whole.of(read_size(edit reader, edit decoder, kind + 16)) else fail Garbled {}
+  }
+
+  numbers
+}
+
+// A number that's far has no bits here, as 0 has none.
+inline fn bits_blank(kind: BulkKind, width: u32) -> Token {
+  near_width = if width < far_symbol { width } else { 0 }
+  blank(u32(kind) + 1 + near_width, max(near_width, 5) - 5)
 }
 
 // How to code a number that's expected to be a few steps of 2^`bits`. The count of steps is one

@@ -56,3 +56,12 @@ test "no bytes make a reader panic" (bytes: List<u8>, steps: Steps) {
     )
   } catch _ {}
 }
+
+test "numbers come back in bulk" (some_numbers: List<Whole>) {
+  numbers = some_numbers + List<Whole>.filled_by(400, i => (1 << (i / 20)) + i % 20 - 1)
+  var tokens = List<Token>()
+  write_sizes(edit tokens, 5, numbers)
+  message = message_of(tokens)
+  var decoder = Decoder(), reader = Reader(message)
+  expect read_sizes(edit reader, edit decoder, 5, numbers.size) == numbers
+}

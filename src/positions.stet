@@ -79,7 +79,17 @@ pub simd fn Positions.follow(edit self, matches: Matches, sources: [u32]) {
 
   shifts = matches.shifts[..]
   edit wanders = @wanders[..]
-  each_index(shifts.size, i => { wanders[i] = learned(wanders[i], shifts[i]) })
+  for row in 0..shifts.size / 16 {
+    var updated = [u32(0); 16]
+    for k in 0..16 {
+      updated[k] = learned(wanders[16 * row + k], shifts[16 * row + k])
+    }
+
+    for k in 0..16 { wanders[16 * row + k] = updated[k] }
+  }
+
+  for i in shifts.size / 16 * 16..shifts.size { wanders[i] = learned(wanders[i], shifts[i]) }
+
   @wanders.grow_by(matches.strays.size, newborn)
   @wanders = gather(@wanders, sources, 0)
 }

@@ -3,21 +3,22 @@
 //
 //   1. a token for each continued track, with the error of its forecast unless that's far
 //   2. each error that's far
-//   3. the size of each stray
+//   3. the strays' sizes, as `write_sizes` says
 import leb128
 import ./columns { Marks, each_index, gather, mark, scatter }
 import ./companions { Companions }
 import ./entropy { Decoder, Garbled, Message, Reader, Token, filled }
 import ./forecast { Forecaster, Plan, amount_of, plan_contexts, row_of, strength_of }
 import ./numbers {
-  SizeKind, Steps, far_among, far_symbol, read_size, read_steps, write_size, write_steps,
+  BulkKind, SizeKind, Steps, far_among, far_symbol, read_size, read_sizes, read_steps, write_size,
+  write_sizes, write_steps,
 }
 import ./scans { Whole }
 import ./settings { Settings }
 import ./tracks { Outcome, Slot, no_slot }
 
 const far_errors: SizeKind = plan_contexts
-const stray_sizes: SizeKind = plan_contexts + 7
+const stray_sizes: BulkKind = plan_contexts + 7
 
 // `strays` has the strengths of the latest scan's, and `experience` is how many continued peaks it
 // has coded.
@@ -109,10 +110,9 @@ simd fn Strengths.write_strip(
     }
   }
 
-  for peak in strip.strays {
-    write_size(edit tokens, stray_sizes, u64(strengths[peak]))
-    @strays.push(strengths[peak])
-  }
+  sizes = gather(strengths, strip.strays, 0)
+  write_sizes(edit tokens, stray_sizes, sizes)
+  @strays.extend(sizes)
 }
 
 data FarError { peak: u32, slot: Slot, code: u64 }
@@ -156,12 +156,9 @@ simd fn Strengths.read_strip(
     @forecaster.amounts[error.slot] = amount_of(strengths[error.peak])
   }
 
-  for peak in strip.strays {
-    size = Whole.of(read_size(edit reader, edit decoder, stray_sizes)) else fail Garbled {}
-    strengths[peak] = size
-    @strays.push(size)
-  }
-
+  sizes = read_sizes(edit reader, edit decoder, stray_sizes, strip.strays.size)
+  scatter(sizes, strip.strays, edit strengths)
+  @strays.extend(sizes)
   reader
 }
 
