@@ -8,7 +8,6 @@
 //   1 bit     whether four states take turns, which is quicker but takes more room
 //   9 bits    for each state
 //   for each symbol, the bits that choose the next state, and then its raw bits
-import hint
 import ./odds { Context, Odds, Shares, Symbol, context_count, state_bits, state_count }
 
 const block_size = 4096
@@ -145,7 +144,6 @@ simd fn walk(
 ) {
   require group.size <= group_size
 
-  hint.no_inline()
   fours = if has_four_states { group.size / 4 } else { 0 }
   for i in reverse 4 * fours..group.size {
     turn = if has_four_states { i % 4 } else { 0 }
@@ -230,7 +228,6 @@ fn DecodingTables.deal(edit self, context: Context, shares: Shares) {
 }
 
 fn Decoder.review(edit self, count: Size) {
-  hint.no_inline()
   @odds.value.review(count, (context, shares) => @tables.value.deal(context, shares))
 }
 
@@ -252,10 +249,7 @@ pub type Reader {
 pub fn Reader.new(message: Message) -> Reader { Reader { bytes: message.padded } }
 
 pub inline fn Reader.symbol(edit self, edit decoder: Decoder, context: Context) -> Symbol {
-  if @left == 0 {
-    hint.cold_path()
-    self = next_block(self, edit decoder)
-  }
+  if @left == 0 { self = next_block(self, edit decoder) }
 
   @left -= 1
   @cursor.refill(@bytes)
@@ -300,13 +294,11 @@ pub inline fn Reader.fill(
 // These two are `fill_fours`, each compiled by itself so that its loop has all the registers.
 simd fn fill_with_bits(reader: Reader, tables: DecodingTables, edit tokens: [Token]) -> Reader
     fails Garbled {
-  hint.no_inline()
   fill_fours(reader, tables, edit tokens, true)
 }
 
 simd fn fill_bare(reader: Reader, tables: DecodingTables, edit tokens: [Token]) -> Reader
     fails Garbled {
-  hint.no_inline()
   fill_fours(reader, tables, edit tokens, false)
 }
 
@@ -375,7 +367,6 @@ inline fn Cursor.decode(edit self, blank: Token, edit state: u32, tables: Decodi
 }
 
 fn next_block(take reader: Reader, edit decoder: Decoder) -> Reader fails Garbled {
-  hint.no_inline()
   reader.end_block(edit decoder)
   reader.cursor.refill(reader.bytes)
   if reader.cursor.window & 0xff == 0 { fail Garbled {} }

@@ -1,5 +1,4 @@
 // Decides which track each peak continues.
-import hint
 import ./columns
 import ./scans { Whole }
 
@@ -56,7 +55,6 @@ simd fn match_lone(
 ) -> Cursor {
   require shifts.size == tracks.size, strays.size == peaks.size, from.stray <= from.peak
 
-  hint.no_inline()
   var peak = from.peak, track = from.track, stray = from.stray
   var mass = peaks.get(peak) else return from
   var track_mass = tracks[track]

@@ -1,5 +1,4 @@
 // Codes whole numbers with the entropy coder, either by their size or in steps of a known width.
-import hint
 import ./columns
 import ./entropy {
   Decoder, Garbled, Reader, Token, blank, filled, max_raw_bits, raw_in, symbol_in, token,
@@ -113,7 +112,6 @@ pub inline fn write_steps(edit tokens: List<Token>, steps: Steps, number: u64) {
 }
 
 fn write_unusual_steps(edit tokens: List<Token>, steps: Steps, number: u64) {
-  hint.no_inline()
   count = number >> steps.bits
   write_with_bits(edit tokens, steps.context, Int(min(count, far_symbol)), steps.bits, number)
   if count >= far_symbol { write_size(edit tokens, steps.far, count - far_symbol) }
@@ -124,7 +122,6 @@ pub inline fn read_steps(edit reader: Reader, edit decoder: Decoder, steps: Step
   var count = u64(reader.symbol(edit decoder, steps.context))
   raw = read_bits(edit reader, edit decoder, steps.bits)
   if count == far_symbol {
-    hint.cold_path()
     more = read_size(edit reader, edit decoder, steps.far)
     if i128(more) + far_symbol > u64.max_value() >> steps.bits { fail Garbled {} }
     count += more
@@ -149,7 +146,6 @@ inline fn write_with_bits(
 
 inline fn read_bits(edit reader: Reader, edit decoder: Decoder, count: Width) -> u64 fails Garbled {
   if count <= max_raw_bits { return reader.bits(count) }
-  hint.cold_path()
   var number = reader.bits(max_raw_bits)
   for done in max_raw_bits..count by max_raw_bits {
     if reader.symbol(edit decoder, overflow_context) != 0 { fail Garbled {} }

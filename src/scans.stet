@@ -40,7 +40,7 @@ simd fn is_ordered(peaks: [Peak]) -> Bool {
 
   var falls = 0
   for i in 1..peaks.size {
-    invariant if falls == 0 { is_in_mass_order(peaks[..i]) }
+    invariant if falls == 0 { is_in_mass_order(peaks.first_items(i)) }
 
     falls |= Int(peaks[i - 1].mass > peaks[i].mass)
   }

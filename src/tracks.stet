@@ -1,6 +1,5 @@
 // The tracks that are being followed: how they start, continue and are retired. Packing and
 // unpacking both keep their tracks here, and tell it nothing but each scan's matches.
-import hint
 import masks
 import ./columns { each_index, gather, mark }
 import ./matching { Matches, Shift, absent }
@@ -165,7 +164,6 @@ inline fn put_in_order(edit tracks: [u32], masses: [Whole], shifts: [Shift]) -> 
 }
 
 fn sort_by_rank(edit tracks: [u32], masses: [Whole], shifts: [Shift]) -> List<Whole> {
-  hint.no_inline()
   tracks.sort_by(track => rank(track, masses, shifts))
   tracks.map(track => masses[track])
 }
