@@ -52,7 +52,8 @@ pub simd fn Companions.review(
   require masses.size == outcome.slots.size
 
   slots = outcome.slots[..]
-  trusted = @distances.first_items(max_trusted).count(each => each.votes >= votes_for_trust)
+  least_votes = max(votes_for_trust, (@distances.first()?.votes else 0) / 16)
+  trusted = @distances.first_items(max_trusted).count(each => each.votes >= least_votes)
 
   // A young track has no history to compare, so it takes the strongest, which is the least noisy.
   for each in outcome.promotions {

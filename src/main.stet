@@ -5,6 +5,7 @@ import cli
 import cores
 import io
 import system
+import tasks
 import ./archive { Damage, Frame, Framer, Packer, Splitter, Unpacker }
 import ./codec { Columns, HalfRead, MassReader, MassWriter, ScanReader, ScanWriter, StrengthReader }
 import ./entropy { Encoder }

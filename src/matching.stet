@@ -36,9 +36,7 @@ pub simd fn find(peaks: [Whole], tracks: [Whole], tolerance: Whole) -> Matches {
     shifts[i] = if -tolerance <= shifts[i] <= tolerance { shifts[i] } else { absent }
   })
 
-  strays.truncate(at.stray)
-  strays.extend(peaks[at.peak..])
-  Matches { shifts, strays }
+  Matches { shifts, strays: strays[..at.stray] + peaks[at.peak..] }
 }
 
 // The next peak, track and stray. The tracks before this one are taken or out of reach.

@@ -1,6 +1,6 @@
 // Packs and unpacks on several cores, with the same bytes and failures as on one. Workers take
-// batches of scans through the codec's stages, as src/relay.stet describes, and one more thread
-// writes what they've finished.
+// batches of scans through the codec's stages, as src/relay.stet describes, and the first core
+// saves what they've finished.
 part of main
 
 // No stage can run on two cores at once, so more workers than these would only wait.
@@ -18,17 +18,27 @@ type Sequel = more | end | bad_line(BadLine) | damage(Damage) | unreadable(io.Er
 data Piece { bytes: List<u8>, sequel: Sequel }
 
 // Has each worker call `next_piece` until there are no more, and saves `start` and then the pieces.
+// The first core saves them, and it's also a worker if there are no more cores than workers.
 fn run_workers(
   count: Size,
   out: Path?,
   start: [u8],
   next_piece: concurrent fn(Worker) -> Piece? fails Stopped,
 ) {
-  cores.each(count + 1, core => {
-    if core == 0 { return save_pieces(count, out, start) }
-    worker = Worker { number: core - 1, count }
-    while next_piece(worker) is some(piece) { relay.send(worker.number, piece) }
+  spare_cores = Int(cores.count() > count)
+  cores.each(count + spare_cores, core => {
+    if core < spare_cores { return save_pieces(count, out, start) }
+    worker = Worker { number: core - spare_cores, count }
+    if core > 0 { return work(worker, next_piece) }
+    _ = tasks.all(() => save_pieces(count, out, start), () => work(worker, next_piece))
   })
+}
+
+fn work(worker: Worker, next_piece: fn(Worker) -> Piece? fails Stopped) {
+  while next_piece(worker) is some(piece) {
+    relay.send(worker.number, piece)
+    _ = tasks.yield_now()  // The pieces may be saved on this core.
+  }
 }
 
 fn save_pieces(count: Size, out: Path?, start: [u8]) {

@@ -3,7 +3,6 @@
 // The workers take batches in turn, and each takes its own through all the stages, so that it stays
 // in one core's cache. It's each stage's state that goes round, from one worker to the next.
 import queue
-import tasks
 
 // A queue for each worker, of the states of one stage or of what that worker has finished.
 pub port Relay<T: Owned> {
@@ -18,8 +17,11 @@ pub Tray<T> is Relay<T> {
   }
 }
 
+// A worker can finish one more batch while its last is still waiting to be collected.
+const tray_size = 2
+
 pub fn empty_trays<T: Owned>(workers: Size) -> List<Tray<T>> {
-  List.filled_by(workers, _ => Tray { items: queue.Queue<T>.new(1) })
+  List.filled_by(workers, _ => Tray { items: queue.Queue<T>.new(tray_size) })
 }
 
 // The first worker gets the state first.
