@@ -109,13 +109,35 @@ const spare = 16
 pub inline fn gather<T: Plain>(items: [T], indexes: [u32], filler: T) -> List<T> {
   var found = List<T>()
   found.reserve(indexes.size + spare)
-  found.grow_to(indexes.size, filler)
+  gather_into(items, indexes, filler, edit found)
+  found
+}
+
+// Keeps the items at these indexes, in that order. It swaps with `scratch` and doesn't allocate,
+// since memory that one core allocates and another frees is slow to be used again.
+pub inline fn reorder<T: Plain>(
+  edit items: List<T>,
+  indexes: [u32],
+  filler: T,
+  edit scratch: List<T>,
+) {
+  gather_into(items, indexes, filler, edit scratch)
+  swap(edit items, edit scratch)
+}
+
+pub inline fn resize<T: Plain>(edit items: List<T>, size: Size, filler: T) {
+  items.truncate(size)
+  items.grow_to(size, filler)
+}
+
+inline fn gather_into<T: Plain>(items: [T], indexes: [u32], filler: T, edit list: List<T>) {
+  resize(edit list, indexes.size, filler)
+  edit found = list[..indexes.size]
   for four in 0..indexes.size / 4 {
     for k in 0..4 { found[4 * four + k] = items[indexes[4 * four + k]] }
   }
 
   for i in indexes.size / 4 * 4..indexes.size { found[i] = items[indexes[i]] }
-  found
 }
 
 // Stores each item at its index.

@@ -291,7 +291,7 @@ pub inline fn Reader.fill(
   }
 }
 
-// These two are `fill_fours`, each compiled by itself so that its loop has all the registers.
+// These two are `fill_fours`, compiled once each and not at every call of `fill`.
 simd fn fill_with_bits(reader: Reader, tables: DecodingTables, edit tokens: [Token]) -> Reader
     fails Garbled {
   fill_fours(reader, tables, edit tokens, true)

@@ -3,6 +3,8 @@ part pipeline
 
 import cli
 import cores
+import file_changes
+import file_details
 import io
 import system
 import tasks

@@ -139,6 +139,14 @@ test "several cores pack the same bytes as one, and unpack them" with scenarios 
   expect outcome_on(core_count, "unpack", packed).0 == CommandResult { stdout: long_run() }
 }
 
+test "on several cores too, the output is the old file or the new one" with scenarios {
+  packed = long_run_packed()
+  (command, input) = each(("pack -o out", concat([run_text])), ("unpack -o out", packed))
+  scenarios.run(main, autostart: false, settings: ["STET_CORES=2"], files: [("out", "old")], () => {
+    check_all_or_nothing(command, input)
+  })
+}
+
 test "several cores report the first bad line" with scenarios {
   text = long_run() + "2:1 1:1\n" + long_run() + "x\n"
   expect outcome_on(4, "pack -o out", text)

@@ -12,10 +12,21 @@ const text_per_batch = 256 * 1024
 const packed_per_batch = 40 * 1024
 const max_scans_per_batch = 64
 
+// How many pieces each worker may have waiting, which has to last through a sync.
+const max_unsaved = 2
+const bytes_per_sync = 2 * 1024 * 1024
+
+// After a sync that's slower than this the next waits twice as long, so a slow disk gets only a
+// few.
+const slow_sync = 8ms
+
 // What comes after a batch.
 type Sequel = more | end | bad_line(BadLine) | damage(Damage) | unreadable(io.Error)
 
-data Piece { bytes: List<u8>, sequel: Sequel }
+// Once it's been saved, a piece's buffer goes back to its worker.
+type Buffer = List<u8>
+
+data Piece { bytes: Buffer, sequel: Sequel }
 
 // Has each worker call `next_piece` until there are no more, and saves `start` and then the pieces.
 // The first core saves them, and it's also a worker if there are no more cores than workers.
@@ -41,22 +52,55 @@ fn work(worker: Worker, next_piece: fn(Worker) -> Piece? fails Stopped) {
   }
 }
 
+// A plain file is synced as it grows, while the workers go on, so that little is left for the end.
 fn save_pieces(count: Size, out: Path?, start: [u8]) {
-  io.save_or_print(out, add => {
-    var worker = 0, unsaved = start
-    loop {
-      piece = relay.receive<Piece>(worker)
-      add(unsaved)
-      add(piece.bytes)
-      match piece.sequel {
-        :more => (worker, unsaved) = ((worker + 1) % count, [])
-        :end => break
-        :bad_line(line) => fail line
-        :damage(damage) => fail damage
-        :unreadable(error) => fail error
-      }
-    }
+  if out is some(path) and is_plain_file_or_missing(path) {
+    file_changes.save_by_writer(path, (edit file) => add_pieces(count, start, edit file))
+  } else {
+    io.save_or_print(out, add => each_piece(count, start, add))
+  }
+}
+
+fn add_pieces(count: Size, start: [u8], edit file: file_changes.Writer) {
+  var synced = 0, interval = bytes_per_sync
+  each_piece(count, start, bytes => {
+    file.add(bytes)
+    if file.position() - synced < interval { return }
+    began = Clock.monotonic()
+    file.sync()
+    interval = if Clock.monotonic() - began > slow_sync { 2 * interval } else { bytes_per_sync }
+    synced = file.position()
   })
+}
+
+fn is_plain_file_or_missing(path: Path) -> Bool {
+  // If it can't be looked at, the usual way of saving says why.
+  found = file_details.metadata(path, follow: false) catch _ { return false }
+  found is none or found?.kind == :file
+}
+
+fn each_piece(count: Size, start: [u8], add: fn([u8]) fails io.Error) {
+  add(start)
+  var worker = 0
+  loop {
+    Piece { bytes, sequel } = relay.receive<Piece>(worker)
+    add(bytes)
+    match sequel {
+      :more => relay.send<Buffer>(worker, bytes)
+      :end => break
+      :bad_line(line) => fail line
+      :damage(damage) => fail damage
+      :unreadable(error) => fail error
+    }
+
+    worker = (worker + 1) % count
+  }
+}
+
+fn empty_buffer(worker: Worker) -> Buffer {
+  var buffer = relay.try_receive<Buffer>(worker.number) else return []
+  buffer.clear()
+  buffer
 }
 
 type LineSource { input: io.Reader, line_count: Int = 0, has_ended: Bool = false }
@@ -94,7 +138,8 @@ fn pack_on_cores(take input: io.Reader, settings: Settings, out: Path?, workers:
   var start = List<u8>()
   Packer { scans: writer, framer } = Packer.start(settings, edit start)
   ScanWriter { tracks, masses, strengths, encoder } = take writer
-  with Relay<Piece> = relay.empty_trays<Piece>(workers),
+  with Relay<Piece> = relay.empty_trays<Piece>(workers, max_unsaved),
+      Relay<Buffer> = relay.empty_trays<Buffer>(workers, max_unsaved + 2),
       Relay<LineSource> = relay.trays(workers, LineSource { input }),
       Relay<Tracks> = relay.trays(workers, tracks),
       Relay<MassWriter> = relay.trays(workers, masses),
@@ -127,7 +172,7 @@ fn pack_batch(worker: Worker, take batch: Lines) -> Piece {
     strengths.write(parsed[i].masses, parsed[i].strengths, links[i].1)
   }))
 
-  var bytes = List<u8>()
+  var bytes = empty_buffer(worker)
   worker.take_turn((edit last: LastStage) => {
     for i, edit body in bodies {
       last.encoder.write(tokens[i], edit body)
@@ -180,7 +225,8 @@ fn FrameSource.read_into(edit self, edit frames: List<Frame>) -> Sequel {
 
 fn unpack_on_cores(take input: io.Reader, settings: Settings, out: Path?, workers: Size) {
   ScanReader { masses, strengths } = ScanReader(settings)
-  with Relay<Piece> = relay.empty_trays<Piece>(workers),
+  with Relay<Piece> = relay.empty_trays<Piece>(workers, max_unsaved),
+      Relay<Buffer> = relay.empty_trays<Buffer>(workers, max_unsaved + 2),
       Relay<FrameSource> = relay.trays(workers, FrameSource { input }),
       Relay<MassReader> = relay.trays(workers, masses),
       Relay<StrengthReader> = relay.trays(workers, strengths) {
@@ -193,7 +239,7 @@ fn unpack_on_cores(take input: io.Reader, settings: Settings, out: Path?, worker
 // Each step stops at the first scan that's damaged. The batches after that one decode to nonsense,
 // but are never written.
 fn unpack_batch(worker: Worker, batch: Frames) -> Piece {
-  var started = List<HalfRead>(), finished = List<Columns>(), bytes = List<u8>()
+  var started = List<HalfRead>(), finished = List<Columns>()
   worker.take_turn((edit masses: MassReader) => {
     for frame in batch.frames {
       started.push(masses.start(frame.body()) catch _ { break })
@@ -206,6 +252,7 @@ fn unpack_batch(worker: Worker, batch: Frames) -> Piece {
     }
   })
 
+  var bytes = empty_buffer(worker)
   bytes.reserve(finished.sum(scan => 13 * scan.masses.size + 1))
   for i, frame in batch.frames {
     peaks = finished.get(i)?.peaks() else return Piece { bytes, sequel: :damage(frame.damage()) }

@@ -6,7 +6,7 @@
 //   2. the shift of each track that's far
 //   3. the number of strays, the mass of the first, and the gaps between the rest
 import leb128
-import ./columns { each_index, gather }
+import ./columns { each_index, reorder }
 import ./entropy { Decoder, Garbled, Message, Reader, Token, blank, symbol_in }
 import ./matching { Matches, Shift, absent }
 import ./numbers {
@@ -24,7 +24,7 @@ const far_gaps: SizeKind = 49
 const absent_symbol = 0
 
 // `wanders` has an item for each track.
-pub type Positions { wanders: List<Wander> = [], usual_gap: Whole = 0 }
+pub type Positions { wanders: List<Wander> = [], scratch: List<Wander> = [], usual_gap: Whole = 0 }
 
 pub fn Positions.new() -> Positions { Positions {} }
 
@@ -91,7 +91,7 @@ pub simd fn Positions.follow(edit self, matches: Matches, sources: [u32]) {
   for i in shifts.size / 16 * 16..shifts.size { wanders[i] = learned(wanders[i], shifts[i]) }
 
   @wanders.grow_by(matches.strays.size, newborn)
-  @wanders = gather(@wanders, sources, 0)
+  reorder(edit @wanders, sources, 0, edit @scratch)
 }
 
 // Strays are denser in some parts of a scan, so a gap's steps suit the latest groups of gaps.

@@ -17,16 +17,13 @@ pub Tray<T> is Relay<T> {
   }
 }
 
-// A worker can finish one more batch while its last is still waiting to be collected.
-const tray_size = 2
-
-pub fn empty_trays<T: Owned>(workers: Size) -> List<Tray<T>> {
-  List.filled_by(workers, _ => Tray { items: queue.Queue<T>.new(tray_size) })
+pub fn empty_trays<T: Owned>(workers: Size, capacity: Size) -> List<Tray<T>> {
+  List.filled_by(workers, _ => Tray { items: queue.Queue<T>.new(capacity) })
 }
 
 // The first worker gets the state first.
 pub fn trays<T: Owned>(workers: Size, take state: T) -> List<Tray<T>> {
-  var all = empty_trays<T>(workers)
+  var all = empty_trays<T>(workers, 1)
   _ = all[0].items.handle(:put(state))
   all
 }
@@ -50,5 +47,11 @@ pub fn send<T: Owned>(worker: Int, take item: T) fails Stopped {
 
 pub fn receive<T: Owned>(worker: Int) -> T fails Stopped {
   :ok(item) = queue.pop<T>(request => Relay<T>.handle(worker, request)) else fail Stopped {}
+  item
+}
+
+// Returns none at once if there's nothing for this worker.
+pub fn try_receive<T: Owned>(worker: Int) -> T? {
+  :ok(item) = queue.try_pop<T>(request => Relay<T>.handle(worker, request)) else return none
   item
 }

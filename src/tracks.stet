@@ -1,7 +1,7 @@
 // The tracks that are being followed: how they start, continue and are retired. Packing and
 // unpacking both keep their tracks here, and tell it nothing but each scan's matches.
 import masks
-import ./columns { each_index, gather, mark }
+import ./columns { each_index, gather, mark, reorder, resize }
 import ./matching { Matches, Shift, absent }
 import ./scans { Whole }
 import ./settings { Settings }
@@ -38,6 +38,7 @@ pub type Tracks {
   pub readonly settings: Settings,
   pub readonly masses: List<Whole> = [],
   tags: List<Tag> = [],
+  scratch: List<Tag> = [],
   absences: List<Absence> = [Absence {}],
   free_slots: List<Slot> = [],
   scan: Int = 0,
@@ -67,13 +68,12 @@ pub simd fn Tracks.advance(edit self, matches: Matches) -> Outcome {
   old_tags = @tags[..]
   var kept = mark(old_tags.size, i => old_tags[i] < (young | unmatched)).indexes()
   kept_masses = put_in_order(edit kept, @masses, matches.shifts)
-  (sources, masses) = merge(kept, kept_masses, matches.strays, old_tags.size)
+  sources = merge(kept, kept_masses, matches.strays, old_tags.size, edit @masses)
 
   first_stray = @tags.size
   @tags.grow_by(matches.strays.size, young | unmatched)
   for number, edit tag in @tags[first_stray..] { tag |= u32.wrap(number) }
-  @tags = gather(@tags, sources, 0)
-  @masses = masses
+  reorder(edit @tags, sources, 0, edit @scratch)
   @scan += 1
 
   var slots = present(@tags).pick(@tags)
@@ -176,20 +176,21 @@ inline fn rank(track: Int, masses: [Whole], shifts: [Shift]) -> (Int, Int, Int) 
   (masses[track], shift.abs(), if shift >= 0 { -track - 1 } else { track })
 }
 
-// Returns the sources and masses of the kept tracks and the strays together. A stray goes after any
-// tracks of its own mass. The tracks before each are copied as a whole row, and the excess is
-// written over by the next.
+// Returns the sources of the kept tracks and the strays together, and sets their masses. A stray
+// goes after any tracks of its own mass. The tracks before each are copied as a whole row, and the
+// excess is written over by the next.
 inline fn merge(
   take kept: List<u32>,
   take kept_masses: List<Whole>,
   strays: [Whole],
   first_stray: Size,
-) -> (List<u32>, List<Whole>) {
+  edit masses: List<Whole>,
+) -> List<u32> {
   require kept.size == kept_masses.size, first_stray + strays.size <= unmatched
 
   count = kept.size
   var sources = List.filled(count + strays.size + 16, u32(0))
-  var masses = List<Whole>.filled(sources.size, 0)
+  resize(edit masses, sources.size, 0)
   kept.grow_by(16, 0)
   kept_masses.grow_by(16, Int.max_value())
   var at: Size = 0
@@ -210,5 +211,5 @@ inline fn merge(
   masses.truncate(count + strays.size)
   sources[at + strays.size..].copy_from(kept[at..count])
   masses[at + strays.size..].copy_from(kept_masses[at..count])
-  (sources, masses)
+  sources
 }

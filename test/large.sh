@@ -29,3 +29,15 @@ awk 'BEGIN {
 }' > run.txt
 expect_round_trip 4000000
 expect_round_trip 4000000 --tolerance 9223372036854775807 --max-absence 9223372036854775807
+
+# A large run that fails late, after some of it has been synced, leaves the old file and no other.
+mkdir kept
+echo old > kept/out
+head -c "$(($(wc -c < run.pk) - 9))" run.pk > cut.pk
+echo x >> run.txt
+for command in "unpack cut.pk" "pack run.txt"; do
+  status=0
+  "$PROGRAM" $command -o kept/out 2> error.txt || status=$?
+  test "$status" = 1
+  test "$(cat kept/out) $(ls -A kept)" = "old out"
+done
