@@ -99,8 +99,13 @@ inline fn convert(words: [u64; words_at_once + block_size], count: Size, edit pe
   start = peaks.size
   peaks.grow_by(count.round_up(8), Peak { mass: 0, strength: 0 })
   for at in 0..count by 8 {
-    var numbers = [u64(0); 16]
-    for k in 0..16 { numbers[k] = number_in(words[2 * at + k]) }
+    var digits = [u64(0); 16], numbers = [u32(0); 16]
+    for k in 0..16 { digits[k] = last_digits(words[2 * at + k]) }
+    for k in 0..16 {
+      (high, low) = (u32(digits[k] >> 32), u32.wrap(digits[k]))
+      numbers[k] = value_of(high) *% 10_000 +% value_of(low)
+    }
+
     edit row = peaks[start + at..start + at + 8]
     for k in 0..8 {
       row[k] = Peak { mass: Int(numbers[2 * k]), strength: Int(numbers[2 * k + 1]) }
@@ -110,19 +115,18 @@ inline fn convert(words: [u64; words_at_once + block_size], count: Size, edit pe
   peaks.truncate(start + count)
 }
 
-// Returns the number that a word ends with. Each byte has to be a digit, a space or a colon. The
-// wrapping operators work on several digits at once, and none of those overflows.
-inline fn number_in(word: u64) -> u32 {
-  values = word ^ zeros
-  separators = (values +% 0x7676_7676_7676_7676) & 0x8080_8080_8080_8080
-  var before = (separators <<% 1) -% (separators >> 7)
-  before |= before >> 8
-  before |= before >> 16
-  before |= before >> 32
-  ones = values & ~before
-  twos = ((ones <<% 3) +% (ones <<% 1) +% (ones >> 8)) & 0x00ff_00ff_00ff_00ff
-  high = ((twos & 0xff) * 100 + ((twos >> 16) & 0xff)) & 0xffff
-  u32(high * 10_000 + ((twos >> 32) & 0xff) * 100 + (twos >> 48))
+// Returns the digits that a word ends with, as bytes from 0 to 9 with the last one lowest. Each
+// byte has to be a digit, a space or a colon.
+inline fn last_digits(word: u64) -> u64 {
+  values = word.swap_bytes() ^ zeros
+  separators = ((values +% 0x7676_7676_7676_7676) >> 7) & 0x0101_0101_0101_0101
+  values & (separators -% 1) & ~separators
+}
+
+// Joins four digits into two pairs, and those into a number below 10,000. Nothing here wraps.
+inline fn value_of(digits: u32) -> u32 {
+  pairs = digits -% ((digits >> 8) & 0x00ff_00ff) *% (0x100 - 10)
+  pairs -% (pairs >> 16) *% (0x1_0000 - 100)
 }
 
 pub const group_size = 128
