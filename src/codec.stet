@@ -104,9 +104,20 @@ pub fn MassReader.start(edit self, body: [u8]) -> HalfRead fails Garbled {
   HalfRead { masses: @tracks.peak_masses(), outcome, strengths }
 }
 
-pub type StrengthReader { strengths: Strengths, decoder: Decoder }
+pub type StrengthReader { strengths: Strengths, decoder: Decoder, is_lost: Bool = false }
 
+// After one scan has failed, so does every later one, since it may continue that scan's strays.
 pub fn StrengthReader.finish(edit self, take scan: HalfRead) -> Columns fails Garbled {
-  strengths = @strengths.read(edit @decoder, scan.strengths, scan.masses, scan.outcome)
+  if @is_lost { fail Garbled {} }
+  strengths = @strengths.read(
+    edit @decoder,
+    scan.strengths,
+    scan.masses,
+    scan.outcome,
+  ) catch error {
+    @is_lost = true
+    fail error
+  }
+
   Columns { masses: take scan.masses, strengths }
 }

@@ -111,3 +111,14 @@ test "small scans come back after a large one, which is coded in strips" {
     Peak { mass: 30_000 * i / sizes[scan], strength: 1000 + i + scan }
   })))
 }
+
+// On several cores, the masses of later scans are read before an earlier one's damage is reported.
+test "once a scan's strengths are garbled, so are those of every later scan" {
+  var packing = ScanWriter(usual), unpacking = ScanReader(usual)
+  scan = List.filled_by(50, i => Peak { mass: 100 * i, strength: 1000 + i })
+  (first, second) = (packing.encode(scan), packing.encode(scan))
+  cut = unpacking.masses.start(first[..first.size - 30])
+  next = unpacking.masses.start(second)
+  expect unpacking.strengths.finish(cut) fails Garbled {}
+  expect unpacking.strengths.finish(next) fails Garbled {}
+}

@@ -236,8 +236,8 @@ fn unpack_on_cores(take input: io.Reader, settings: Settings, out: Path?, worker
   }
 }
 
-// Each step stops at the first scan that's damaged. The batches after that one decode to nonsense,
-// but are never written.
+// Each step stops at the first scan that's damaged. The batches after that one fail too or decode
+// to nonsense, and are never written.
 fn unpack_batch(worker: Worker, batch: Frames) -> Piece {
   var started = List<HalfRead>(), finished = List<Columns>()
   worker.take_turn((edit masses: MassReader) => {
