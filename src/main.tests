@@ -153,6 +153,11 @@ test "several cores report the first bad line" with scenarios {
     == (refusal(1, "line 301: peak 2 is lighter than the one before it"), none)
 }
 
+test "a bad first line gives no output" with scenarios {
+  expect outcome_on(each(1, 4), "pack", "2:1 1:1\n").0
+    == refusal(1, "line 1: peak 2 is lighter than the one before it")
+}
+
 test "several cores stop at damage just where one does" with scenarios {
   var bytes = long_run_packed()
   at = each(20, bytes.size / 3, bytes.size / 2, bytes.size - 2)

@@ -80,10 +80,13 @@ fn is_plain_file_or_missing(path: Path) -> Bool {
 }
 
 fn each_piece(count: Size, start: [u8], add: fn([u8]) fails io.Error) {
-  add(start)
-  var worker = 0
+  var worker = 0, has_started = false
   loop {
     Piece { bytes, sequel } = relay.receive<Piece>(worker)
+
+    // A run whose first line is bad gives no output at all.
+    if not has_started and not bytes.is_empty() { add(start) }
+    has_started = true
     add(bytes)
     match sequel {
       :more => relay.send<Buffer>(worker, bytes)
