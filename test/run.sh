@@ -11,18 +11,23 @@ examples=$(dirname "$0")/../examples
 "$PROGRAM" unpack "$examples/run.pk" | cmp - "$examples/run.txt"
 "$PROGRAM" unpack "$examples/format1.pk" | cmp - "$examples/run.txt"
 
-# Each scan has to come out of the far end before the next is sent. If one doesn't, the timeout ends
-# the wait.
+# Each scan has to come out of the far end before the next is sent, whichever core has it. If one
+# doesn't, the timeout ends the wait.
 mkfifo sent received
-timeout 60 "$PROGRAM" pack < sent | timeout 60 "$PROGRAM" unpack > received &
-exec 3> sent 4< received
-while read -r scan; do
-  echo "$scan" >&3
-  read -r answer <&4
-  test "$answer" = "$scan"
-done < run.txt
-exec 3>&-
-wait $!
+cat run.txt run.txt run.txt run.txt > longer.txt
+for cores in 1 2 4; do
+  STET_CORES=$cores timeout 60 "$PROGRAM" pack < sent |
+    STET_CORES=$cores timeout 60 "$PROGRAM" unpack > received &
+  exec 3> sent 4< received
+  while read -r scan; do
+    echo "$scan" >&3
+    read -r answer <&4
+    test "$answer" = "$scan"
+  done < longer.txt
+  exec 3>&-
+  wait $!
+  exec 4<&-
+done
 
 # A bad line ends the command at once, though another core is waiting for more input.
 timeout 60 "$PROGRAM" pack -o bad.pk < sent 2> error.txt &
