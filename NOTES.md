@@ -9,6 +9,10 @@
   dalton. With whole daltons nothing is lost, but a run packs about a third larger than it does at 0.
 - **Who gets a track that two peaks want?** Peaks choose in the order of the scan, so the lighter one
   gets it, even if the heavier one is nearer. A peak halfway between two tracks takes the lighter.
+- **May the packed bytes change?** The ticket for speed keeps every answer, and asks that old data
+  still opens. That's taken to allow a new format, so `pack` writes format 2, which programs from
+  before it refuse. Long runs like the ticket's pack to within about 1% of their old size. Each scan takes about 3
+  bytes more, which shows in runs that are short or have very small scans.
 
 ## Rules that must always hold
 1. Every peak comes back with its own mass and strength, in its own place in its own scan, however
@@ -19,6 +23,8 @@
 5. A scan is matched in one merging pass, and can be unpacked before any later scan has arrived.
 6. A packed run that's damaged or cut short is refused, and never gives a wrong scan.
 7. A command that fails never spoils a file that was already there.
+8. A run that was packed in an earlier format still unpacks.
+9. The output, and any report of bad input, are the same on any number of cores.
 
 ## Other rules
 - Peaks are kept exactly, but their spelling isn't. Tabs, extra spaces, leading zeros, CR LF and a
@@ -28,10 +34,12 @@
 - A track's mass is that of its latest peak.
 - Every stray starts a track, which is retired at once unless the very next scan continues it.
   `--max-absence` applies from a track's second peak on.
-- Of two peaks at a fixed distance, the heavier is the companion, and is forecast from the lighter.
+- Of two peaks at a fixed distance, the heavier is the companion, and is forecast from the lighter,
+  or from the lighter's own leader if it has one.
 - When a run is damaged, the scans before the damage still go to standard output, but a file named
   with `-o` is left as it was. Nothing after the damage can be recovered. Damage to a frame's size
   may be reported as a run that's cut short.
 - Nothing may follow the end of a packed run, so two can't be joined with `cat`.
 - A command won't write over the file that it was told to read, and `pack` won't write to a terminal.
-- There's no limit on a scan's size, so a small packed run can unpack to a very large one.
+- A small packed run can unpack to a very large one. The only limit on a scan's size is that tracks
+  are numbered in 30 bits, so the program stops at about a billion at once, if memory lasts that long.

@@ -2,7 +2,8 @@
 
 Packs a run of mass spectra without loss. It links peaks across scans into tracks, forecasts each
 track's next strength, and learns companion peaks, such as isotopes, that sit a fixed distance away
-at a steady ratio. Stray peaks are coded as gaps and sizes. Both directions work a scan at a time.
+at a steady ratio. Stray peaks are coded as gaps and sizes. Both directions work a scan at a time,
+with each stage of the work on a different few scans, on up to four cores.
 
 ## Running it
 
@@ -32,19 +33,37 @@ These are for a made-up sample of 5,000 scans and 5.8 million peaks, which
 |-|-|-|-|-|
 | 68.3 MB | 28.4 MB | 19.5 MB | 18.2 MB | 9.4 MB, or 13 bits a peak |
 
-Each direction takes about a second on one core, in 2 MB of memory. Memory grows with the number of
-live tracks, by about 300 bytes for each, and not with the number of scans.
+These are for a run of 30,000 similar scans, with 37 million peaks in 441 MB of text, from file to file
+on a machine with AVX-512. They include syncing the output.
+
+| | `pack` | `unpack` |
+|-|-|-|
+| Four cores | 0.6 s, in 15 MB | 0.8 s, in 12 MB |
+| One core, as with `STET_CORES=1` | 1.8 s, in 4 MB | 1.8 s, in 4 MB |
+
+The packed bytes are the same on any number of cores. Memory grows with the size of the largest
+scans, by about 250 bytes for each peak or track. Each scan also costs about a microsecond and at
+least 7 bytes, however few peaks it has.
+
+`pack` writes format 2. Runs in format 1, which earlier versions wrote, still unpack, on one core
+and at their old speed of about 8 s for that run. Earlier versions can't read format 2.
 
 ## What's proved
 
-- The matcher gives each peak at most one track, and no track to two peaks.
+- Only scans that are in order of mass get past the parser to the packer.
+- A strength that's far from its guess can be recovered from the guess and the guess's error,
+  however bad the guess.
+
+The rest is proved of the plain code that unpacks format 1. The fast code of format 2 is only tested
+to make the same choices, on crowded, extreme and generated scans.
+
+- The plain matcher gives each peak at most one track, and no track to two peaks.
 - Given peaks and tracks in order of mass, each peak takes the nearest free track within tolerance,
   and is a stray only if there's none. That the tracks stay in order is only tested.
-- Only scans that are in order of mass get past the parser to the packer.
 - At the end of a scan, no track is kept that has been absent too long, provided that the tracks
   which its peaks took were marked as seen. That marking is only tested. An absent track that has
   had two peaks is never retired early.
-- A mass or a strength can be recovered from its guess and the guess's error, however bad the guess.
+- Any mass or strength can be recovered from its guess and the guess's error.
 
 ## What's only tested or checked
 
@@ -52,7 +71,10 @@ live tracks, by about 300 bytes for each, and not with the number of scans.
   checked on every unpack: a scan is written only if it matches a CRC-32 of the peaks that were
   packed.
 - That both ends have the same tracks after every scan, and so retire the same ones, is tested.
-- So are the one pass, unpacking scan by scan, the learning of companions, refusing damaged runs
-  without a crash, and leaving an old output file whole when a command fails or is killed.
+- The vector code that reads and writes lines is tested against plain code, and several cores
+  against one.
+- The one pass, unpacking scan by scan, the learning of companions, refusing damaged runs without a
+  crash, and leaving an old output file whole when a command fails or is killed are all tested.
 
 The layout of a packed run is at the top of src/archive.stet, and that of a scan in src/codec.stet.
+src/pipeline.stet spreads the work over the cores, and src/format1 has the old codec.
