@@ -57,7 +57,7 @@ simd fn match_lone(
   var mass = peaks.get(peak) else return from
   var track_mass = tracks[track]
   while peak < peaks.size - 1 and track < tracks.size - 1 {
-    invariant 0 <= stray <= peak
+    invariant 0 <= stray <= peak  // So the store to `strays` needs no guard.
 
     // Both are loaded before it's known which is needed, so that no step waits for a load.
     (next_mass, next_track_mass) = (peaks[peak + 1], tracks[track + 1])

@@ -39,11 +39,7 @@ simd fn is_ordered(peaks: [Peak]) -> Bool {
   claim if result { is_in_mass_order(peaks) }
 
   var falls = 0
-  for i in 1..peaks.size {
-    invariant if falls == 0 { is_in_mass_order(peaks.first_items(i)) }
-
-    falls |= Int(peaks[i - 1].mass > peaks[i].mass)
-  }
+  for i in 1..peaks.size { falls |= Int(peaks[i - 1].mass > peaks[i].mass) }
 
   falls == 0
 }
