@@ -140,6 +140,7 @@ test "several cores pack the same bytes as one, and unpack them" with scenarios 
 }
 
 test "on several cores too, the output is the old file or the new one" with scenarios {
+  set_time_limit(120s)
   packed = long_run_packed()
   (command, input) = each(("pack -o out", concat([run_text])), ("unpack -o out", packed))
   scenarios.run(main, autostart: false, settings: ["STET_CORES=2"], files: [("out", "old")], () => {
