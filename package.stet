@@ -5,3 +5,9 @@ limits src/main.stet
   may read args
   may edit $--out
   only src/main may use files
+
+// This test runs the built program, on files in the empty folder that it starts in.
+limits test/pinned.stet
+  may edit .
+  may run $PROGRAM *
+  only test/pinned may use files
