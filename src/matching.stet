@@ -1,4 +1,6 @@
 // Decides which track each peak continues.
+part proofs/matching
+
 import ./columns
 import ./scans { Whole }
 
@@ -12,52 +14,113 @@ pub data Matches { shifts: List<Shift>, strays: List<Whole> }
 // Makes the same choices as `link`, in one merging pass. Nearly every peak has at most one track in
 // reach, and is settled with no branch that's hard to predict.
 pub simd fn find(peaks: [Whole], tracks: [Whole], tolerance: Whole) -> Matches {
-  tested claim if is_ascending(peaks) and is_ascending(tracks) {
-    result == find_plainly(peaks, tracks, tolerance)
+  // Every peak either shifts the track that `link` gives it or is a stray, and no other track
+  // moves.
+  claim if is_ascending(peaks) and is_ascending(tracks) {
+    result.describes(peaks, tracks, link(peaks, tracks, tolerance))
   }
+
+  spec links = link(peaks, tracks, tolerance)
+  spec task = Task { peaks, tracks, tolerance, links }
 
   // These are the tracks that one peak could reach along with the next.
   reach = 2 * u64(tolerance)
   close = columns.mark(max(tracks.size - 1, 0), i => u64.wrap(tracks[i + 1] - tracks[i]) <= reach)
   var shifts = List.filled(tracks.size, absent), strays = List<Whole>.filled(peaks.size, 0)
   var at = Cursor {}, behind = List<Size>()
-  for end in close.indexes().map(i => Int(i)) + [tracks.size - 1] {
+  crowded = close.indexes()
+  proof columns.lists_all_in_order(close, crowded)
+  ends = crowded.map(i => Int(i)) + [tracks.size - 1]
+  prove every k in 0..ends.size {
+    if task.is_solved() {
+      task.are_apart(if k == 0 { 0 } else { ends[k - 1] + 1 }, ends[k])
+    }
+  }
+
+  for k, end in ends {
+    invariant shifts.size == tracks.size and strays.size == peaks.size
+    invariant if task.is_solved() { task.is_settled(at, shifts, strays) }
+    invariant k == 0 or at.track > ends[k - 1] or at.peak >= peaks.size
+
     if at.track < end {
-      at = match_lone(peaks, tracks[..=end], tolerance, at, edit shifts[..=end], edit strays)
+      at = match_lone(
+        peaks,
+        tracks,
+        end,
+        tolerance,
+        at,
+        edit shifts,
+        edit strays,
+        proof_only(links),
+      )
     }
 
     while at.track <= end and at.peak < peaks.size {
-      at = match_crowd(peaks, tracks, tolerance, at, edit shifts, edit strays, edit behind)
+      invariant shifts.size == tracks.size and strays.size == peaks.size
+      invariant if task.is_solved() { task.is_settled(at, shifts, strays) }
+
+      at = match_crowd(
+        peaks,
+        tracks,
+        tolerance,
+        at,
+        edit shifts,
+        edit strays,
+        edit behind,
+        proof_only(links),
+      )
     }
   }
 
   // Some of the tracks that `match_lone` passed or stopped at were left with a shift out of reach.
+  proof the_rest_are_strays(task, at, shifts, strays)
+  drop_far(edit shifts, tolerance)
+  Matches { shifts, strays: strays[..at.stray] + peaks[at.peak..] }
+}
+
+inline fn drop_far(edit shifts: [Shift], tolerance: Whole) {
+  claim every i, shift in old shifts {
+    shifts[i] == if -tolerance <= shift <= tolerance { shift } else { absent }
+  }
+
   columns.each_index(shifts.size, i => {
     shifts[i] = if -tolerance <= shifts[i] <= tolerance { shifts[i] } else { absent }
   })
-
-  Matches { shifts, strays: strays[..at.stray] + peaks[at.peak..] }
 }
 
 // The next peak, track and stray. The tracks before this one are taken or out of reach.
 data Cursor { peak: Size = 0, track: Size = 0, stray: Size = 0 }
 
-// Goes up to the last peak or the last track. No peak can reach two of the tracks.
+// Goes up to the last peak or the track at `end`. No peak can reach two of those tracks.
 simd fn match_lone(
   peaks: [Whole],
   tracks: [Whole],
+  end: Size,
   tolerance: Whole,
   from: Cursor,
   edit shifts: [Shift],
   edit strays: [Whole],
+  links: ProofOnly<List<Size?>>,
 ) -> Cursor {
-  require shifts.size == tracks.size, strays.size == peaks.size, from.stray <= from.peak
+  require from.track <= end < tracks.size, shifts.size == tracks.size, strays.size == peaks.size
+  require from.stray <= from.peak
+  spec task = Task { peaks, tracks, tolerance, links }
+  spec is_on_course = task.is_solved()
+    and task.is_settled(from, old shifts, old strays)
+    and (from.peak >= peaks.size or task.are_apart(from.track, end))
+  claim if is_on_course { task.is_settled(result, shifts, strays) }
 
   var peak = from.peak, track = from.track, stray = from.stray
   var mass = peaks.get(peak) else return from
   var track_mass = tracks[track]
-  while peak < peaks.size - 1 and track < tracks.size - 1 {
+  while peak < peaks.size - 1 and track < end {
     invariant 0 <= stray <= peak  // So the store to `strays` needs no guard.
+    invariant from.track <= track <= end and mass == peaks[peak] and track_mass == tracks[track]
+    invariant if is_on_course {
+      task.is_settled(Cursor { peak, track, stray }, shifts, strays)
+    }
+
+    proof lone_step(task, Cursor { peak, track, stray }, shifts, strays)
 
     // Both are loaded before it's known which is needed, so that no step waits for a load.
     (next_mass, next_track_mass) = (peaks[peak + 1], tracks[track + 1])
@@ -84,20 +147,35 @@ inline fn match_crowd(
   edit shifts: [Shift],
   edit strays: [Whole],
   edit behind: List<Size>,
+  links: ProofOnly<List<Size?>>,
 ) -> Cursor {
+  spec task = Task { peaks, tracks, tolerance, links }
+  spec is_on_course = task.is_solved() and task.is_settled(from, old shifts, old strays)
+  claim if is_on_course { task.is_settled(result, shifts, strays) }
+
   var at = from
   behind.clear()
   while at.peak < peaks.size {
+    invariant if is_on_course {
+      task.is_recorded(at, shifts, strays) and task.is_stacked(at.peak, at.track, behind)
+    }
+
     mass = peaks[at.peak]
     if at.peak > from.peak and behind.last().map(top => mass - tracks[top] <= tolerance) != true {
       break
     }
 
     while at.track < tracks.size and tracks[at.track] <= mass {
+      invariant at.peak < peaks.size and mass == peaks[at.peak]
+      invariant if is_on_course {
+        task.is_recorded(at, shifts, strays) and task.is_stacked(at.peak, at.track, behind)
+      }
+
       behind.push(at.track)
       at.track += 1
     }
 
+    proof crowd_step(task, at, behind, shifts, strays)
     is_ahead = at.track < tracks.size and tracks[at.track] - mass <= tolerance
     reach = if is_ahead { tracks[at.track] - mass } else { tolerance }
     if behind.last() is some(top) and mass - tracks[top] <= reach {
@@ -115,16 +193,6 @@ inline fn match_crowd(
   }
 
   at
-}
-
-fn find_plainly(peaks: [Whole], tracks: [Whole], tolerance: Whole) -> Matches {
-  var shifts = List.filled(tracks.size, absent), strays = List<Whole>()
-  for i, choice in link(peaks, tracks, tolerance) {
-    mass = peaks[i]
-    if choice is some(track) { shifts[track] = mass - tracks[track] } else { strays.push(mass) }
-  }
-
-  Matches { shifts, strays }
 }
 
 // Returns, for each peak, the index of the track that it takes, or none for a stray. Both lists are
@@ -180,7 +248,7 @@ pub fn link(peaks: [Whole], tracks: [Whole], tolerance: Whole) -> List<Size?> {
   links
 }
 
-spec fn is_ascending(masses: [Whole]) -> Bool {
+pub spec fn is_ascending(masses: [Whole]) -> Bool {
   every j in 0..masses.size {
     every i in 0..j { masses[i] <= masses[j] }
   }
@@ -205,8 +273,48 @@ spec fn chose_well(peak: Int, tracks: [Whole], tolerance: Int, links: [Size?], i
     and every other in 0..tracks.size {
       if is_free(links, i, other) {
         distance(peak, tracks[chosen]) <= distance(peak, tracks[other])
+          and (distance(peak, tracks[chosen]) < distance(peak, tracks[other])
+            or wins_tie(peak, tracks, chosen, other))
       }
     }
+}
+
+// The lighter of two tracks wins. Of two with one mass, it's the one nearer the peak's place in the
+// list.
+spec fn wins_tie(peak: Int, tracks: [Whole], track: Int, other: Int) -> Bool {
+  require 0 <= track < tracks.size, 0 <= other < tracks.size
+
+  if tracks[track] != tracks[other] {
+    tracks[track] < tracks[other]
+  } else if tracks[track] <= peak {
+    track >= other
+  } else {
+    track <= other
+  }
+}
+
+// The masses of those among the first `count` peaks that took no track.
+spec fn strays_among(peaks: [Whole], links: [Size?], count: Int) -> [Whole] {
+  claim result.size <= max(count, 0)
+
+  if count <= 0 or count > peaks.size or count > links.size { return [] }
+  before = strays_among(peaks, links, count - 1)
+  if links[count - 1] is none { before + [peaks[count - 1]] } else { before }
+}
+
+// Whether these matches say just what the links do.
+pub spec fn Matches.describes(self, peaks: [Whole], tracks: [Whole], links: [Size?]) -> Bool {
+  @shifts.size == tracks.size
+    and links.size == peaks.size
+    and (every i in 0..links.size {
+      if links[i] is some(track) {
+        track < tracks.size and @shifts[track] == peaks[i] - tracks[track]
+      }
+    })
+    and (every track in 0..tracks.size {
+      if is_free(links, links.size, track) { @shifts[track] == absent }
+    })
+    and @strays == strays_among(peaks, links, peaks.size)
 }
 
 // Whether the free tracks are just those on the stack, which is in order, and those from `ahead`

@@ -1,5 +1,15 @@
 import random
 
+fn find_plainly(peaks: [Whole], tracks: [Whole], tolerance: Whole) -> Matches {
+  var shifts = List.filled(tracks.size, absent), strays = List<Whole>()
+  for i, choice in link(peaks, tracks, tolerance) {
+    mass = peaks[i]
+    if choice is some(track) { shifts[track] = mass - tracks[track] } else { strays.push(mass) }
+  }
+
+  Matches { shifts, strays }
+}
+
 // Returns the mass of the track that each peak takes.
 fn taken(peaks: [Whole], tracks: [Whole], tolerance: Whole) -> List<Whole?> {
   links = link(peaks, tracks, tolerance)
