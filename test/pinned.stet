@@ -79,6 +79,17 @@ const recipes: List<Recipe> = [
     max_height: 58,
     digests: ["5e6621d983bb24bebe39e6c7", "3870008922a7f2c5944db79a"],
   },
+  Recipe {
+    name: "any peak takes any track",
+    settings: Settings { tolerance: Int.max_value(), max_absence: 2 },
+    scans: 6000,
+    substances: 40,
+    strays: 100,
+    dalton: 1 << 50,
+    jitter: 1 << 40,
+    max_height: 58,
+    digests: ["21948dba9d5beac981376fc8", "56492cd20ebedc4de4829e3e"],
+  },
 ]
 
 // `ions` has each peak's mass, and its share of the height in 256ths.
