@@ -10,7 +10,7 @@
 // that they can work on different scans at once.
 import ./columns { each_index }
 import ./entropy { Decoder, Encoder, Garbled, Message, Token }
-import ./matching { Matches }
+import ./matching { Matches, is_ascending }
 import ./positions { Positions }
 import ./scans { Peak, Whole, is_in_mass_order }
 import ./settings { Settings }
@@ -41,9 +41,16 @@ pub fn ScanWriter.encode(edit self, peaks: [Peak]) -> List<u8> {
 // A scan's peaks, in the form that vector code wants.
 pub type Columns { pub readonly masses: List<Whole>, pub readonly strengths: List<Whole> }
   where masses.size == strengths.size
+  claim is_ascending(@masses)
+
+pub spec fn Columns.holds(self, peaks: [Peak]) -> Bool {
+  @masses.size == peaks.size
+    and every i, peak in peaks { @masses[i] == peak.mass and @strengths[i] == peak.strength }
+}
 
 pub simd fn Columns.of(peaks: [Peak]) -> Columns {
   proved require is_in_mass_order(peaks)
+  claim result.holds(peaks)
 
   var masses = List<Whole>.filled(peaks.size, 0), strengths = List<Whole>.filled(peaks.size, 0)
   each_index(peaks.size, i => {
@@ -54,6 +61,8 @@ pub simd fn Columns.of(peaks: [Peak]) -> Columns {
 }
 
 pub simd fn Columns.peaks(self) -> List<Peak> {
+  claim @holds(result)
+
   var peaks = List.filled(@masses.size, Peak { mass: 0, strength: 0 })
   each_index(peaks.size, i => {
     peaks[i] = Peak { mass: @masses[i], strength: @strengths[i] }
@@ -93,6 +102,7 @@ pub fn ScanReader.decode(edit self, body: [u8]) -> List<Peak> fails Garbled {
 
 // A scan whose peaks have their masses, and the message that has their strengths.
 pub type HalfRead { masses: List<Whole>, outcome: Outcome, strengths: Message }
+  claim is_ascending(@masses)
 
 pub type MassReader { tracks: Tracks, positions: Positions, decoder: Decoder }
 

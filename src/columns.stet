@@ -201,6 +201,9 @@ pub inline fn resize<T: Plain>(edit items: List<T>, size: Size, filler: T) {
 }
 
 inline fn gather_into<T: Plain>(items: [T], indexes: [u32], filler: T, edit list: List<T>) {
+  claim list.size == indexes.size
+  claim every i, index in indexes { index < items.size and identical(list[i], items[index]) }
+
   resize(edit list, indexes.size, filler)
   edit found = list[..indexes.size]
   for four in 0..indexes.size / 4 {

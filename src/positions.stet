@@ -8,7 +8,7 @@
 import leb128
 import ./columns { each_index, reorder }
 import ./entropy { Decoder, Garbled, Message, Reader, Token, blank, symbol_in }
-import ./matching { Matches, Shift, absent }
+import ./matching { Matches, Shift, absent, is_ascending }
 import ./numbers {
   SizeKind, Steps, far_among, far_symbol, read_size, read_steps, write_size, write_steps,
 }
@@ -54,6 +54,8 @@ pub simd fn Positions.read(
   edit decoder: Decoder,
   message: Message,
 ) -> (Matches, Message) {
+  claim if succeeds { is_ascending(result.0.strays) }
+
   wanders = @wanders[..]
   var reader = Reader(message), tokens = List<Token>.filled(wanders.size, 0)
   each_index(wanders.size, i => { tokens[i] = blank(context_of(wanders[i]), 0) })
@@ -117,15 +119,23 @@ inline fn Positions.read_strays(
   edit reader: Reader,
   edit decoder: Decoder,
 ) -> List<Whole> fails Garbled {
+  claim if succeeds { is_ascending(result) }
+
   count = read_size(edit reader, edit decoder, stray_counts)
   if count == 0 { return [] }
   var previous = above(0, read_size(edit reader, edit decoder, first_masses))
   var masses: List<Whole> = [previous]
   while masses.size < count {
+    invariant is_ascending(masses) and every mass in masses { mass <= previous }
+
     (steps, start) = (gap_steps(@usual_gap), previous)
     group_size = Int(min(count - u64(masses.size), gap_group))
     masses.grow_by(group_size, 0)
-    for edit mass in masses[masses.size - group_size..] {
+    first = masses.size - group_size
+    for k, edit mass in masses[first..] {
+      invariant is_ascending(masses[..first + k])
+        and every i in 0..first + k { masses[i] <= previous }
+
       previous = above(previous, read_steps(edit reader, edit decoder, steps))
       mass = previous
     }

@@ -23,7 +23,7 @@ fn expect_followed_plainly(run: [List<Whole>], settings: Settings) {
     for i, track in model.all {
       (tag, absence) = (tracks.tags[i], model.scan - 1 - track.last_scan)
       expect (tag >= young) == (track.sightings == 1) and is_waiting(tag) == (absence > 0)
-      expect absence == 0 or tracks.absences[tag ^ unmatched].count == absence
+      expect absence == 0 or tracks.slots.absences[tag ^ unmatched].count == absence
     }
 
     var promotions = List<Promotion>()
@@ -39,7 +39,7 @@ fn expect_followed_plainly(run: [List<Whole>], settings: Settings) {
 
     expect outcome.promotions == promotions
     slots = tracks.tags.filter(tag => tag < young).map(tag => tag & ~unmatched)
-    expect (slots + tracks.free_slots + [no_slot]).sorted()
+    expect (slots + tracks.slots.free + [no_slot]).sorted()
       == List.filled_by(outcome.slot_count, slot => u32(slot))
   }
 }

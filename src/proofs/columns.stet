@@ -161,3 +161,18 @@ proof fn ones_of_word(word: u64) {
       + byte_of(word, 6).count_ones()
       + byte_of(word, 7).count_ones() by bits
 }
+
+pub proof fn none_are_marked(marks: Marks) {
+  claim (marks.count == 0) == every i: Int { not marks.has(i) }
+
+  all_are_counted(marks)
+  prove every i: Int {
+    if marks.has(i) { marks.count > 0 }
+  } by {
+    rank_rises(marks, i, 8 * marks.bytes.size)
+  }
+
+  prove every n in 0..=8 * marks.bytes.size {
+    if every i: Int { not marks.has(i) } { marks.rank(n) == 0 }
+  }
+}

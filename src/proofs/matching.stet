@@ -122,3 +122,15 @@ proof fn the_rest_are_strays(task: Task, at: Cursor, shifts: [Shift], strays: [W
     }
   }
 }
+
+pub proof fn strays_ascend(matches: Matches, peaks: [Whole], tracks: [Whole], links: [Size?]) {
+  require is_ascending(peaks), matches.describes(peaks, tracks, links)
+  claim is_ascending(matches.strays)
+
+  prove every count in 0..=peaks.size {
+    is_ascending(strays_among(peaks, links, count))
+      and every stray in strays_among(peaks, links, count) {
+        count > 0 and stray <= peaks[count - 1]
+      }
+  }
+}

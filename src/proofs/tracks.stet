@@ -1,0 +1,141 @@
+// What each stage of `Tracks.advance` needs, and what it leaves for the next.
+part of tracks
+
+// How many scans in a row a slot's track had missed when this scan began.
+spec fn Slots.missed(self, slot: Int, scan: Int) -> Int {
+  if 0 <= slot < @absences.size and @absences[slot].last_scan == scan - 1 {
+    @absences[slot].count
+  } else {
+    0
+  }
+}
+
+spec fn Slots.are_before(self, scan: Int) -> Bool {
+  every absence in @absences { absence.last_scan < scan }
+}
+
+// Whether each grown track has a slot to itself, and the free slots are ready to be given out.
+spec fn Slots.serve(self, tags: [Tag], scan: Int) -> Bool {
+  @absences.size <= unmatched
+    and (every absence in @absences { absence.last_scan <= scan })
+    and (every tag in tags { tag >= young or tag % unmatched < @absences.size })
+    and (every j in 0..tags.size {
+      every i in 0..j {
+        tags[i] >= young or tags[j] >= young or tags[i] % unmatched != tags[j] % unmatched
+      }
+    })
+    and is_distinct(@free)
+    and (every slot in @free { slot < @absences.size and @absences[slot].last_scan < scan })
+    and every slot in @free {
+      every tag in tags { tag >= young or tag % unmatched != slot }
+    }
+}
+
+spec fn is_retagged(old_tag: Tag, tag: Tag, shift: Shift) -> Bool {
+  (tag >= young) == (old_tag >= young)
+    and tag % unmatched == old_tag % unmatched
+    and (tag % young >= unmatched) == (shift == absent)
+}
+
+// Whether a track that missed this scan is retired or has that counted, and any other is as it was.
+spec fn Slots.has_counted(
+  self,
+  before: Slots,
+  old_tag: Tag,
+  tag: Tag,
+  scan: Int,
+  max_absence: Int,
+) -> Bool {
+  slot = old_tag % unmatched
+  if old_tag >= young { return tag == old_tag }
+  if old_tag < unmatched { return tag == old_tag and @missed(slot, scan + 1) == 0 }
+  if before.missed(slot, scan) >= max_absence { return tag == young + unmatched }
+  tag == old_tag and @missed(slot, scan + 1) == before.missed(slot, scan) + 1
+}
+
+// Whether a track at its second peak has got a slot, and any other is as it was.
+spec fn Slots.has_promoted(self, before: Slots, old_tag: Tag, tag: Tag, scan: Int) -> Bool {
+  if young <= old_tag < young + unmatched { return tag < unmatched and @missed(tag, scan + 1) == 0 }
+  tag == old_tag
+    and (tag >= young
+      or @missed(tag % unmatched, scan + 1) == before.missed(tag % unmatched, scan + 1))
+}
+
+spec fn are_masses_of(found: [Whole], tracks: [u32], masses: [Whole]) -> Bool {
+  found.size == tracks.size
+    and every i, track in tracks { track < masses.size and found[i] == masses[track] }
+}
+
+spec fn rises_to(masses: [Whole], end: Int) -> Bool {
+  every i in 1..min(end, masses.size) { masses[i - 1] <= masses[i] }
+}
+
+proof fn rising_is_ascending(masses: [Whole]) {
+  require rises_to(masses, masses.size)
+  claim is_ascending(masses)
+}
+
+// Whether the first `count` masses are in order, and are those of their sources.
+spec fn are_merged(masses: [Whole], sources: [u32], count: Int, all: [Whole]) -> Bool {
+  count <= masses.size
+    and count <= sources.size
+    and rises_to(masses, count)
+    and every i in 0..count { sources[i] < all.size and masses[i] == all[sources[i]] }
+}
+
+// The `count` numbers from `first` on.
+spec fn numbered(first: Int, count: Int) -> [u32] {
+  claim if 0 <= first and 0 <= count and first + count <= unmatched {
+    result.size == count and every i in 0..count { result[i] == first + i }
+  }
+
+  if count <= 0 or first < 0 or first + count > unmatched { return [] }
+  numbered(first, count - 1) + [u32(first + count - 1)]
+}
+
+proof fn low_ones_are_counted(bits: u16) {
+  claim if every k in 1..16 { has_bit(bits, k - 1) or not has_bit(bits, k) } {
+    every k in 0..16 { has_bit(bits, k) == (k < bits.count_ones()) }
+  }
+}
+
+proof fn sources_are_kept_and_strays(
+  sources: [u32],
+  sorted: [u32],
+  kept: [u32],
+  count: Int,
+  strays: Int,
+) {
+  require 0 <= count, 0 <= strays, count + strays <= unmatched
+  require is_distinct(kept), every track in kept { track < count }
+  require is_permutation(sorted, kept), is_permutation(sources, sorted + numbered(count, strays))
+  claim is_distinct(sources)
+  claim every track in 0..count { includes(sources, track) == includes(kept, track) }
+  claim every stray in 0..strays { includes(sources, count + stray) }
+
+  all = kept + numbered(count, strays)
+  prove is_permutation(sources, all)
+  prove is_distinct(all)
+  permutation_has_same_items(sources, all)
+  prove every stray in 0..strays { all[kept.size + stray] == count + stray }
+  prove every i in 0..kept.size { all[i] == kept[i] }
+}
+
+spec fn are_from_sources(old_tags: [Tag], tags: [Tag], sources: [u32]) -> Bool {
+  tags.size == sources.size and every i, source in sources {
+    if source < old_tags.size { tags[i] == old_tags[source] } else { tags[i] >= young + unmatched }
+  }
+}
+
+proof fn slots_follow_sources(
+  slots: Slots,
+  old_tags: [Tag],
+  tags: [Tag],
+  sources: [u32],
+  scan: Int,
+) {
+  require slots.serve(old_tags, scan),
+    is_distinct(sources),
+    are_from_sources(old_tags, tags, sources)
+  claim slots.serve(tags, scan)
+}
