@@ -8,6 +8,8 @@
 //
 // Each field of a ScanWriter or a ScanReader is a stage that shares no state with the others, so
 // that they can work on different scans at once.
+part proofs/codec
+
 import ./columns { each_index }
 import ./entropy { Decoder, Encoder, Garbled, Message, Token }
 import ./matching { Matches, is_ascending }
@@ -72,9 +74,25 @@ pub simd fn Columns.peaks(self) -> List<Peak> {
 }
 
 pub fn link(edit tracks: Tracks, scan: Columns) -> (Matches, Outcome) {
+  // Peaks take the tracks that the rule gives them.
+  claim result.0.describes(
+    scan.masses,
+    (old tracks).masses,
+    matching.link(scan.masses, (old tracks).masses, tracks.settings.tolerance),
+  )
+
   matches = tracks.find(scan.masses)
   outcome = tracks.advance(matches)
   (matches, outcome)
+}
+
+// Takes the unpacker's tracks through a scan that `link` matched, and returns that scan's masses.
+fn relink(edit tracks: Tracks, matches: Matches) -> (List<Whole>, Outcome) fails Garbled {
+  proved require is_ascending(matches.strays)
+
+  if not tracks.can_shift(matches.shifts) { fail Garbled {} }
+  outcome = tracks.advance(matches)
+  (tracks.peak_masses(), outcome)
 }
 
 pub type MassWriter { positions: Positions, encoder: Encoder }
@@ -108,10 +126,9 @@ pub type MassReader { tracks: Tracks, positions: Positions, decoder: Decoder }
 
 pub fn MassReader.start(edit self, body: [u8]) -> HalfRead fails Garbled {
   (matches, strengths) = @positions.read(edit @decoder, Message(body))
-  if not @tracks.can_shift(matches.shifts) { fail Garbled {} }
-  outcome = @tracks.advance(matches)
+  (masses, outcome) = relink(edit @tracks, matches)
   @positions.follow(matches, outcome.sources)
-  HalfRead { masses: @tracks.peak_masses(), outcome, strengths }
+  HalfRead { masses, outcome, strengths }
 }
 
 pub type StrengthReader { strengths: Strengths, decoder: Decoder, is_lost: Bool = false }

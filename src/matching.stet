@@ -329,3 +329,14 @@ spec fn is_split(links: [Size?], behind: [Size], ahead: Int) -> Bool {
     and (every track in behind { track < ahead and is_free(links, links.size, track) })
     and (every track in 0..ahead { behind.has(track) or not is_free(links, links.size, track) })
 }
+
+// How many peaks of this mass the matches stand for.
+pub spec fn Matches.peaks_at(self, tracks: [Whole], mass: Whole) -> Int {
+  range_list(0, tracks.size).count(track => @moves_to(tracks, track, mass)) + @strays.count_of(mass)
+}
+
+pub spec fn Matches.moves_to(self, tracks: [Whole], track: Int, mass: Int) -> Bool {
+  0 <= track < min(tracks.size, @shifts.size)
+    and @shifts[track] != absent
+    and tracks[track] + @shifts[track] == mass
+}

@@ -70,6 +70,11 @@ pub spec fn Tracks.absence(self, track: Int) -> Int {
   }
 }
 
+// How many peaks of this mass the latest scan had.
+pub spec fn Tracks.peaks_at(self, mass: Whole) -> Int {
+  range_list(0, @masses.size).count(track => has_peak(@masses, @tags, track, mass))
+}
+
 // Whether a track outlives a scan in which it has this shift.
 pub spec fn Tracks.outlives(self, track: Int, shift: Shift) -> Bool {
   shift != absent or (not @is_young(track) and @absence(track) < @settings.max_absence)
@@ -98,16 +103,19 @@ pub fn Tracks.new(settings: Settings) -> Tracks { Tracks { settings } }
 
 pub fn Tracks.find(self, masses: [Whole]) -> Matches {
   proved require is_ascending(masses)
-  claim result.describes(masses, @masses, matching.link(masses, @masses, @settings.tolerance))
+  spec links = matching.link(masses, @masses, @settings.tolerance)
+  claim result.describes(masses, @masses, links)
   claim stay_in_range(@masses, result.shifts) and is_ascending(result.strays)
 
+  // No peak is dropped, added or moved.
+  claim every mass: Whole { result.peaks_at(@masses, mass) == masses.count_of(mass) }
+
   matches = matching.find(masses, @masses, @settings.tolerance)
-  proof matching.strays_ascend(
-    matches,
-    masses,
-    @masses,
-    matching.link(masses, @masses, @settings.tolerance),
-  )
+  proof matching.strays_ascend(matches, masses, @masses, links)
+  prove every mass: Whole { matches.peaks_at(@masses, mass) == masses.count_of(mass) } by {
+    matching.no_peak_is_lost(matches, masses, @masses, links, mass)
+  }
+
   matches
 }
 
@@ -155,6 +163,8 @@ pub simd fn Tracks.advance(edit self, matches: Matches) -> Outcome {
     }
   }
 
+  claim every mass: Whole { @peaks_at(mass) == matches.peaks_at(before.masses, mass) }
+
   shift_all(matches.shifts, edit @masses, edit @tags)
   spec shifted_tags = @tags
   prove @slots.serve(@tags, @scan)
@@ -182,17 +192,27 @@ pub simd fn Tracks.advance(edit self, matches: Matches) -> Outcome {
     slot = if slot >= young { no_slot } else { slot }
   }
 
+  prove every mass: Whole { @peaks_at(mass) == matches.peaks_at(before.masses, mass) } by {
+    peaks_are_carried(matches, before.masses, sources, @masses, @tags, mass)
+  }
+
   Outcome { sources, slots, promotions, slot_count: @slots.absences.size }
 }
 
 // Returns the masses of the latest scan's peaks.
 pub simd fn Tracks.peak_masses(self) -> List<Whole> {
-  claim is_ascending(result)
+  claim is_ascending(result) and every mass: Whole { result.count_of(mass) == @peaks_at(mass) }
 
   marks = present(@tags)
   tracks = marks.indexes()
   proof columns.lists_all_in_order(marks, tracks)
-  gather(@masses, tracks, 0)
+  proof columns.rank_stops(marks, @tags.size)
+  masses = gather(@masses, tracks, 0)
+  prove every mass: Whole { masses.count_of(mass) == @peaks_at(mass) } by {
+    peaks_are_gathered(@masses, @tags, marks, masses, mass)
+  }
+
+  masses
 }
 
 inline fn present(tags: [Tag]) -> columns.Marks { mark(tags.size, i => not is_waiting(tags[i])) }

@@ -176,3 +176,15 @@ pub proof fn none_are_marked(marks: Marks) {
     if every i: Int { not marks.has(i) } { marks.rank(n) == 0 }
   }
 }
+
+pub proof fn rank_stops(marks: Marks, end: Int) {
+  require every i: Int {
+    if marks.has(i) { i < end }
+  }
+
+  claim marks.rank(end) == marks.count
+
+  all_are_counted(marks)
+  low = min(end, 8 * marks.bytes.size)
+  prove every n in low..=max(end, 8 * marks.bytes.size) { marks.rank(n) == marks.rank(low) }
+}

@@ -134,3 +134,49 @@ pub proof fn strays_ascend(matches: Matches, peaks: [Whole], tracks: [Whole], li
       }
   }
 }
+
+pub proof fn no_peak_is_lost(
+  matches: Matches,
+  peaks: [Whole],
+  tracks: [Whole],
+  links: [Size?],
+  mass: Whole,
+) {
+  require matches.describes(peaks, tracks, links)
+  require every i in 0..links.size {
+    if links[i] is some(track) { is_free(links, i, track) }
+  }
+
+  claim matches.peaks_at(tracks, mass) == peaks.count_of(mass)
+
+  all = range_list(0, tracks.size)
+  prove every count in 0..=peaks.size {
+    all.count(track => not is_free(links, count, track) and matches.moves_to(tracks, track, mass))
+        + strays_among(peaks, links, count).count_of(mass)
+      == peaks[..count].count_of(mass)
+  } by {
+    if count > 0 {
+      prove peaks[..count] == peaks[..count - 1] + [peaks[count - 1]]
+      if links[count - 1] is some(taken) {
+        count_differs_at(
+          all,
+          taken,
+          track => not is_free(links, count, track) and matches.moves_to(tracks, track, mass),
+          track => not is_free(links, count - 1, track) and matches.moves_to(tracks, track, mass),
+        )
+      } else {
+        count_same(
+          all,
+          track => not is_free(links, count, track) and matches.moves_to(tracks, track, mass),
+          track => not is_free(links, count - 1, track) and matches.moves_to(tracks, track, mass),
+        )
+      }
+    }
+  }
+
+  count_same(
+    all,
+    track => not is_free(links, peaks.size, track) and matches.moves_to(tracks, track, mass),
+    track => matches.moves_to(tracks, track, mass),
+  )
+}

@@ -139,3 +139,112 @@ proof fn slots_follow_sources(
     are_from_sources(old_tags, tags, sources)
   claim slots.serve(tags, scan)
 }
+
+spec fn has_peak(masses: [Whole], tags: [Tag], track: Int, mass: Int) -> Bool {
+  0 <= track < min(masses.size, tags.size)
+    and not (unmatched <= tags[track] < young)
+    and masses[track] == mass
+}
+
+// Whether this track or stray has a peak of this mass.
+spec fn brings_peak(matches: Matches, masses: [Whole], source: Int, mass: Int) -> Bool {
+  if source < masses.size {
+    matches.moves_to(masses, source, mass)
+  } else {
+    matches.strays.get(source - masses.size) is some(stray) and stray == mass
+  }
+}
+
+// Each peak has one source, and so one track.
+proof fn peaks_are_carried(
+  matches: Matches,
+  old_masses: [Whole],
+  sources: [u32],
+  masses: [Whole],
+  tags: [Tag],
+  mass: Whole,
+) {
+  require is_distinct(sources), sources.size == masses.size
+  require every i, source in sources {
+    has_peak(masses, tags, i, mass) == brings_peak(matches, old_masses, source, mass)
+  }
+
+  require every source in 0..old_masses.size + matches.strays.size {
+    if brings_peak(matches, old_masses, source, mass) { includes(sources, source) }
+  }
+
+  claim range_list(0, masses.size).count(track => has_peak(masses, tags, track, mass))
+    == matches.peaks_at(old_masses, mass)
+
+  count = old_masses.size
+  total = count + matches.strays.size
+  prove every n in 0..=masses.size {
+    range_list(0, n).count(track => has_peak(masses, tags, track, mass))
+      == sources[..n].count(source => brings_peak(matches, old_masses, source, mass))
+  }
+
+  count_by_value(sources, total, source => brings_peak(matches, old_masses, source, mass))
+  count_same(
+    sources,
+    source => source < total and brings_peak(matches, old_masses, source, mass),
+    source => brings_peak(matches, old_masses, source, mass),
+  )
+  count_same(
+    range_list(0, count),
+    source => brings_peak(matches, old_masses, source, mass),
+    track => matches.moves_to(old_masses, track, mass),
+  )
+  prove every n in 0..=matches.strays.size {
+    range_list(0, count + n).count(source => brings_peak(matches, old_masses, source, mass))
+      == range_list(0, count).count(source => brings_peak(matches, old_masses, source, mass))
+        + matches.strays[..n].count_of(mass)
+  }
+}
+
+proof fn count_by_value(items: [u32], end: Int, test: fn(Int) -> Bool) {
+  require end >= 0,
+    is_distinct(items),
+    every value in 0..end {
+      if test(value) { includes(items, value) }
+    }
+
+  claim items.count(item => item < end and test(item))
+    == range_list(0, end).count(value => test(value))
+  decreases end
+
+  if end == 0 { return }
+  count_by_value(items, end - 1, test)
+  if items.find_where(item => item == end - 1) is some(at) {
+    count_differs_at(
+      items,
+      at,
+      item => item < end and test(item),
+      item => item < end - 1 and test(item),
+    )
+  } else {
+    count_same(items, item => item < end and test(item), item => item < end - 1 and test(item))
+  }
+}
+
+proof fn peaks_are_gathered(
+  masses: [Whole],
+  tags: [Tag],
+  marks: columns.Marks,
+  found: [Whole],
+  mass: Whole,
+) {
+  require tags.size == masses.size, found.size == marks.rank(masses.size)
+  require every i in 0..masses.size { marks.has(i) == not (unmatched <= tags[i] < young) }
+  require every i in 0..masses.size {
+    if marks.has(i) { found.get(marks.rank(i)) == masses[i] }
+  }
+
+  claim found.count_of(mass)
+    == range_list(0, masses.size).count(track => has_peak(masses, tags, track, mass))
+
+  prove every n in 0..=masses.size {
+    marks.rank(n) <= found.size
+      and found[..marks.rank(n)].count_of(mass)
+        == range_list(0, n).count(track => has_peak(masses, tags, track, mass))
+  }
+}
