@@ -234,6 +234,11 @@ fn settings_body(settings: Settings) -> List<u8> {
   body
 }
 
+// Both ends follow tracks with the same settings.
+pub proof fn settings_come_back(settings: Settings) {
+  claim read_settings(settings_body(settings)) == settings
+}
+
 fn read_settings(body: [u8]) -> Settings? {
   var at = 0
   tolerance = try Whole.of(try leb128.read(body, edit at))

@@ -27,6 +27,10 @@ pub data Garbled {}
 pub type Token = u32
 
 pub inline fn token(context: Context, symbol: Symbol, count: RawCount = 0, raw: u64 = 0) -> Token {
+  // A token keeps all that it's given.
+  claim symbol_in(result) == symbol and (result >> 4) % context_count == context
+  claim raw_count(result) == count and raw_in(result) == raw & ((u64(1) << count) - 1)
+
   filled(blank(u32(context), u32(count)), u32(symbol), u32.wrap(raw))
 }
 
@@ -34,6 +38,15 @@ pub inline fn blank(context: u32, raw_count: u32) -> Token { (raw_count <<% 10) 
 
 // It takes as many of the lowest bits of `raw` as the blank has room for.
 pub inline fn filled(blank: Token, symbol: u32, raw: u32) -> Token {
+  claim if symbol_in(blank) == 0
+      and raw_in(blank) == 0
+      and raw_count(blank) <= max_raw_bits
+      and symbol < 16 {
+    symbol_in(result) == symbol
+      and raw_count(result) == raw_count(blank)
+      and raw_in(result) == raw & ((u32(1) << raw_count(blank)) - 1)
+  }
+
   blank | symbol | ((raw & ((u32(1) << raw_count(blank)) - 1)) <<% 15)
 }
 

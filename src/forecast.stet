@@ -120,9 +120,7 @@ pub simd fn Forecaster.forecast(edit self, rows: [u32]) {
       usual_error = if row.trust[k] > firm_trust { habits.usual_errors[1][class] } else { usual }
       row.own[k] = own
       row.spread[k] = own * (row.roughness[k] * usual_error)
-      plan = row.plan(k)
-      tokens[k] = far_symbol
-        | if plan.is_wide { wide_blank } else { blank(plan.context, plan.bits) }
+      tokens[k] = row.far_token(k)
       amounts[k] = 0.0
     }
   }
@@ -149,6 +147,17 @@ inline fn Row.plan(self, k: Lane16) -> Plan {
   }
 }
 
+inline fn Row.far_token(self, k: Lane16) -> Token {
+  claim is_blank_and_far(result)
+
+  plan = @plan(k)
+  far_symbol | if plan.is_wide { wide_blank } else { blank(plan.context, plan.bits) }
+}
+
+spec fn is_blank_and_far(token: Token) -> Bool {
+  symbol_in(token) == far_symbol and raw_count(token) <= max_raw_bits and raw_in(token) == 0
+}
+
 pub inline fn Forecaster.plan(self, slot: Slot) -> Plan { @rows[row_of(slot)].plan(lane_of(slot)) }
 
 // A companion's guess is only right once `lead` has been set.
@@ -169,7 +178,6 @@ inline fn Row.find_leads(edit self, leads: [F32]) {
 }
 
 // Once the amounts have been set, this fills the tokens of those that aren't far with their errors.
-// The errors 0, -1, 1, -2, 2… have the codes 0, 1, 2, 3, 4…
 pub simd fn Forecaster.amounts_to_tokens(edit self, rows: [u32]) {
   for index in rows {
     (row, amounts) = (@rows[index], @amounts[16 * Int(index)..16 * Int(index) + 16])
@@ -184,15 +192,63 @@ pub simd fn Forecaster.amounts_to_tokens(edit self, rows: [u32]) {
     row.find_leads(@leads)
     amounts = @amounts[16 * Int(index)..16 * Int(index) + 16]
     edit tokens = @tokens[16 * Int(index)..16 * Int(index) + 16]
-    for k in 0..16 {
-      error = i32(amounts[k].to_int_clamped(0, exact_limit)) - rounded(row.guess(k))
-      code = u32.wrap((error <<% 1) ^ (error >> 31))
-      unfilled = tokens[k] ^ far_symbol
-      symbol = code >> raw_count(unfilled)
-      is_near = (symbol < far_symbol) & (amounts[k] < F32(exact_limit)) & (unfilled != wide_blank)
-      tokens[k] = if is_near { filled(unfilled, symbol, code) } else { tokens[k] }
-    }
+    for k in 0..16 { tokens[k] = with_amount(tokens[k], amounts[k], row.guess(k)) }
   }
+}
+
+inline fn with_amount(token: Token, amount: F32, guess: F32) -> Token {
+  // Unless it's left far, the token gives back the amount as a whole number, however bad the guess.
+  claim if is_blank_and_far(token) and result != token {
+    symbol_in(result) != far_symbol
+      and amount < F32(exact_limit)
+      and rounded(guess) + error_in(result) == amount.to_int_clamped(0, exact_limit)
+  }
+
+  error = i32(amount.to_int_clamped(0, exact_limit)) - rounded(guess)
+  with_error(token, error, amount < F32(exact_limit))
+}
+
+// The errors 0, -1, 1, -2, 2… have the codes 0, 1, 2, 3, 4…
+inline fn with_error(token: Token, error: i32, is_exact: Bool) -> Token {
+  claim if is_blank_and_far(token) and result != token {
+    is_exact and symbol_in(result) != far_symbol and error_in(result) == error
+  }
+
+  code = u32.wrap((error <<% 1) ^ (error >> 31))
+  unfilled = token ^ far_symbol
+  symbol = code >> raw_count(unfilled)
+  is_near = (symbol < far_symbol) & is_exact & (unfilled != wide_blank)
+  proof code_is_split(code, raw_count(unfilled))
+  prove if is_blank_and_far(token) {
+    symbol_in(unfilled) == 0 and raw_in(unfilled) == 0 and raw_count(unfilled) <= max_raw_bits
+  }
+
+  prove (i32.wrap(code) >> 1) ^ (0 -% (i32.wrap(code) & 1)) == error or code >= 1 << 31
+  prove symbol >= far_symbol or raw_count(unfilled) > max_raw_bits or code < 1 << 31
+  if is_near { filled(unfilled, symbol, code) } else { token }
+}
+
+proof fn code_is_split(code: u32, count: Int) {
+  require 0 <= count < 32
+  claim ((code >> count) <<% count) | (code & ((u32(1) << count) - 1)) == code by { cases count }
+}
+
+// A strength that isn't left far comes back from its token. The prover can't show that floats hold
+// the strengths below the limit, so a test tries every one of them.
+pub proof fn near_strength_comes_back(token: Token, strength: Whole, guess: F32) {
+  require is_blank_and_far(token), strength + 1 >= exact_limit or is_held_exactly(strength)
+
+  spec sent = with_amount(token, amount_of(strength), guess)
+  claim sent == token or strength_of(amount_in(sent, guess)) == strength
+
+  prove if amount_of(strength) < F32(exact_limit) { strength + 1 < exact_limit }
+}
+
+fn is_held_exactly(strength: Whole) -> Bool {
+  require strength < exact_limit - 1
+
+  amount_of(strength).to_int_clamped(0, exact_limit) == strength + 1
+    and strength_of(F32(i32(strength + 1))) == strength
 }
 
 // Undoing that takes two passes. This one is for the tracks that aren't led, and then `set_lead`
@@ -227,11 +283,15 @@ pub simd fn Forecaster.tokens_to_amounts(edit self, rows: [u32]) {
   }
 }
 
-// A token's code has at most 21 bits, so nothing wraps.
 inline fn amount_in(token: Token, guess: F32) -> F32 {
-  code = i32.wrap((symbol_in(token) <<% raw_count(token)) | raw_in(token))
-  amount = F32(rounded(guess) +% ((code >> 1) ^ (0 -% (code & 1))))
+  amount = F32(rounded(guess) +% error_in(token))
   if symbol_in(token) == far_symbol { 0.0 } else { amount }
+}
+
+// A token's code has at most 21 bits, so nothing wraps.
+inline fn error_in(token: Token) -> i32 {
+  code = i32.wrap((symbol_in(token) <<% raw_count(token)) | raw_in(token))
+  (code >> 1) ^ (0 -% (code & 1))
 }
 
 // Keeps running means above the subnormal floats, which are very slow.

@@ -100,3 +100,10 @@ test "strengths come back on either side of where floats stop being exact" {
   middle = each(exact_limit / 2, exact_limit)
   _ = forecaster.guesses(List<Whole>.filled_by(60, i => middle + i * i % 7 - 3))
 }
+
+test "a float holds every strength below the limit" {
+  set_time_limit(120s)
+  var misses = 0
+  for strength in 0..exact_limit - 1 { misses += Int(not is_held_exactly(strength)) }
+  expect misses == 0
+}

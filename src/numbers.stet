@@ -17,8 +17,7 @@ const overflow_context = context_count - 1
 // A number is coded like a tiny float: its width and leading three bits make a class from 0 to 251,
 // which is sent as two symbols, and its other bits go raw.
 pub inline fn write_size(edit tokens: List<Token>, kind: SizeKind, number: u64) {
-  raw_count = max(number.bit_width() - 3, 0)
-  class = 4 * raw_count + Int(number >> raw_count)
+  (class, raw_count) = size_class(number)
   tokens.push(token(kind, class / 16))
   write_with_bits(edit tokens, low_context(kind, class / 16), class % 16, raw_count, number)
 }
@@ -27,9 +26,27 @@ pub inline fn read_size(edit reader: Reader, edit decoder: Decoder, kind: SizeKi
     fails Garbled {
   high = reader.symbol(edit decoder, kind)
   class = 16 * high + reader.symbol(edit decoder, low_context(kind, high))
+  (leading, raw_count) = leading_bits(class) else fail Garbled {}
+  leading | read_bits(edit reader, edit decoder, raw_count)
+}
+
+// Returns a number's class, and how many of its bits go raw.
+inline fn size_class(number: u64) -> (Int, Int) {
+  // The class and those bits give back any number.
+  claim 0 <= result.0 < 252
+    and leading_bits(result.0) is some((leading, raw_count))
+    and raw_count == result.1
+    and leading | (number & ((u64(1) << raw_count) - 1)) == number
+
+  raw_count = max(number.bit_width() - 3, 0)
+  (4 * raw_count + Int(number >> raw_count), raw_count)
+}
+
+// Returns the least number of a class, and how many raw bits it has.
+inline fn leading_bits(class: Size) -> (u64, Int)? {
   raw_count = max(class / 4 - 1, 0)
-  if raw_count > 61 { fail Garbled {} }
-  (u64(class - 4 * raw_count) << raw_count) | read_bits(edit reader, edit decoder, raw_count)
+  if raw_count > 61 { return none }
+  (u64(class - 4 * raw_count) << raw_count, raw_count)
 }
 
 inline fn low_context(kind: SizeKind, high: odds.Symbol) -> Context {

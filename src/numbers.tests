@@ -65,3 +65,13 @@ test "numbers come back in bulk" (some_numbers: List<Whole>) {
   var decoder = Decoder(), reader = Reader(message)
   expect read_sizes(edit reader, edit decoder, 5, numbers.size) == numbers
 }
+
+// Their widths are found with floats, which the prover can't follow.
+test "every number that isn't far comes back in bulk" {
+  numbers = List<Whole>.filled_by((1 << 14) + 2, i => i)
+  var tokens = List<Token>()
+  write_sizes(edit tokens, 5, numbers)
+  message = message_of(tokens)
+  var decoder = Decoder(), reader = Reader(message)
+  expect read_sizes(edit reader, edit decoder, 5, numbers.size) == numbers
+}

@@ -71,16 +71,31 @@ pub const first_shares = shares_of([u32(0); 16])
 fn shares_of(counts: [u32]) -> Shares {
   require counts.size == 16
 
+  // Every symbol can be coded, however lopsided the counts are.
+  claim result.sum() == state_count and every share in result { share >= 1 }
+
   var weights = prior, shares = [0; 16], likeliest = 0
   for symbol in 0..16 {
+    invariant 0 <= likeliest <= symbol
+      and likeliest < 16
+      and every each in 0..symbol { weights[each] <= weights[likeliest] }
+    invariant every weight in weights { weight >= 1 }
+
     weights[symbol] += 16 * Int(counts[symbol])
     if weights[symbol] > weights[likeliest] { likeliest = symbol }
   }
 
   total = weights.sum()
+  prove total <= 16 * weights[likeliest]
   for symbol in 0..16 {
+    invariant every each in 0..symbol { shares[each] >= 1 }
+    invariant symbol <= likeliest or shares[likeliest] >= state_count / 16
+    invariant (shares[..symbol].sum() - symbol) * total <= weights[..symbol].sum() * state_count
+
     shares[symbol] = max((weights[symbol] * state_count + total / 2) / total, 1)
   }
+
+  prove shares.sum() <= state_count + 16
 
   shares[likeliest] += state_count - shares.sum()
   shares

@@ -36,9 +36,7 @@ pub simd fn Positions.write(edit self, matches: Matches) -> List<Token> {
   var tokens = List<Token>()
   tokens.reserve(shifts.size + matches.strays.size + 64)
   tokens.grow_to(shifts.size, 0)
-  each_index(shifts.size, i => {
-    tokens[i] = blank(context_of(wanders[i]), 0) | symbol_for(wanders[i], shifts[i])
-  })
+  each_index(shifts.size, i => { tokens[i] = token_for(wanders[i], shifts[i]) })
 
   for i in far_among(tokens) {
     write_size(edit tokens, far_shifts, leb128.zigzag(shifts[i]))
@@ -62,10 +60,7 @@ pub simd fn Positions.read(
   reader.fill(edit decoder, edit tokens, has_raw_bits: false)
 
   var shifts = List.filled(wanders.size, 0)
-  each_index(wanders.size, i => {
-    symbol = symbol_in(tokens[i])
-    shifts[i] = if symbol == absent_symbol { absent } else { Int(shift_for(wanders[i], symbol)) }
-  })
+  each_index(wanders.size, i => { shifts[i] = shift_in(tokens[i], wanders[i]) })
 
   for i in far_among(tokens) {
     shifts[i] = leb128.from_zigzag(read_size(edit reader, edit decoder, far_shifts))
@@ -200,6 +195,26 @@ inline fn context_of(wander: Wander) -> u32 {
   } else {
     12 + 2 * grade + u32(lean(wander).abs() > 14)
   }
+}
+
+inline fn token_for(wander: Wander, shift: Shift) -> Token {
+  // Unless it's far, the token gives back the shift or the absence, whatever is known of the track.
+  claim symbol_in(result) == far_symbol or shift_in(result, wander) == shift
+
+  // Only a shift that's more than six from its guess can be far.
+  claim if symbol_in(result) == far_symbol {
+    shift != absent and not (-6 <= shift - guess(wander) <= 6)
+  }
+
+  // It's in the context that the reader will look in.
+  claim result - symbol_in(result) == blank(context_of(wander), 0)
+
+  blank(context_of(wander), 0) | symbol_for(wander, shift)
+}
+
+inline fn shift_in(token: Token, wander: Wander) -> Shift {
+  symbol = symbol_in(token)
+  if symbol == absent_symbol { absent } else { Int(shift_for(wander, symbol)) }
 }
 
 // After the guess come the shifts on either side of it in turn, starting on the center's side.
