@@ -1,7 +1,9 @@
 // Vector code for the usual line, which has single spaces and no number of over eight digits. Such
 // a number fits in a 64-bit word, with its last digit in the top byte.
+part proofs/digits
+
 import masks
-import ./scans { Peak }
+import ./scans { Peak, spaced }
 
 const zeros: u64 = 0x3030_3030_3030_3030
 const block_size = 64
@@ -135,9 +137,16 @@ pub const group_size = 128
 // returns false.
 pub simd fn write_group(peaks: [Peak], edit text: List<u8>) -> Bool {
   require peaks.size <= group_size
+  claim text == if result { old text + spaced(peaks) } else { old text }
 
   var masses = [u32(0); group_size], strengths = [u32(0); group_size], largest = 0
   for i, peak in peaks {
+    invariant every j in 0..i {
+      max(peaks[j].mass, peaks[j].strength) <= largest
+        and (largest >= 100_000_000
+          or (masses[j] == peaks[j].mass and strengths[j] == peaks[j].strength))
+    }
+
     largest = max(largest, max(peak.mass, peak.strength))
     masses[i] = u32.wrap(peak.mass)
     strengths[i] = u32.wrap(peak.strength)
@@ -146,6 +155,10 @@ pub simd fn write_group(peaks: [Peak], edit text: List<u8>) -> Bool {
   if largest >= 100_000_000 { return false }
   var mass_words = [u64(0); group_size], strength_words = [u64(0); group_size]
   for at in 0..peaks.size by 16 {
+    invariant every j in 0..at {
+      mass_words[j] == word_of(masses[j]) and strength_words[j] == word_of(strengths[j])
+    }
+
     for k in 0..16 { mass_words[at + k] = word_of(masses[at + k]) }
     for k in 0..16 { strength_words[at + k] = word_of(strengths[at + k]) }
   }
@@ -153,26 +166,51 @@ pub simd fn write_group(peaks: [Peak], edit text: List<u8>) -> Bool {
   var end: Size = text.size
   text.grow_by(18 * peaks.size, 0)
   for i in 0..peaks.size {
-    edit room = text[end..end + 18]
-    colon = put_word(mass_words[i], edit room, 0)
-    room[colon] = ':'
-    space = put_word(strength_words[i], edit room, colon + 1)
-    room[space] = ' '
-    end += space + 1
+    invariant text.size == old text.size + 18 * peaks.size and end <= old text.size + 18 * i
+    invariant text[..end] == old text + spaced(peaks[..i])
+
+    prove spells(mass_words[i], peaks[i].mass) and spells(strength_words[i], peaks[i].strength)
+    prove peaks[..i + 1] == peaks[..i] + [peaks[i]]
+    end += put_peak(
+      mass_words[i],
+      strength_words[i],
+      edit text[end..end + 18],
+      proof_only(peaks[i]),
+    )
   }
 
   text.truncate(end)
   true
 }
 
+// Returns how many bytes the peak and its space took.
+inline fn put_peak(mass: u64, strength: u64, edit room: [u8], peak: ProofOnly<Peak>) -> Size {
+  require room.size == 18
+  proved require spells(mass, peak.mass), spells(strength, peak.strength)
+  claim result <= 18 and room[..result] == spaced([peak])
+
+  colon = put_word(mass, edit room, 0)
+  room[colon] = ':'
+  space = put_word(strength, edit room, colon + 1)
+  room[space] = ' '
+  prove room[..space + 1] == decimal(peak.mass) + [':'] + decimal(peak.strength) + [' ']
+  space + 1
+}
+
 // Returns a number's eight digits, as bytes from 0 to 9.
 inline fn word_of(number: u32) -> u64 {
+  claim if number < 100_000_000 { spells(result, number) }
+
   high = number / 10_000
-  u64(four_digits(high)) | (u64(four_digits(number -% high *% 10_000)) << 32)
+  (first, second) = (four_digits(high), four_digits(number -% high *% 10_000))
+  proof halves_are_joined(first, second)
+  u64(first) | (u64(second) << 32)
 }
 
 // The products stand for divisions by 100 and by 10, and are exact below 10,000 and 100.
 inline fn four_digits(number: u32) -> u32 {
+  claim if number < 10_000 { spells(u64(result) << 32, number) } by bits
+
   hundreds = (number *% 5243) >> 19
   twos = hundreds | ((number -% hundreds *% 100) <<% 16)
   tens = ((twos *% 103) >> 10) & 0x000f_000f
@@ -182,8 +220,11 @@ inline fn four_digits(number: u32) -> u32 {
 // Writes the digits without their leading zeros, and returns where they end.
 inline fn put_word(word: u64, edit room: [u8], at: Size) -> Size {
   require at + 8 <= room.size
+  claim at < result <= at + 8 and room[..at] == (old room)[..at]
+  claim if has_digits(word) { room[at..result] == decimal(value_in(word)) }
 
   skipped = (word | (1 << 56)).trailing_zeros() & 56
   room.store_le64(at, (word | zeros) >> skipped)
+  proof digits_are_stored(word, skipped, room, at)
   at + 8 - skipped / 8
 }

@@ -25,6 +25,17 @@ pub spec fn is_in_mass_order(peaks: [Peak]) -> Bool {
   every i in 1..peaks.size { peaks[i - 1].mass <= peaks[i].mass }
 }
 
+// Each peak as `mass:strength`, with a space after it.
+pub spec fn spaced(peaks: [Peak]) -> [u8] {
+  peaks.flat_map(peak => decimal(peak.mass) + [':'] + decimal(peak.strength) + [' '])
+}
+
+// A scan's line in the standard form, with no line ending.
+pub spec fn line_of(peaks: [Peak]) -> [u8] {
+  text = spaced(peaks)
+  text[..max(text.size - 1, 0)]
+}
+
 // Replaces `peaks` with those on the line, which has no line ending.
 pub fn parse(line: [u8], edit peaks: List<Peak>) fails BadPeak {
   claim if succeeds { is_in_mass_order(peaks) }
@@ -67,31 +78,33 @@ fn parse_plainly(line: [u8], edit peaks: List<Peak>) fails BadPeak {
 
 // Adds the scan's line to `text`, with its line ending.
 pub fn write(peaks: [Peak], edit text: List<u8>) {
-  tested claim same as write_plainly
+  claim text == old text + line_of(peaks) + ['\n']
 
+  spec var done = 0
   for group in peaks.chunks(digits.group_size) {
-    if digits.write_group(group, edit text) { continue }
-    for peak in group {
-      text.extend_number(peak.mass, 10)
-      text.push(':')
-      text.extend_number(peak.strength, 10)
-      text.push(' ')
-    }
+    invariant 0 <= done <= peaks.size and _rest.remaining().flat_map(part => part) == peaks[done..]
+    invariant text == old text + spaced(peaks[..done])
+
+    prove peaks[..done + group.size] == peaks[..done] + group
+    spec done += group.size
+    if not digits.write_group(group, edit text) { write_large(group, edit text) }
   }
 
+  prove text == old text + spaced(peaks)
+  prove peaks.is_empty() == spaced(peaks).is_empty()
   if not peaks.is_empty() { text.pop() }
   text.push('\n')
 }
 
-fn write_plainly(peaks: [Peak], edit text: List<u8>) {
-  for i, peak in peaks {
-    if i > 0 { text.push(' ') }
+fn write_large(peaks: [Peak], edit text: List<u8>) {
+  claim text == old text + spaced(peaks)
+
+  for peak in peaks {
     text.extend_number(peak.mass, 10)
     text.push(':')
     text.extend_number(peak.strength, 10)
+    text.push(' ')
   }
-
-  text.push('\n')
 }
 
 inline fn read_peak(line: [u8], edit at: Size) -> Peak fails Mistake {

@@ -12,6 +12,17 @@ fn written(peaks: [Peak]) -> List<u8> {
   text
 }
 
+fn write_plainly(peaks: [Peak], edit text: List<u8>) {
+  for i, peak in peaks {
+    if i > 0 { text.push(' ') }
+    text.extend_number(peak.mass, 10)
+    text.push(':')
+    text.extend_number(peak.strength, 10)
+  }
+
+  text.push('\n')
+}
+
 test "a line is read and written" {
   peaks = [Peak { mass: 0, strength: 0 }, Peak { mass: 195, strength: 4200 }]
   expect parsed("0:0 195:4200") == peaks
