@@ -1,4 +1,6 @@
 // Peaks, and the text form of a scan: one line of `mass:strength` pairs, lightest first.
+part proofs/scans
+
 import ./digits
 
 // A mass or a strength. The difference of any two fits in an Int.
@@ -36,6 +38,34 @@ pub spec fn line_of(peaks: [Peak]) -> [u8] {
   text[..max(text.size - 1, 0)]
 }
 
+// The peaks that a line has from `at` on, in whatever order, or none if it has anything else.
+pub spec fn peaks_on(line: [u8], at: Int) -> List<Peak>? {
+  decreases line.size - at
+
+  if at < 0 or at >= line.size { return [] }
+  if is_blank(line[at]) { return peaks_on(line, at + 1) }
+  colon = digits_end(line, at)
+  if line.get(colon) != ':' { return none }
+  end = digits_end(line, colon + 1)
+  if end < line.size and not is_blank(line[end]) { return none }
+  peak = Peak { mass: try whole_in(line[at..colon]), strength: try whole_in(line[colon + 1..end]) }
+  [peak] + (try peaks_on(line, end))
+}
+
+pub spec fn digits_end(line: [u8], at: Int) -> Int {
+  decreases line.size - at
+  claim at <= result <= max(at, line.size)
+  claim every i in at..result { 0 <= i and line[i].is_digit() }
+  claim not (0 <= result < line.size and line[result].is_digit())
+
+  if 0 <= at < line.size and line[at].is_digit() { digits_end(line, at + 1) } else { at }
+}
+
+pub spec fn whole_in(digits: [u8]) -> Whole? {
+  value = value_of_digits(digits, 10)
+  if digits.size > 0 and value <= Int.max_value() { Whole(value) } else { none }
+}
+
 // Replaces `peaks` with those on the line, which has no line ending.
 pub fn parse(line: [u8], edit peaks: List<Peak>) fails BadPeak {
   claim if succeeds { is_in_mass_order(peaks) }
@@ -57,13 +87,26 @@ simd fn is_ordered(peaks: [Peak]) -> Bool {
 
 // This takes any line, and says what's wrong with a bad one.
 fn parse_plainly(line: [u8], edit peaks: List<Peak>) fails BadPeak {
-  claim if succeeds { is_in_mass_order(peaks) }
+  claim succeeds == (peaks_on(line, 0) is some(found) and is_in_mass_order(found))
+  claim if succeeds { peaks_on(line, 0) == peaks }
 
   peaks.clear()
   var at = skip_blanks(line, 0), previous_mass = 0
   while at < line.size {
+    invariant is_in_mass_order(peaks) and previous_mass == (peaks.last()?.mass else 0)
+    invariant at >= line.size or not is_blank(line[at])
+    invariant if peaks_on(line, at) is some(rest) {
+      peaks_on(line, 0) == peaks + rest
+    } else {
+      peaks_on(line, 0) is none
+    }
+
     peak = read_peak(line, edit at) catch mistake {
       fail BadPeak { number: peaks.size + 1, mistake }
+    }
+
+    prove if peaks_on(line, 0) is some(all) {
+      all[peaks.size] == peak and (peaks.size == 0 or all[peaks.size - 1].mass == previous_mass)
     }
 
     if peak.mass < previous_mass {
@@ -108,6 +151,13 @@ fn write_large(peaks: [Peak], edit text: List<u8>) {
 }
 
 inline fn read_peak(line: [u8], edit at: Size) -> Peak fails Mistake {
+  proved require at < line.size, not is_blank(line[at])
+  claim if succeeds and peaks_on(line, at) is some(rest) {
+    peaks_on(line, old at) == [result] + rest
+  } else {
+    peaks_on(line, old at) is none
+  }
+
   mass = read_whole(line, edit at)
   if line.get(at) != ':' { fail :not_a_peak }
   at += 1
@@ -118,6 +168,11 @@ inline fn read_peak(line: [u8], edit at: Size) -> Peak fails Mistake {
 
 // Nearly every number has under eight digits, and is read from one word with no loop.
 inline fn read_whole(line: [u8], edit at: Size) -> Whole fails Mistake {
+  proved require at <= line.size
+  spec end = digits_end(line, old at)
+  claim succeeds == (whole_in(line[old at..end]) is not none)
+  claim if succeeds { at == end and whole_in(line[old at..end]) == result }
+
   word = line.le64(at) else return read_whole_plainly(line, edit at)
 
   // Digits become 0 to 9, and any other byte gets a bit in its high half from one of the two terms.
@@ -125,25 +180,44 @@ inline fn read_whole(line: [u8], edit at: Size) -> Whole fails Mistake {
   others = (values | (values +% 0x0606_0606_0606_0606)) & 0xf0f0_f0f0_f0f0_f0f0
   count = others.trailing_zeros() / 8
   if count == 0 or count == 8 { return read_whole_plainly(line, edit at) }
+  proof short_number_is_found(line, at, values, others)
   at += count
+  joined(values <<% (64 - 8 * count))
+}
 
-  // The digits move to the top of the word, and neighbors are joined into twos, fours and an eight.
-  digits = values <<% (64 - 8 * count)
-  twos = ((digits *% (10 * 0x100 + 1)) >> 8) & 0x00ff_00ff_00ff_00ff
+// The digits are at the top of the word. Neighbors are joined into twos, fours and an eight.
+inline fn joined(word: u64) -> Whole {
+  claim if digits.has_digits(word) { result == digits.value_in(word) }
+
+  twos = ((word *% (10 * 0x100 + 1)) >> 8) & 0x00ff_00ff_00ff_00ff
   fours = ((twos *% (100 * 0x1_0000 + 1)) >> 16) & 0x0000_ffff_0000_ffff
   Int((fours *% (10_000 * 0x1_0000_0000 + 1)) >> 32)
 }
 
 fn read_whole_plainly(line: [u8], edit at: Size) -> Whole fails Mistake {
+  proved require at <= line.size
+  spec end = digits_end(line, old at)
+  claim succeeds == (whole_in(line[old at..end]) is not none)
+  claim if succeeds { at == end and whole_in(line[old at..end]) == result }
+
   start = at
   while at < line.size and line[at].is_digit() { at += 1 }
+  prove at == end
   if at == start { fail :not_a_peak }
   line[start..at].parse_digits(10) else fail :too_large
 }
 
 fn skip_blanks(line: [u8], from: Size) -> Size {
+  claim peaks_on(line, result) == peaks_on(line, from)
+  claim result >= line.size or not is_blank(line[result])
+
   var at = from
-  while at < line.size and is_blank(line[at]) { at += 1 }
+  while at < line.size and is_blank(line[at]) {
+    invariant peaks_on(line, at) == peaks_on(line, from)
+
+    at += 1
+  }
+
   at
 }
 
