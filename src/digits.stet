@@ -1,9 +1,9 @@
 // Vector code for the usual line, which has single spaces and no number of over eight digits. Such
 // a number fits in a 64-bit word, with its last digit in the top byte.
-part proofs/digits
+part proofs/digits, proofs/usual_line
 
 import masks
-import ./scans { Peak, spaced }
+import ./scans { Peak, digits_end, peaks_on, spaced }
 
 const zeros: u64 = 0x3030_3030_3030_3030
 const block_size = 64
@@ -14,35 +14,76 @@ const words_at_once = 256
 // Replaces `peaks` with those on the line, in whatever order they are. Returns false if it isn't a
 // usual line, and then `peaks` may hold anything.
 pub simd fn read_line(line: [u8], edit peaks: List<Peak>) -> Bool {
+  claim if result { peaks_on(line, 0) == peaks }
+
   peaks.clear()
   peaks.reserve(line.size / 10)
   var words = [u64(0); words_at_once + block_size], count: Size = 0, shape = Shape {}
   var edge = [u8(0); 8 + block_size + 8]
+  spec var done = 0
   for at in 0..=line.size by block_size {
+    invariant count < words_at_once and done == min(at, line.size + 1)
+    invariant shape.faults != 0
+      or (shape.is_after(line, done) and are_read(line, done, peaks, words, count))
+
+    spec (old_words, old_count) = (words, count)
     if at >= 8 and at + block_size + 8 <= line.size {
       count += gather(
         line[at - 8..at + block_size + 8],
         block_size,
         edit shape,
         edit words[count..],
+        proof_only(line),
+        proof_only(at),
       )
     } else {
       // The line's ends are copied out, so that there's a space on either side.
       edge.fill(' ')
       (start, end) = (max(at - 8, 0), min(at + block_size, line.size))
       edge[start + 8 - at..end + 8 - at].copy_from(line[start..end])
-      count += gather(edge, min(end - at + 1, block_size), edit shape, edit words[count..])
+      count += gather(
+        edge,
+        min(end - at + 1, block_size),
+        edit shape,
+        edit words[count..],
+        proof_only(line),
+        proof_only(at),
+      )
+    }
+
+    spec done = min(at + block_size, line.size + 1)
+    prove if shape.faults == 0 {
+      shape.is_after(line, done) and are_read(line, done, peaks, words, count)
+    } by {
+      block_is_read(line, at, done, peaks, old_words, old_count, words, count)
     }
 
     if count >= words_at_once {
       if shape.faults != 0 { return false }
+      spec (old_peaks, all_words) = (peaks, words)
       convert(words, words_at_once / 2, edit peaks)
       words.copy_items(words_at_once, 0, block_size)
+      proof words_become_peaks(
+        line,
+        done,
+        old_peaks,
+        all_words,
+        count,
+        peaks,
+        words,
+        words_at_once / 2,
+      )
       count -= words_at_once
     }
   }
 
+  spec old_peaks = peaks
   convert(words, count / 2, edit peaks)
+  prove if shape.faults == 0 and count % 2 == 0 { peaks_on(line, 0) == peaks } by {
+    words_become_peaks(line, done, old_peaks, words, count, peaks, words, count / 2)
+    usual_line_is_read(line, peaks, words)
+  }
+
   shape.faults == 0 and count % 2 == 0
 }
 
@@ -52,6 +93,11 @@ data Shape { faults: u64 = 0, in_strength: u64 = 0, digits: Int = 0 }
 
 // Each mask has a bit for each byte of a block. The wrapping is that of bits that leave the block.
 inline fn Shape.add(edit self, separators: u64, colons: u64, spaces: u64, used: u64) {
+  claim if @faults == 0 { old @faults == 0 }
+  claim if @faults == 0 and old @in_strength <= 1 and old @digits >= 0 {
+    is_usual_block(old self, self, separators, colons, spaces, used)
+  }
+
   // If colons and spaces take turns, their difference has a run of ones for each strength.
   strengths = spaces -% colons -% @in_strength
   before = (strengths <<% 1) | @in_strength
@@ -70,25 +116,61 @@ inline fn Shape.add(edit self, separators: u64, colons: u64, spaces: u64, used: 
 
 // Stores the word that ends at each separator among a block's first `size` bytes, and returns how
 // many there were. The block comes with eight bytes on either side.
-inline fn gather(block: [u8], size: Int, edit shape: Shape, edit words: [u64]) -> Size {
+inline fn gather(
+  block: [u8],
+  size: Int,
+  edit shape: Shape,
+  edit words: [u64],
+  line: ProofOnly<List<u8>>,
+  at: ProofOnly<Int>,
+) -> Size {
   require block.size == 8 + block_size + 8, 1 <= size <= block_size, words.size >= block_size
+  proved require at >= 0, size == min(line.size + 1 - at, block_size), is_block_of(line, at, block)
+  claim result <= block_size
+  claim if shape.faults == 0 { (old shape).faults == 0 }
+  claim if shape.faults == 0 and (old shape).is_after(line, at) {
+    shape.is_after(line, at + size) and are_gathered(line, at, at + size, words, result)
+  }
 
   used = u64.max_value() >> (block_size - size)
-  var separators = used & masks.bitmask_x64(k => block[8 + k] -% '0' > 9)
+  separators = used & masks.bitmask_x64(k => block[8 + k] -% '0' > 9)
   colons = used & masks.bitmask_x64(k => block[8 + k] == ':')
   spaces = used & masks.bitmask_x64(k => block[8 + k] == ' ')
+  prove every k in 0..64 { has_bit(used, k) == (k < size) }
+  prove are_masks_of(line, at, size, separators, colons, spaces, used)
   shape.add(separators, colons, spaces, used)
+  count = store_words(block, separators, edit words)
+  prove if shape.faults == 0 and (old shape).is_after(line, at) {
+    shape.is_after(line, at + size) and are_gathered(line, at, at + size, words, count)
+  } by {
+    block_is_usual(line, at, size, old shape, shape, separators, colons, spaces, used)
+    words_have_numbers(line, at, size, block, separators, words)
+  }
+
+  count
+}
+
+inline fn store_words(block: [u8], separators: u64, edit words: [u64]) -> Size {
+  require block.size == 8 + block_size + 8, words.size >= block_size
+  claim result == separators.count_ones() and are_stored(block, separators, words, result)
 
   // It's quicker to store too many than to guess wrongly where the loop ends.
   count = separators.count_ones()
+  var left = separators
   for k in 0..14 {
-    words[k] = block.load_le64(separators.trailing_zeros())
-    separators &= separators -% 1
+    invariant is_left(separators, left, k) and are_stored(block, separators, words, k)
+
+    proof lowest_is_taken(separators, left, k)
+    words[k] = block.load_le64(left.trailing_zeros())
+    left &= left -% 1
   }
 
   for k in 14..count {
-    words[k] = block.load_le64(separators.trailing_zeros())
-    separators &= separators -% 1
+    invariant is_left(separators, left, k) and are_stored(block, separators, words, k)
+
+    proof lowest_is_taken(separators, left, k)
+    words[k] = block.load_le64(left.trailing_zeros())
+    left &= left -% 1
   }
 
   count
@@ -97,16 +179,18 @@ inline fn gather(block: [u8], size: Int, edit shape: Shape, edit words: [u64]) -
 // Adds `count` peaks, each from two words.
 inline fn convert(words: [u64; words_at_once + block_size], count: Size, edit peaks: List<Peak>) {
   require count <= words_at_once / 2
+  claim are_converted(old peaks, peaks, words, count)
 
   start = peaks.size
   peaks.grow_by(count.round_up(8), Peak { mass: 0, strength: 0 })
   for at in 0..count by 8 {
+    invariant peaks.size == start + count.round_up(8) and peaks[..start] == old peaks
+    invariant every i in 0..at { is_peak_in(words, i, peaks[start + i]) }
+
     var digits = [u64(0); 16], numbers = [u32(0); 16]
     for k in 0..16 { digits[k] = last_digits(words[2 * at + k]) }
-    for k in 0..16 {
-      (high, low) = (u32(digits[k] >> 32), u32.wrap(digits[k]))
-      numbers[k] = value_of(high) *% 10_000 +% value_of(low)
-    }
+    for k in 0..16 { numbers[k] = number_of(digits[k]) }
+    prove every k in 0..16 { numbers[k] == number_in(words[2 * at + k]) }
 
     edit row = peaks[start + at..start + at + 8]
     for k in 0..8 {
@@ -125,8 +209,20 @@ inline fn last_digits(word: u64) -> u64 {
   values & (separators -% 1) & ~separators
 }
 
+inline fn number_of(digits: u64) -> u32 {
+  claim if has_digits(digits.swap_bytes()) { result == value_in(digits.swap_bytes()) }
+
+  (high, low) = (u32(digits >> 32), u32.wrap(digits))
+  proof halves_are_joined(high.swap_bytes(), low.swap_bytes())
+  prove digits.swap_bytes() == u64(high.swap_bytes()) | (u64(low.swap_bytes()) << 32)
+  value_of(high) *% 10_000 +% value_of(low)
+}
+
 // Joins four digits into two pairs, and those into a number below 10,000. Nothing here wraps.
 inline fn value_of(digits: u32) -> u32 {
+  spec word = u64(digits.swap_bytes()) << 32
+  claim if has_digits(word) { result == value_in(word) }
+
   pairs = digits -% ((digits >> 8) & 0x00ff_00ff) *% (0x100 - 10)
   pairs -% (pairs >> 16) *% (0x1_0000 - 100)
 }

@@ -68,7 +68,11 @@ pub spec fn whole_in(digits: [u8]) -> Whole? {
 
 // Replaces `peaks` with those on the line, which has no line ending.
 pub fn parse(line: [u8], edit peaks: List<Peak>) fails BadPeak {
-  claim if succeeds { is_in_mass_order(peaks) }
+  // It accepts just the lines of peaks that are in order, and gives the peaks that the line has.
+  claim succeeds == (peaks_on(line, 0) is some(found) and is_in_mass_order(found))
+  claim if succeeds { peaks_on(line, 0) == peaks and is_in_mass_order(peaks) }
+
+  // Beyond those claims, this only adds which mistake is reported.
   tested claim same as parse_plainly
 
   if not (digits.read_line(line, edit peaks) and is_ordered(peaks)) {

@@ -8,6 +8,19 @@ pub proof fn line_reads_back(peaks: [Peak]) {
   rest_reads_back(line_of(peaks), 0, peaks)
 }
 
+// The parser accepts what the writer wrote, and gives back every peak. Nothing calls this.
+pub fn text_comes_back(peaks: [Peak]) -> Bool {
+  proved require is_in_mass_order(peaks)
+  claim succeeds and result
+
+  var text = List<u8>(), parsed = List<Peak>()
+  write(peaks, edit text)
+  proof line_reads_back(peaks)
+  prove text[..text.size - 1] == line_of(peaks)
+  parse(text[..text.size - 1], edit parsed)
+  parsed == peaks
+}
+
 proof fn rest_reads_back(line: [u8], at: Int, peaks: [Peak]) {
   require 0 <= at <= line.size, line[at..] == line_of(peaks)
   claim peaks_on(line, at) == peaks
