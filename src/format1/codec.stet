@@ -16,6 +16,7 @@ import ./forecast { Forecaster }
 import ./numbers { ErrorOdds, Guess }
 import ./positions { Positions }
 import ./range_coder { Decoder, Encoder, Garbled }
+import /src/matching { is_ascending }
 import /src/scans { Peak, Whole, is_in_mass_order }
 import ./strays { Strays }
 import ./tracks { Tracks }
@@ -75,6 +76,7 @@ pub simd fn Codec.decode(edit self, bytes: [u8]) -> List<Peak> fails Garbled {
 }
 
 type Model { tracks: Tracks, positions: Positions, forecaster: Forecaster, companions: Companions }
+  claim @tracks.has_true_masses()
 
 // Learns from a scan, and returns its peaks. `code` writes or reads the strength of the peak at an
 // index, and returns it. It's given a guess unless the peak is a stray.
@@ -84,10 +86,19 @@ inline fn Model.follow<E>(
   links: [Size?],
   code: fn(Int, Guess?) -> Whole fails E,
 ) -> List<Peak> fails E {
+  proved require is_ascending(masses), links.size == masses.size
+  proved require every j in 0..links.size {
+    every i in 0..j { links[j] is none or links[i] != links[j] }
+  }
+
   var peaks = List<Peak>()
   peaks.reserve(masses.size)
   @forecaster.start_scan()
   for i, mass in masses {
+    invariant peaks.size == i and every k, peak in peaks { peak.mass == masses[k] }
+    invariant @tracks.has_true_masses()
+      and tracks.are_extended(@tracks.all, peaks, links, @tracks.scan)
+
     index = links[i] else {
       peaks.push(Peak { mass, strength: code(i, none) })
       continue
@@ -108,6 +119,9 @@ inline fn Model.follow<E>(
 }
 
 fn merged(many: [Whole], few: [Whole]) -> List<Whole> {
+  proved require is_ascending(many), is_ascending(few)
+  claim is_ascending(result)
+
   var all = List<Whole>(), next = 0
   all.reserve(many.size + few.size)
   for mass in many {

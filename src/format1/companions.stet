@@ -28,6 +28,8 @@ pub fn Companions.new() -> Companions { Companions {} }
 
 // Call this after `Tracks.end_scan`.
 pub simd fn Companions.review(edit self, edit tracks: Tracks) {
+  claim if (old tracks).has_true_masses() { tracks.has_true_masses() }
+
   trusted = @distances.first_items(max_trusted).filter(each => each.votes >= votes_for_trust)
 
   // The tracks are in order, so the search at each distance only ever moves forward.

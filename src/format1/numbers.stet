@@ -27,6 +27,8 @@ pub inline fn SizeOdds.read(edit self, edit decoder: Decoder) -> u64 fails Garbl
 
 // Reads a number that was written as its distance above `base`.
 pub inline fn SizeOdds.read_above(edit self, edit decoder: Decoder, base: Whole) -> Whole {
+  claim if succeeds { result >= base }
+
   distance = @read(edit decoder)
   if distance > Int.max_value() - base { fail Garbled {} }
   base + Int(distance)

@@ -1,6 +1,7 @@
 // Codes the peaks that continue no track, as the gaps between their masses and their sizes.
 import ./numbers { SizeOdds }
 import ./range_coder { Decoder, Encoder, Garbled }
+import /src/matching { is_ascending }
 import /src/scans { Whole }
 
 // Strays are denser in some parts of a scan, so a gap's odds depend on how wide the latest were.
@@ -21,8 +22,12 @@ pub simd fn Strays.write_masses(edit self, edit encoder: Encoder, masses: [Whole
 }
 
 pub simd fn Strays.read_masses(edit self, edit decoder: Decoder) -> List<Whole> fails Garbled {
+  claim if succeeds { is_ascending(result) }
+
   var masses = List<Whole>(), previous: Whole = 0, usual_gap = 0
   for _ in 0..@counts.read_above(edit decoder, 0) {
+    invariant is_ascending(masses) and every earlier in masses { earlier <= previous }
+
     mass = @gaps[u64(usual_gap).bit_width()].read_above(edit decoder, previous)
     masses.push(mass)
     usual_gap = averaged(usual_gap, mass - previous)

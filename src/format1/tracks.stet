@@ -1,7 +1,7 @@
 // The tracks that are being followed: how they start, continue and are retired. Packing and
 // unpacking both keep their tracks here, and tell it nothing but each scan's peaks.
 import ./forecast { Trend }
-import /src/matching
+import /src/matching { is_ascending }
 import ./positions { Wander }
 import /src/scans { Peak, Whole }
 import /src/settings { Settings }
@@ -31,11 +31,20 @@ pub type Tracks {
   spare: List<Track> = [],
   new_indexes: List<Size?> = [],
 }
+  claim is_ascending(@masses)
+
+// Whether `masses` is right for each track that this scan hasn't extended.
+pub spec fn Tracks.has_true_masses(self) -> Bool {
+  @all.size == @masses.size
+    and every i, track in @all { track.last_scan == @scan or track.peak.mass == @masses[i] }
+}
 
 pub fn Tracks.new(settings: Settings) -> Tracks { Tracks { settings } }
 
 // Returns the index of the track that each of the scan's masses continues.
 pub fn Tracks.link(self, masses: [Whole]) -> List<Size?> {
+  proved require is_ascending(masses)
+
   matching.link(masses, @masses, @settings.tolerance)
 }
 
@@ -49,10 +58,13 @@ pub inline fn Track.extend(edit self, peak: Peak, scan: Int) {
 // track has to have been extended. Those are in their peaks' order, and the absent ones are still
 // in order too, so a merge of the two puts all the tracks in order.
 pub simd fn Tracks.end_scan(edit self, peaks: [Peak], links: [Size?]) {
-  // No track outlasts the allowed absence, unless a peak of this scan continues it.
-  claim if are_extended(old @all, links, old @scan) {
-    every track in @all { old @scan - track.last_scan <= @settings.max_absence }
-  }
+  proved require are_extended(@all, peaks, links, @scan),
+    @has_true_masses(),
+    scans.is_in_mass_order(peaks)
+  claim @has_true_masses()
+
+  // No track outlasts the allowed absence.
+  claim every track in @all { old @scan - track.last_scan <= @settings.max_absence }
 
   // No absent track that has had two peaks is retired early.
   claim every index, track in old @all {
@@ -67,8 +79,14 @@ pub simd fn Tracks.end_scan(edit self, peaks: [Peak], links: [Size?]) {
   @new_indexes.grow_to(@spare.size, none)
   var next = 0
   for i, peak in peaks {
+    invariant next >= 0 and is_merged(@all, @spare, next, @scan)
+    invariant every track in @all { track.peak.mass <= peaks[max(i - 1, 0)].mass }
+
     while next < @spare.size
         and (@spare[next].last_scan == @scan or @spare[next].peak.mass <= peak.mass) {
+      invariant next >= 0 and is_merged(@all, @spare, next, @scan)
+      invariant every track in @all { track.peak.mass <= peak.mass }
+
       @keep_if_waiting(next)
       next += 1
     }
@@ -79,7 +97,12 @@ pub simd fn Tracks.end_scan(edit self, peaks: [Peak], links: [Size?]) {
     }
   }
 
-  for index in next..@spare.size { @keep_if_waiting(index) }
+  for index in next..@spare.size {
+    invariant is_merged(@all, @spare, index, @scan)
+
+    @keep_if_waiting(index)
+  }
+
   @masses.clear()
   for edit track in @all {
     @masses.push(track.peak.mass)
@@ -105,10 +128,25 @@ fn is_retired(absence: Int, sightings: Int, settings: Settings) -> Bool {
   absence > if sightings == 1 { 0 } else { settings.max_absence }
 }
 
-spec fn are_extended(tracks: [Track], links: [Size?], scan: Int) -> Bool {
-  every link in links {
-    if link is some(index) { index < tracks.size and tracks[index].last_scan == scan }
+// Whether each track that a peak took has that peak, and is marked as seen.
+pub spec fn are_extended(tracks: [Track], peaks: [Peak], links: [Size?], scan: Int) -> Bool {
+  every i in 0..min(peaks.size, links.size) {
+    if links[i] is some(index) {
+      index < tracks.size and tracks[index].last_scan == scan and tracks[index].peak == peaks[i]
+    }
   }
+}
+
+// Whether the tracks so far are in order, and none is heavier than an absent one that's still to
+// come.
+spec fn is_merged(tracks: [Track], old_tracks: [Track], next: Int, scan: Int) -> Bool {
+  (every j in 0..tracks.size {
+    every i in 0..j { tracks[i].peak.mass <= tracks[j].peak.mass }
+  })
+    and every k in max(next, 0)..old_tracks.size {
+      old_tracks[k].last_scan == scan
+        or every track in tracks { track.peak.mass <= old_tracks[k].peak.mass }
+    }
 }
 
 // Whether a track is at its new index, with the same history.
