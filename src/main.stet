@@ -80,6 +80,15 @@ fn unpack(options: Unpack, out: Path?) {
     }
   }
 
+  unpack_on_one_core(edit input, out)
+}
+
+fn unpack_on_one_core(edit input: io.Reader, out: Path?) {
+  // No scan is turned into text unless those very peaks have just passed their frame's check.
+  claim before scans.write(written, _) {
+    last Frame.check(_, checked) returned _ and checked == written
+  }
+
   io.save_or_print(out, add => {
     var unpacker = Unpacker(), line = List<u8>()
     while input.next() is some(piece) {

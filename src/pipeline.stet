@@ -242,6 +242,11 @@ fn unpack_on_cores(take input: io.Reader, settings: Settings, out: Path?, worker
 // Each step stops at the first scan that's damaged. The batches after that one fail too or decode
 // to nonsense, and are never written.
 fn unpack_batch(worker: Worker, batch: Frames) -> Piece {
+  // No scan is turned into text unless those very peaks have just passed their frame's check.
+  claim before scans.write(written, _) {
+    last Frame.check(_, checked) returned _ and checked == written
+  }
+
   var started = List<HalfRead>(), finished = List<Columns>()
   worker.take_turn((edit masses: MassReader) => {
     for frame in batch.frames {
