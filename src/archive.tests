@@ -93,3 +93,23 @@ test "other data is refused" {
   expect unpacked(packed(sample) + [0], each(1, 1000)) == (sample, :trailing_bytes)
   expect unpacked(packed_parts([])[0] + List.filled(10, u8(255))) == ([], :corrupt(0))
 }
+
+test "settings that make no sense are refused, though their CRC is right" {
+  var bytes = concat([magic, [version]]), framer = Framer {}
+  framer.add(each([u8(3)], [3, 3, 3], List.filled(9, u8(255)) + [1, 3]), [], edit bytes)
+  expect unpacked(bytes) == ([], :corrupt(0))
+}
+
+test "a scan that decodes to other peaks than were packed is refused" {
+  settings = Settings { tolerance: 1, max_absence: 2 }
+  var bytes = List<u8>()
+  var packer = Packer.start(settings, edit bytes)
+  packed_peak = each(Peak { mass: 101, strength: 50 }, Peak { mass: 100, strength: 51 })
+  packer.framer.add(
+    packer.scans.encode([Peak { mass: 100, strength: 50 }]),
+    [packed_peak],
+    edit bytes,
+  )
+  packer.framer.finish(edit bytes)
+  expect unpacked(bytes) == ([], :corrupt(0))
+}

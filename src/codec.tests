@@ -122,3 +122,38 @@ test "once a scan's strengths are garbled, so are those of every later scan" {
   expect unpacking.strengths.finish(cut) fails Garbled {}
   expect unpacking.strengths.finish(next) fails Garbled {}
 }
+
+test "a scan that moves a track out of the range of masses is refused" {
+  var packing = ScanWriter(usual), unpacking = ScanReader(usual)
+  _ = unpacking.decode(packing.encode([Peak { mass: 1, strength: 5 }]))
+  var body = List<u8>()
+  tokens =
+    packing.masses.positions.write(Matches { shifts: [each(-2, Int.max_value())], strays: [] })
+  packing.masses.encoder.write(tokens, edit body)
+  expect unpacking.masses.start(body) fails Garbled {}
+}
+
+// Strengths are coded in several ways by their size, and a leader's is a clue to its companion's.
+test "a run comes back whose strengths hover and leap at any size" (seed: u32, max_absence: u8) {
+  var rng = random.new(seed)
+  var heights = List.filled_by(
+    12,
+    _ => 1 << (if rng.below(2) == 0 { rng.between(22, 25) } else { rng.below(61) }),
+  )
+  var run = List<List<Peak>>()
+  for _ in 0..40 {
+    var scan = List<Peak>()
+    for i, edit height in heights {
+      if rng.below(20) == 0 { height = rng.below(1 << rng.below(61)) }
+      strength = height + rng.below(2 + (height >> rng.below(30)))
+      for (distance, share) in [(0, 1), (100, 3)] {
+        if rng.below(8) == 0 { continue }
+        scan.push(Peak { mass: 1000 * i + distance + rng.below(5), strength: strength / share })
+      }
+    }
+
+    run.push(scan)
+  }
+
+  expect_round_trip(in_order(run), Settings { ..usual, max_absence: max_absence % 5 })
+}

@@ -173,3 +173,12 @@ test "several cores stop at damage just where one does" with scenarios {
   expect result == outcome_on(1, "unpack", bytes).0
   expect outcome_on(4, "unpack -o out", bytes).1 is none
 }
+
+test "so they do wherever a bit is flipped, even in the settings or the masses" (at: u16, bit: u8)
+    with scenarios {
+  var bytes = long_run_packed()
+  bytes[at % bytes.size] ^= u8(1) << (bit % 8)
+  (result, _) = outcome_on(4, "unpack", bytes)
+  expect result.exit_code == 1 and long_run().starts_with(result.stdout)
+  expect result == outcome_on(1, "unpack", bytes).0
+}

@@ -75,3 +75,11 @@ test "every number that isn't far comes back in bulk" {
   var decoder = Decoder(), reader = Reader(message)
   expect read_sizes(edit reader, edit decoder, 5, numbers.size) == numbers
 }
+
+test "a size in bulk that's too large for a strength is refused" {
+  var tokens = [blank(5, 0) | far_symbol, bits_blank(5, far_symbol)] + List<Token>()
+  write_size(edit tokens, 5 + 16, 1 << 63)
+  message = message_of(tokens)
+  var decoder = Decoder(), reader = Reader(message)
+  expect read_sizes(edit reader, edit decoder, 5, 1) fails Garbled {}
+}

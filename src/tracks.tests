@@ -2,7 +2,7 @@ import random
 import ./format1/tracks as plain
 import ./scans { Peak }
 
-// Follows a run beside format 1's tracks, whose rules are proved. After each scan the two must have
+// Follows a run beside format 1's tracks, which are plain code. After each scan the two must have
 // the same tracks, and each peak must have gone to the same one.
 fn expect_followed_plainly(run: [List<Whole>], settings: Settings) {
   var tracks = Tracks(settings), model = plain.Tracks(settings)

@@ -8,8 +8,8 @@ here=$(dirname "$0")
 expect_round_trip() {
   max_bytes=$1
   shift
-  "$PROGRAM" pack run.txt -o run.pk "$@"
-  "$PROGRAM" unpack run.pk | cmp - run.txt
+  timeout 300 "$PROGRAM" pack run.txt -o run.pk "$@"
+  timeout 300 "$PROGRAM" unpack run.pk | cmp - run.txt
   STET_CORES=1 "$PROGRAM" pack run.txt "$@" | cmp - run.pk
   STET_CORES=1 "$PROGRAM" unpack run.pk | cmp - run.txt
   size=$(wc -c < run.pk)

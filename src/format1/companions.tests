@@ -12,6 +12,8 @@ fn track_of(mass: Whole, strengths: [Int]) -> Track {
 }
 
 fn tracks_of(all: [Track]) -> Tracks {
+  require all.map(track => track.peak.mass).is_sorted()
+
   var tracks = Tracks(Settings { tolerance: 1, max_absence: 0 })
   tracks.end_scan(all.map(track => track.peak), all.map(_ => none))
   tracks.all = copy all

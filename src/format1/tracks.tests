@@ -1,5 +1,7 @@
 // Returns the links that were made.
 fn Tracks.see(edit self, masses: [Whole]) -> ignorable List<Size?> {
+  proved require is_ascending(masses), @has_true_masses()
+
   peaks = masses.map(mass => Peak { mass, strength: 1 })
   links = @link(masses)
   for i, link in links {
