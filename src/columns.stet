@@ -137,7 +137,6 @@ inline fn Marks.few_indexes(self) -> List<u32> {
       edit room = found[at..at + 4]
       for k in 0..4 {
         invariant found.size == @count + spare and @lists(found, min(at + k, end + count))
-        invariant is_rest_of_word(self, row, word, min(at + k, end + count))
 
         proof lowest_is_next(self, row, word, min(at + k, end + count))
         room[k] = u32.wrap(64 * row + word.trailing_zeros())

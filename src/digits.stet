@@ -26,7 +26,6 @@ pub simd fn read_line(line: [u8], edit peaks: List<Peak>) -> Bool {
     invariant shape.faults != 0
       or (shape.is_after(line, done) and are_read(line, done, peaks, words, count))
 
-    spec (old_words, old_count) = (words, count)
     if at >= 8 and at + block_size + 8 <= line.size {
       count += gather(
         line[at - 8..at + block_size + 8],
@@ -54,8 +53,6 @@ pub simd fn read_line(line: [u8], edit peaks: List<Peak>) -> Bool {
     spec done = min(at + block_size, line.size + 1)
     prove if shape.faults == 0 {
       shape.is_after(line, done) and are_read(line, done, peaks, words, count)
-    } by {
-      block_is_read(line, at, done, peaks, old_words, old_count, words, count)
     }
 
     if count >= words_at_once {
@@ -77,10 +74,8 @@ pub simd fn read_line(line: [u8], edit peaks: List<Peak>) -> Bool {
     }
   }
 
-  spec old_peaks = peaks
   convert(words, count / 2, edit peaks)
   prove if shape.faults == 0 and count % 2 == 0 { peaks_on(line, 0) == peaks } by {
-    words_become_peaks(line, done, old_peaks, words, count, peaks, words, count / 2)
     usual_line_is_read(line, peaks, words)
   }
 
@@ -136,7 +131,6 @@ inline fn gather(
   separators = used & masks.bitmask_x64(k => block[8 + k] -% '0' > 9)
   colons = used & masks.bitmask_x64(k => block[8 + k] == ':')
   spaces = used & masks.bitmask_x64(k => block[8 + k] == ' ')
-  prove every k in 0..64 { has_bit(used, k) == (k < size) }
   prove are_masks_of(line, at, size, separators, colons, spaces, used)
   shape.add(separators, colons, spaces, used)
   count = store_words(block, separators, edit words)
@@ -158,8 +152,6 @@ inline fn store_words(block: [u8], separators: u64, edit words: [u64]) -> Size {
   count = separators.count_ones()
   var left = separators
   for k in 0..14 {
-    invariant is_left(separators, left, k) and are_stored(block, separators, words, k)
-
     proof lowest_is_taken(separators, left, k)
     words[k] = block.load_le64(left.trailing_zeros())
     left &= left -% 1
@@ -184,7 +176,6 @@ inline fn convert(words: [u64; words_at_once + block_size], count: Size, edit pe
   start = peaks.size
   peaks.grow_by(count.round_up(8), Peak { mass: 0, strength: 0 })
   for at in 0..count by 8 {
-    invariant peaks.size == start + count.round_up(8) and peaks[..start] == old peaks
     invariant every i in 0..at { is_peak_in(words, i, peaks[start + i]) }
 
     var digits = [u64(0); 16], numbers = [u32(0); 16]
@@ -262,11 +253,8 @@ pub simd fn write_group(peaks: [Peak], edit text: List<u8>) -> Bool {
   var end: Size = text.size
   text.grow_by(18 * peaks.size, 0)
   for i in 0..peaks.size {
-    invariant text.size == old text.size + 18 * peaks.size and end <= old text.size + 18 * i
     invariant text[..end] == old text + spaced(peaks[..i])
 
-    prove spells(mass_words[i], peaks[i].mass) and spells(strength_words[i], peaks[i].strength)
-    prove peaks[..i + 1] == peaks[..i] + [peaks[i]]
     end += put_peak(
       mass_words[i],
       strength_words[i],
@@ -289,7 +277,6 @@ inline fn put_peak(mass: u64, strength: u64, edit room: [u8], peak: ProofOnly<Pe
   room[colon] = ':'
   space = put_word(strength, edit room, colon + 1)
   room[space] = ' '
-  prove room[..space + 1] == decimal(peak.mass) + [':'] + decimal(peak.strength) + [' ']
   space + 1
 }
 

@@ -224,13 +224,12 @@ inline fn with_error(token: Token, error: i32, is_exact: Bool) -> Token {
   }
 
   prove (i32.wrap(code) >> 1) ^ (0 -% (i32.wrap(code) & 1)) == error or code >= 1 << 31
-  prove symbol >= far_symbol or raw_count(unfilled) > max_raw_bits or code < 1 << 31
   if is_near { filled(unfilled, symbol, code) } else { token }
 }
 
 proof fn code_is_split(code: u32, count: Int) {
   require 0 <= count < 32
-  claim ((code >> count) <<% count) | (code & ((u32(1) << count) - 1)) == code by { cases count }
+  claim ((code >> count) <<% count) | (code & ((u32(1) << count) - 1)) == code
 }
 
 // A strength that isn't left far comes back from its token. The prover can't show that floats hold

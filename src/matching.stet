@@ -14,8 +14,7 @@ pub data Matches { shifts: List<Shift>, strays: List<Whole> }
 // Makes the same choices as `link`, in one merging pass. Nearly every peak has at most one track in
 // reach, and is settled with no branch that's hard to predict.
 pub simd fn find(peaks: [Whole], tracks: [Whole], tolerance: Whole) -> Matches {
-  // Every peak either shifts the track that `link` gives it or is a stray, and no other track
-  // moves.
+  // Each peak shifts the track that `link` gives it or is a stray, and no other track moves.
   claim if is_ascending(peaks) and is_ascending(tracks) {
     result.describes(peaks, tracks, link(peaks, tracks, tolerance))
   }
@@ -31,14 +30,7 @@ pub simd fn find(peaks: [Whole], tracks: [Whole], tolerance: Whole) -> Matches {
   crowded = close.indexes()
   proof columns.lists_all_in_order(close, crowded)
   ends = crowded.map(i => Int(i)) + [tracks.size - 1]
-  prove every k in 0..ends.size {
-    if task.is_solved() {
-      task.are_apart(if k == 0 { 0 } else { ends[k - 1] + 1 }, ends[k])
-    }
-  }
-
   for k, end in ends {
-    invariant shifts.size == tracks.size and strays.size == peaks.size
     invariant if task.is_solved() { task.is_settled(at, shifts, strays) }
     invariant k == 0 or at.track > ends[k - 1] or at.peak >= peaks.size
 
@@ -56,9 +48,6 @@ pub simd fn find(peaks: [Whole], tracks: [Whole], tolerance: Whole) -> Matches {
     }
 
     while at.track <= end and at.peak < peaks.size {
-      invariant shifts.size == tracks.size and strays.size == peaks.size
-      invariant if task.is_solved() { task.is_settled(at, shifts, strays) }
-
       at = match_crowd(
         peaks,
         tracks,
@@ -72,8 +61,9 @@ pub simd fn find(peaks: [Whole], tracks: [Whole], tolerance: Whole) -> Matches {
     }
   }
 
-  // Some of the tracks that `match_lone` passed or stopped at were left with a shift out of reach.
   proof the_rest_are_strays(task, at, shifts, strays)
+
+  // Some of the tracks that `match_lone` passed or stopped at were left with a shift out of reach.
   drop_far(edit shifts, tolerance)
   Matches { shifts, strays: strays[..at.stray] + peaks[at.peak..] }
 }
@@ -116,11 +106,11 @@ simd fn match_lone(
   while peak < peaks.size - 1 and track < end {
     invariant 0 <= stray <= peak  // So the store to `strays` needs no guard.
     invariant from.track <= track <= end and mass == peaks[peak] and track_mass == tracks[track]
+
+    // Only this track can be in reach, so taking it or passing it is the rule's own choice.
     invariant if is_on_course {
       task.is_settled(Cursor { peak, track, stray }, shifts, strays)
     }
-
-    proof lone_step(task, Cursor { peak, track, stray }, shifts, strays)
 
     // Both are loaded before it's known which is needed, so that no step waits for a load.
     (next_mass, next_track_mass) = (peaks[peak + 1], tracks[track + 1])
@@ -156,6 +146,7 @@ inline fn match_crowd(
   var at = from
   behind.clear()
   while at.peak < peaks.size {
+    // As in `link`, the nearest free track is the next one ahead or the top of the stack.
     invariant if is_on_course {
       task.is_recorded(at, shifts, strays) and task.is_stacked(at.peak, at.track, behind)
     }
@@ -166,7 +157,6 @@ inline fn match_crowd(
     }
 
     while at.track < tracks.size and tracks[at.track] <= mass {
-      invariant at.peak < peaks.size and mass == peaks[at.peak]
       invariant if is_on_course {
         task.is_recorded(at, shifts, strays) and task.is_stacked(at.peak, at.track, behind)
       }
@@ -175,7 +165,6 @@ inline fn match_crowd(
       at.track += 1
     }
 
-    proof crowd_step(task, at, behind, shifts, strays)
     is_ahead = at.track < tracks.size and tracks[at.track] - mass <= tolerance
     reach = if is_ahead { tracks[at.track] - mass } else { tolerance }
     if behind.last() is some(top) and mass - tracks[top] <= reach {

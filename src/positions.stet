@@ -121,8 +121,6 @@ inline fn Positions.read_strays(
   var previous = above(0, read_size(edit reader, edit decoder, first_masses))
   var masses: List<Whole> = [previous]
   while masses.size < count {
-    invariant is_ascending(masses) and every mass in masses { mass <= previous }
-
     (steps, start) = (gap_steps(@usual_gap), previous)
     group_size = Int(min(count - u64(masses.size), gap_group))
     masses.grow_by(group_size, 0)

@@ -109,10 +109,6 @@ fn parse_plainly(line: [u8], edit peaks: List<Peak>) fails BadPeak {
       fail BadPeak { number: peaks.size + 1, mistake }
     }
 
-    prove if peaks_on(line, 0) is some(all) {
-      all[peaks.size] == peak and (peaks.size == 0 or all[peaks.size - 1].mass == previous_mass)
-    }
-
     if peak.mass < previous_mass {
       fail BadPeak { number: peaks.size + 1, mistake: :out_of_order }
     }
@@ -137,8 +133,6 @@ pub fn write(peaks: [Peak], edit text: List<u8>) {
     if not digits.write_group(group, edit text) { write_large(group, edit text) }
   }
 
-  prove text == old text + spaced(peaks)
-  prove peaks.is_empty() == spaced(peaks).is_empty()
   if not peaks.is_empty() { text.pop() }
   text.push('\n')
 }
@@ -206,7 +200,6 @@ fn read_whole_plainly(line: [u8], edit at: Size) -> Whole fails Mistake {
 
   start = at
   while at < line.size and line[at].is_digit() { at += 1 }
-  prove at == end
   if at == start { fail :not_a_peak }
   line[start..at].parse_digits(10) else fail :too_large
 }
@@ -216,11 +209,7 @@ fn skip_blanks(line: [u8], from: Size) -> Size {
   claim result >= line.size or not is_blank(line[result])
 
   var at = from
-  while at < line.size and is_blank(line[at]) {
-    invariant peaks_on(line, at) == peaks_on(line, from)
-
-    at += 1
-  }
+  while at < line.size and is_blank(line[at]) { at += 1 }
 
   at
 }

@@ -127,10 +127,6 @@ pub simd fn Tracks.can_shift(self, shifts: [Shift]) -> Bool {
   // A sum that overflows is negative too.
   misfits = mark(shifts.size, i => (shifts[i] != absent) & (@masses[i] +% shifts[i] < 0))
   proof columns.none_are_marked(misfits)
-  prove every i in 0..shifts.size {
-    misfits.has(i) == not (0 <= shifted(@masses[i], shifts[i]) <= Int.max_value())
-  }
-
   misfits.count == 0
 }
 
@@ -163,18 +159,12 @@ pub simd fn Tracks.advance(edit self, matches: Matches) -> Outcome {
     }
   }
 
+  // Each of the scan's peaks is now the latest of just one track.
   claim every mass: Whole { @peaks_at(mass) == matches.peaks_at(before.masses, mass) }
 
   shift_all(matches.shifts, edit @masses, edit @tags)
-  spec shifted_tags = @tags
-  prove @slots.serve(@tags, @scan)
   @slots.count_absences(edit @tags, @scan, @settings.max_absence)
-  spec counted = @slots
-  spec counted_tags = @tags
   spec moved = @masses
-  prove every track in 0..count {
-    (@tags[track] < young + unmatched) == before.outlives(track, matches.shifts[track])
-  }
 
   var kept = survivors(@tags)
   spec unsorted = kept
@@ -184,7 +174,6 @@ pub simd fn Tracks.advance(edit self, matches: Matches) -> Outcome {
   proof sources_are_kept_and_strays(sources, sorted, unsorted, count, matches.strays.size)
 
   follow_sources(edit @tags, matches.strays.size, sources, edit @scratch)
-  proof slots_follow_sources(@slots, counted_tags, @tags, sources, @scan)
   var slots = present(@tags).pick(@tags)
   promotions = @slots.promote(edit @tags, edit slots, proof_only(@scan))
   @scan += 1
@@ -270,7 +259,6 @@ inline fn Slots.count_absences(edit self, edit tags: [Tag], scan: Int, max_absen
   waiting = marks.indexes()
   proof columns.lists_all_in_order(marks, waiting)
   for k, index in waiting {
-    invariant @serve(tags, scan)
     invariant every i in 0..tags.size {
       if marks.has(i) and marks.rank(i) < k {
         @has_counted(old self, (old tags)[i], tags[i], scan, max_absence)
@@ -304,7 +292,6 @@ inline fn survivors(tags: [Tag]) -> List<u32> {
   marks = mark(tags.size, i => tags[i] < (young | unmatched))
   tracks = marks.indexes()
   proof columns.lists_all_in_order(marks, tracks)
-  prove every track, tag in tags { marks.has(track) == (tag < young + unmatched) }
   tracks
 }
 
@@ -343,8 +330,6 @@ inline fn Slots.promote(
   proof columns.lists_all_in_order(marks, promoted)
   for k, track in promoted {
     invariant @serve(tags, scan)
-    invariant (old self).absences.size <= @absences.size
-      and every slot, absence in (old self).absences { @absences[slot] == absence }
     invariant every i in 0..tags.size {
       if marks.has(i) and marks.rank(i) < k {
         @has_promoted(old self, (old tags)[i], tags[i], scan)
@@ -380,11 +365,9 @@ inline fn put_in_order(edit tracks: [u32], masses: [Whole], shifts: [Shift]) -> 
   falls = marks.indexes()
   proof columns.lists_all_in_order(marks, falls)
   for k, before in falls {
-    invariant is_permutation(tracks, old tracks) and are_masses_of(found, tracks, masses)
     invariant mended >= 0 and (k == 0 or mended > falls[k - 1])
     invariant rises_to(found, mended + 1) and every i in mended..found.size { found[i] == given[i] }
 
-    prove every i in mended..before { not marks.has(i) }
     mended = max(mended, before + 1)
     while mended < found.size and found[mended - 1] >= found[mended] {
       invariant is_permutation(tracks, old tracks) and are_masses_of(found, tracks, masses)
@@ -395,7 +378,6 @@ inline fn put_in_order(edit tracks: [u32], masses: [Whole], shifts: [Shift]) -> 
       var at = mended
       while at > 0 and rank(tracks[at], masses, shifts) < rank(tracks[at - 1], masses, shifts) {
         invariant is_permutation(tracks, old tracks) and are_masses_of(found, tracks, masses)
-        invariant 0 <= at <= mended and every i in mended + 1..found.size { found[i] == given[i] }
         invariant every i in 1..=mended { i == at or found[i - 1] <= found[i] }
         invariant at == 0 or at == mended or found[at - 1] <= found[at + 1]
 
@@ -409,8 +391,6 @@ inline fn put_in_order(edit tracks: [u32], masses: [Whole], shifts: [Shift]) -> 
     }
   }
 
-  prove every i in mended..found.size - 1 { not marks.has(i) }
-  proof rising_is_ascending(found)
   found
 }
 
@@ -509,6 +489,5 @@ inline fn count_up_to(row: [Whole], limit: Whole) -> Size {
   }
 
   bits = masks.bitmask_x16(k => row[k] <= limit)
-  proof low_ones_are_counted(bits)
   bits.count_ones()
 }

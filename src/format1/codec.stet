@@ -96,8 +96,6 @@ inline fn Model.follow<E>(
   @forecaster.start_scan()
   for i, mass in masses {
     invariant peaks.size == i and every k, peak in peaks { peak.mass == masses[k] }
-    invariant @tracks.has_true_masses()
-      and tracks.are_extended(@tracks.all, peaks, links, @tracks.scan)
 
     index = links[i] else {
       peaks.push(Peak { mass, strength: code(i, none) })

@@ -85,7 +85,6 @@ pub simd fn Tracks.end_scan(edit self, peaks: [Peak], links: [Size?]) {
     while next < @spare.size
         and (@spare[next].last_scan == @scan or @spare[next].peak.mass <= peak.mass) {
       invariant next >= 0 and is_merged(@all, @spare, next, @scan)
-      invariant every track in @all { track.peak.mass <= peak.mass }
 
       @keep_if_waiting(next)
       next += 1

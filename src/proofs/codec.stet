@@ -9,7 +9,6 @@ pub fn both_ends_agree(tracks: Tracks, scan: Columns) -> Bool {
   var packing = copy tracks, unpacking = copy tracks
   (matches, outcome) = link(edit packing, scan)
   (masses, same_outcome) = relink(edit unpacking, matches)
-  prove is_permutation(masses, scan.masses)
   proof permutation_sorted(masses, scan.masses, (a, b) => a < b)
   masses == scan.masses and unpacking == packing and same_outcome == outcome
 }

@@ -21,14 +21,11 @@ pub proof fn lists_all_in_order(marks: Marks, found: [u32]) {
   all_are_counted(marks)
   prove every k in 0..found.size {
     every j in 0..k { found[j] < found[k] }
-  } by {
-    if found[k] <= found[j] { rank_rises(marks, found[k], found[j]) }
   }
 
   prove every i: Int {
     if marks.has(i) { marks.rank(i) < found.size and found[marks.rank(i)] == i }
   } by {
-    rank_rises(marks, i, 8 * marks.bytes.size)
     other = found[marks.rank(i)]
     rank_rises(marks, min(i, other), max(i, other))
   }
@@ -119,9 +116,7 @@ proof fn word_is_counted(marks: Marks, row: Int) {
     prove has_bit(word, k) == has_bit(byte_of(word, k / 8), k % 8)
   }
 
-  prove every k in 0..=64 { marks.rank(64 * row + k) >= marks.rank(64 * row) } by {
-    rank_rises(marks, 64 * row, 64 * row + k)
-  }
+  prove every k in 0..=64 { marks.rank(64 * row + k) >= marks.rank(64 * row) }
 }
 
 proof fn lowest_is_next(marks: Marks, row: Int, word: u64, rank: Int) {
@@ -139,15 +134,7 @@ proof fn lowest_is_next(marks: Marks, row: Int, word: u64, rank: Int) {
   }
 
   prove every k in 0..=lowest { marks.rank(64 * row + k) <= rank }
-  prove every k in lowest + 1..=64 { marks.rank(64 * row + k) > rank } by {
-    rank_rises(marks, index, 64 * row + k)
-  }
-
-  prove every k in 0..64 {
-    if marks.has(64 * row + k) { marks.rank(64 * row + k) < marks.rank(64 * row + 64) }
-  } by {
-    rank_rises(marks, 64 * row + k, 64 * row + 64)
-  }
+  prove every k in lowest + 1..=64 { marks.rank(64 * row + k) > rank }
 }
 
 proof fn ones_of_word(word: u64) {
@@ -164,17 +151,6 @@ proof fn ones_of_word(word: u64) {
 
 pub proof fn none_are_marked(marks: Marks) {
   claim (marks.count == 0) == every i: Int { not marks.has(i) }
-
-  all_are_counted(marks)
-  prove every i: Int {
-    if marks.has(i) { marks.count > 0 }
-  } by {
-    rank_rises(marks, i, 8 * marks.bytes.size)
-  }
-
-  prove every n in 0..=8 * marks.bytes.size {
-    if every i: Int { not marks.has(i) } { marks.rank(n) == 0 }
-  }
 }
 
 pub proof fn rank_stops(marks: Marks, end: Int) {
@@ -185,6 +161,4 @@ pub proof fn rank_stops(marks: Marks, end: Int) {
   claim marks.rank(end) == marks.count
 
   all_are_counted(marks)
-  low = min(end, 8 * marks.bytes.size)
-  prove every n in low..=max(end, 8 * marks.bytes.size) { marks.rank(n) == marks.rank(low) }
 }

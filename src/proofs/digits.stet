@@ -32,10 +32,7 @@ pub spec fn is_padded(word: u64, text: [u8]) -> Bool {
 
 pub proof fn padding_keeps_value(word: u64, text: [u8]) {
   require is_padded(word, text)
-  claim has_digits(word) and value_in(word) == value_of_digits(text, 10) by {
-    cases text.size
-    unfold value_of_digits(text, 10) 9
-  }
+  claim has_digits(word) and value_in(word) == value_of_digits(text, 10)
 }
 
 proof fn digits_are_stored(word: u64, skipped: Int, room: [u8], at: Int) {
@@ -52,11 +49,8 @@ proof fn digits_are_stored(word: u64, skipped: Int, room: [u8], at: Int) {
   prove count == 7 or byte_of(word, count) != 0
   prove every k in 0..8 - count {
     byte_of((word | zeros) >> skipped, k) == byte_of(word, k + count) + '0'
-  } by {
-    cases count
   }
 
-  prove every k in 0..8 - count { text[k] == byte_of(word, k + count) + '0' }
   padding_keeps_value(word, text)
   one_decimal(text)
 }
@@ -65,11 +59,4 @@ proof fn halves_are_joined(first: u32, second: u32) {
   spec word = u64(first) | (u64(second) << 32)
   claim has_digits(word) == (has_digits(u64(first) << 32) and has_digits(u64(second) << 32))
   claim value_in(word) == 10_000 * value_in(u64(first) << 32) + value_in(u64(second) << 32)
-
-  prove every k in 0..4 {
-    byte_of(word, k) == byte_of(u64(first) << 32, k + 4)
-      and byte_of(word, k + 4) == byte_of(u64(second) << 32, k + 4)
-      and byte_of(u64(first) << 32, k) == 0
-      and byte_of(u64(second) << 32, k) == 0
-  }
 }

@@ -67,41 +67,6 @@ spec fn Task.is_settled(self, at: Cursor, shifts: [Shift], strays: [Whole]) -> B
     })
 }
 
-proof fn lone_step(task: Task, at: Cursor, shifts: [Shift], strays: [Whole]) {
-  require at.peak < task.peaks.size, at.track + 1 < task.tracks.size
-
-  spec shift = task.peaks[at.peak] - task.tracks[at.track]
-  claim if task.is_solved()
-      and task.is_settled(at, shifts, strays)
-      and task.tracks[at.track + 1] - task.tracks[at.track] > 2 * task.tolerance {
-    if shift < -task.tolerance {
-      task.links[at.peak] is none
-    } else {
-      shift > task.tolerance or task.links[at.peak] == at.track
-    }
-  }
-}
-
-proof fn crowd_step(task: Task, at: Cursor, behind: [Size], shifts: [Shift], strays: [Whole]) {
-  require at.peak < task.peaks.size
-
-  spec mass = task.peaks[at.peak]
-  spec is_ahead = at.track < task.tracks.size and task.tracks[at.track] - mass <= task.tolerance
-  spec reach = if is_ahead { task.tracks[at.track] - mass } else { task.tolerance }
-  claim if task.is_solved()
-      and task.is_recorded(at, shifts, strays)
-      and task.is_stacked(at.peak, at.track, behind)
-      and (at.track >= task.tracks.size or task.tracks[at.track] > mass) {
-    if behind.last() is some(top) and mass - task.tracks[top] <= reach {
-      task.links[at.peak] == top
-    } else if is_ahead {
-      task.links[at.peak] == at.track
-    } else {
-      task.links[at.peak] is none
-    }
-  }
-}
-
 proof fn the_rest_are_strays(task: Task, at: Cursor, shifts: [Shift], strays: [Whole]) {
   spec is_over = task.is_solved()
     and task.is_settled(at, shifts, strays)
@@ -116,7 +81,6 @@ proof fn the_rest_are_strays(task: Task, at: Cursor, shifts: [Shift], strays: [W
   }
 
   if is_over {
-    prove every i in at.peak..task.peaks.size { task.links[i] is none }
     prove every i in at.peak..=task.peaks.size {
       strays_among(task.peaks, task.links, i) == strays[..at.stray] + task.peaks[at.peak..i]
     }
@@ -156,7 +120,6 @@ pub proof fn no_peak_is_lost(
       == peaks[..count].count_of(mass)
   } by {
     if count > 0 {
-      prove peaks[..count] == peaks[..count - 1] + [peaks[count - 1]]
       if links[count - 1] is some(taken) {
         count_differs_at(
           all,

@@ -16,7 +16,6 @@ pub fn text_comes_back(peaks: [Peak]) -> Bool {
   var text = List<u8>(), parsed = List<Peak>()
   write(peaks, edit text)
   proof line_reads_back(peaks)
-  prove text[..text.size - 1] == line_of(peaks)
   parse(text[..text.size - 1], edit parsed)
   parsed == peaks
 }
@@ -31,36 +30,12 @@ proof fn rest_reads_back(line: [u8], at: Int, peaks: [Peak]) {
   (mass, strength) = (decimal(peak.mass), decimal(peak.strength))
   prove peaks == [peak] + rest
   prove spaced(peaks) == mass + [':'] + strength + [' '] + spaced(rest)
-  prove (rest.size == 0) == (spaced(rest).size == 0)
   colon = at + mass.size
   end = colon + 1 + strength.size
   prove line[at..colon] == mass and line[colon] == ':' and line[colon + 1..end] == strength
-  prove if rest.size == 0 {
-    end == line.size
-  } else {
-    line[end] == ' ' and line[end + 1..] == line_of(rest)
-  }
 
-  whole_reads_back(line, at, peak.mass)
-  whole_reads_back(line, colon + 1, peak.strength)
   if rest.size > 0 { rest_reads_back(line, end + 1, rest) }
   prove peaks_on(line, end) == rest
-}
-
-proof fn whole_reads_back(line: [u8], at: Int, number: Whole) {
-  spec end = at + decimal(number).size
-
-  require 0 <= at, end <= line.size, line[at..end] == decimal(number)
-  require end == line.size or not line[end].is_digit()
-
-  claim at < end
-    and line[at].is_digit()
-    and digits_end(line, at) == end
-    and whole_in(line[at..end]) == number
-
-  decimal_back(number)
-  number_reads_back(number, 0)
-  prove every i in at..end { line[i] == decimal(number)[i - at] and line[i].is_digit() }
 }
 
 proof fn short_number_is_found(line: [u8], at: Int, values: u64, others: u64) {
@@ -86,12 +61,8 @@ proof fn short_number_is_found(line: [u8], at: Int, values: u64, others: u64) {
       and (byte_of(values, k) > 9 or byte_of(values, k) + '0' == line[at + k])
   }
 
-  prove every i in at..at + count { line[i].is_digit() } by { prove byte_of(values, i - at) <= 9 }
-  prove not line[at + count].is_digit()
   prove every k in 0..8 {
     byte_of(word, k) == if k < 8 - count { 0 } else { byte_of(values, k - 8 + count) }
-  } by {
-    cases count
   }
 
   digits.padding_keeps_value(word, line[at..at + count])

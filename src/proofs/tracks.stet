@@ -93,12 +93,6 @@ spec fn numbered(first: Int, count: Int) -> [u32] {
   numbered(first, count - 1) + [u32(first + count - 1)]
 }
 
-proof fn low_ones_are_counted(bits: u16) {
-  claim if every k in 1..16 { has_bit(bits, k - 1) or not has_bit(bits, k) } {
-    every k in 0..16 { has_bit(bits, k) == (k < bits.count_ones()) }
-  }
-}
-
 proof fn sources_are_kept_and_strays(
   sources: [u32],
   sorted: [u32],
@@ -112,32 +106,12 @@ proof fn sources_are_kept_and_strays(
   claim is_distinct(sources)
   claim every track in 0..count { includes(sources, track) == includes(kept, track) }
   claim every stray in 0..strays { includes(sources, count + stray) }
-
-  all = kept + numbered(count, strays)
-  prove is_permutation(sources, all)
-  prove is_distinct(all)
-  permutation_has_same_items(sources, all)
-  prove every stray in 0..strays { all[kept.size + stray] == count + stray }
-  prove every i in 0..kept.size { all[i] == kept[i] }
 }
 
 spec fn are_from_sources(old_tags: [Tag], tags: [Tag], sources: [u32]) -> Bool {
   tags.size == sources.size and every i, source in sources {
     if source < old_tags.size { tags[i] == old_tags[source] } else { tags[i] >= young + unmatched }
   }
-}
-
-proof fn slots_follow_sources(
-  slots: Slots,
-  old_tags: [Tag],
-  tags: [Tag],
-  sources: [u32],
-  scan: Int,
-) {
-  require slots.serve(old_tags, scan),
-    is_distinct(sources),
-    are_from_sources(old_tags, tags, sources)
-  claim slots.serve(tags, scan)
 }
 
 spec fn has_peak(masses: [Whole], tags: [Tag], track: Int, mass: Int) -> Bool {
@@ -189,11 +163,6 @@ proof fn peaks_are_carried(
     source => source < total and brings_peak(matches, old_masses, source, mass),
     source => brings_peak(matches, old_masses, source, mass),
   )
-  count_same(
-    range_list(0, count),
-    source => brings_peak(matches, old_masses, source, mass),
-    track => matches.moves_to(old_masses, track, mass),
-  )
   prove every n in 0..=matches.strays.size {
     range_list(0, count + n).count(source => brings_peak(matches, old_masses, source, mass))
       == range_list(0, count).count(source => brings_peak(matches, old_masses, source, mass))
@@ -214,16 +183,6 @@ proof fn count_by_value(items: [u32], end: Int, test: fn(Int) -> Bool) {
 
   if end == 0 { return }
   count_by_value(items, end - 1, test)
-  if items.find_where(item => item == end - 1) is some(at) {
-    count_differs_at(
-      items,
-      at,
-      item => item < end and test(item),
-      item => item < end - 1 and test(item),
-    )
-  } else {
-    count_same(items, item => item < end and test(item), item => item < end - 1 and test(item))
-  }
 }
 
 proof fn peaks_are_gathered(

@@ -81,23 +81,6 @@ spec fn are_read(line: [u8], end: Int, peaks: [Peak], words: [u64], count: Int) 
   }
 }
 
-proof fn block_is_read(
-  line: [u8],
-  start: Int,
-  end: Int,
-  peaks: [Peak],
-  old_words: [u64],
-  old_count: Int,
-  words: [u64],
-  count: Int,
-) {
-  require 0 <= start <= end, 0 <= old_count <= count <= words.size, old_words.size == words.size
-  require are_read(line, start, peaks, old_words, old_count),
-    words[..old_count] == old_words[..old_count]
-  require are_gathered(line, start, end, words[old_count..], count - old_count)
-  claim are_read(line, end, peaks, words, count)
-}
-
 spec fn is_peak_in(words: [u64], i: Int, peak: Peak) -> Bool {
   0 <= i
     and 2 * i + 1 < words.size
@@ -127,13 +110,6 @@ proof fn words_become_peaks(
     are_converted(old_peaks, peaks, old_words, pairs)
   require every k in 0..count - 2 * pairs { words[k] == old_words[2 * pairs + k] }
   claim are_read(line, end, peaks, words, count - 2 * pairs)
-
-  prove every k in 0..2 * old_peaks.size + count {
-    number_read(peaks, words, k) == number_read(old_peaks, old_words, k)
-  } by {
-    i = k / 2 - old_peaks.size
-    if 0 <= i < pairs { prove is_peak_in(old_words, i, peaks[old_peaks.size + i]) }
-  }
 }
 
 proof fn usual_line_is_read(line: [u8], peaks: [Peak], words: [u64]) {
@@ -151,22 +127,9 @@ proof fn rest_is_read(line: [u8], peaks: [Peak], words: [u64], at: Int, done: In
 
   colon = digits_end(line, at)
   number_ends(line, at)
-  prove is_usual_at(line, colon)
-  prove at < colon < line.size and line[colon] == ':'
   end = digits_end(line, colon + 1)
   number_ends(line, colon + 1)
-  prove is_usual_at(line, end)
-  prove colon + 1 < end
-    and byte_at(line, end) == ' '
-    and separators_before(line, end + 1) == 2 * done + 2
-  prove number_read(peaks, words, 2 * done) == number_before(line, colon)
-    and 2 * done < 2 * peaks.size
-  prove number_read(peaks, words, 2 * done + 1) == number_before(line, end)
-  prove scans.whole_in(line[at..colon]) == peaks[done].mass
-    and scans.whole_in(line[colon + 1..end]) == peaks[done].strength
   if end < line.size { rest_is_read(line, peaks, words, end + 1, done + 1) }
-  prove peaks_on(line, end) == peaks[done + 1..]
-  prove line[at].is_digit() and peaks[done..] == [peaks[done]] + peaks[done + 1..]
 }
 
 proof fn number_ends(line: [u8], at: Int) {
@@ -175,10 +138,6 @@ proof fn number_ends(line: [u8], at: Int) {
   spec end = digits_end(line, at)
   claim is_separator(line, end) and digits_before(line, end) == end - at
   claim separators_before(line, end) == separators_before(line, at)
-
-  prove every i in at..=end {
-    digits_before(line, i) == i - at and separators_before(line, i) == separators_before(line, at)
-  }
 }
 
 // The rest is about one block.
@@ -277,21 +236,15 @@ proof fn block_is_usual(
 
   first = separators.trailing_zeros()
   prove has_bit(separators, first) and every k in 0..first { not has_bit(separators, k) }
-  prove every k in 0..=first { digits_before(line, at + k) == before.digits + k }
   prove every k in 0..64 {
     has_bit(~separators & used, k) == (k < size and not is_separator(line, at + k))
   }
 
   prove every k in 0..size { is_usual_at(line, at + k) } by {
     if k > first {
-      prove digits_before(line, at + k) < k - first
       if k >= 9 { prove not has_nine(~separators & used, k - 9) }
       prove digits_before(line, at + k) <= 8
     }
-  }
-
-  prove every i in at..at + size { is_usual_at(line, i) } by {
-    prove is_usual_at(line, at + (i - at))
   }
 
   if at + size <= line.size {
@@ -312,20 +265,7 @@ proof fn ones_rise(mask: u64, low: Int, high: Int) {
   claim ones_below(mask, low) + Int(has_bit(mask, low)) <= ones_below(mask, high)
 }
 
-proof fn ones_are_counted(mask: u64) {
-  claim ones_below(mask, 64) == mask.count_ones()
-
-  prove every k in 0..64 {
-    (mask >> k).count_ones() == (mask >> k >> 1).count_ones() + Int(has_bit(mask, k))
-  }
-
-  prove every k in 0..63 { mask >> k >> 1 == mask >> (k + 1) }
-  prove every k in 0..64 {
-    ones_below(mask, k) + (mask >> k).count_ones() == mask.count_ones()
-  }
-
-  prove (mask >> 63).count_ones() == Int(has_bit(mask, 63))
-}
+proof fn ones_are_counted(mask: u64) { claim ones_below(mask, 64) == mask.count_ones() }
 
 // Whether `left` is the mask without its lowest `count` ones.
 spec fn is_left(mask: u64, left: u64, count: Int) -> Bool {
@@ -352,14 +292,12 @@ proof fn lowest_is_taken(mask: u64, left: u64, count: Int) {
   claim is_left(mask, left & (left -% 1), count + 1)
 
   lowest = left.trailing_zeros()
-  prove every k in 0..lowest { not has_bit(left, k) }
-  prove lowest == 64 or has_bit(left, lowest)
   prove every k in 0..64 {
     has_bit(left & (left -% 1), k) == (has_bit(left, k) and k != lowest)
   }
 
   prove every k in 0..=lowest { ones_below(mask, k) <= count }
-  prove every k in lowest + 1..64 { ones_below(mask, k) > count } by { ones_rise(mask, lowest, k) }
+  prove every k in lowest + 1..64 { ones_below(mask, k) > count }
 }
 
 proof fn words_have_numbers(
@@ -404,18 +342,10 @@ proof fn word_has_number(line: [u8], at: Int, word: u64) {
   require every k in 0..8 { byte_of(word, k) == byte_at(line, at - 8 + k) }
   claim number_in(word) == number_before(line, at)
 
-  prove is_usual_at(line, at)
-
   count = digits_before(line, at)
-  prove every k in 0..8 { byte_of(word, k) is '0'..='9' | ':' | ' ' } by {
-    if at - 8 + k >= 0 { prove is_usual_at(line, at - 8 + k) }
-  }
 
-  prove every k in 8 - count..8 { byte_of(word, k).is_digit() } by {
-    prove not is_separator(line, at - 8 + k)
-  }
+  prove every k in 8 - count..8 { byte_of(word, k).is_digit() }
 
-  prove count == 8 or not byte_of(word, 7 - count).is_digit()
   last_digits_are_kept(word)
   padding_keeps_value(last_digits(word).swap_bytes(), line[at - count..at])
 }
