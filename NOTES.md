@@ -23,7 +23,7 @@
 5. A scan is matched in one merging pass, and can be unpacked before any later scan has arrived.
 6. A packed run that's damaged or cut short is refused, and never gives a wrong scan.
 7. A command that fails never spoils a file that was already there.
-8. A run that was packed in an earlier format still unpacks.
+8. A run that any earlier version packed still unpacks, whatever its format, length and settings.
 9. The output, and any report of bad input, are the same on any number of cores.
 
 ## Other rules

@@ -50,31 +50,68 @@ and at their old speed of about 8 s for that run. Earlier versions can't read fo
 
 ## What's proved
 
-- Only scans that are in order of mass get past the parser to the packer.
-- A strength that's far from its guess can be recovered from the guess and the guess's error,
-  however bad the guess.
+These are proved of the code that `pack` and `unpack` run, for any input. Each is about the calls
+that return: that nothing panics or runs forever is only tested. `stet prove --list-claims` lists
+the claims, and src/proofs has their lemmas.
 
-The rest is proved of the plain code that unpacks format 1. The fast code of format 2 is only tested
-to make the same choices, on crowded, extreme and generated scans.
+**Text**
+- A line is accepted just if it's a list of peaks in order of mass, and the parser gives exactly the
+  peaks that it spells. Only scans that are in order reach the packer.
+- A scan is written as exactly its peaks, in the standard form, and that line parses back to them.
 
-- The plain matcher gives each peak at most one track, and no track to two peaks.
-- Given peaks and tracks in order of mass, each peak takes the nearest free track within tolerance,
-  and is a stray only if there's none. That the tracks stay in order is only tested.
-- At the end of a scan, no track is kept that has been absent too long, provided that the tracks
-  which its peaks took were marked as seen. That marking is only tested. An absent track that has
-  had two peaks is never retired early.
-- Any mass or strength can be recovered from its guess and the guess's error.
+Cutting the input into lines, and which mistake a bad line is reported for, are only tested.
+
+**Matching, in both formats**
+- Each peak continues at most one track, and no track is continued by two peaks of a scan.
+- Each peak, in the scan's order, takes the nearest free track within tolerance, or the lighter of
+  two that are as near. It's a stray only if there's none.
+- The tracks are always in order of mass, which the matcher relies on.
+
+That it takes one pass is only tested, on scans of a million peaks.
+
+**Tracks, in format 2**
+- A track outlives a scan just if a peak continues it, or it has had two peaks and hasn't yet missed
+  `--max-absence` scans in a row. So none is retired early or late.
+- Every stray starts one track, and a track's mass is that of its latest peak.
+- If both ends start a scan with the same tracks, and that scan's matches reach `unpack` unchanged,
+  it accepts them, gets back every mass in order, and ends with the same tracks as `pack`. The two
+  settings read back as they were written.
+
+That the matches do arrive unchanged is only tested, since it depends on the entropy coder.
+
+**Tracks, in format 1**
+- No track is kept that has been absent too long, and an absent one that has had two peaks is never
+  retired early.
+
+That `unpack` has the same tracks as the old `pack` had is only tested.
+
+**Single numbers**
+- In format 2, a track's absence or a mass near its guess comes back from its token. So does a
+  strength near its guess, given that a float holds each strength below 2^24 - 1, which is tested
+  for every one of them.
+- A strength that's far from its guess comes back from the guess and the error, however bad the
+  guess. In format 1, that goes for any mass or strength that has a guess.
+- In format 2, any number comes back from its size class and raw bits, and the odds leave room for
+  every symbol, however rare it has been.
+
+These suppose that both ends make the same guess and pass the same tokens, which is only tested.
+
+**Damage**
+- `unpack` turns a scan into text only after those very peaks have passed their frame's check. That
+  the check notices damage is only tested.
 
 ## What's only tested or checked
 
-- That every peak comes back is tested on generated, crowded, extreme and large runs. It's also
-  checked on every unpack: a scan is written only if it matches a CRC-32 of the peaks that were
-  packed.
-- That both ends have the same tracks after every scan, and so retire the same ones, is tested.
-- The vector code that reads and writes lines is tested against plain code, and several cores
-  against one.
-- The one pass, unpacking scan by scan, the learning of companions, refusing damaged runs without a
-  crash, and leaving an old output file whole when a command fails or is killed are all tested.
+- **The whole round trip isn't proved.** The entropy coders, the forecasts, the strays' gaps and
+  sizes, the framing and the passing of scans between stages and cores are only tested, on
+  generated, crowded, extreme and large runs. The result is also checked on every unpack, against a
+  CRC-32 of the peaks that were packed. `pack` doesn't unpack what it writes.
+- **Stored runs stay readable.** test/pinned.stet pins every byte of both formats on six made-up
+  runs of up to 20,000 scans, at different settings. A change that only shows in some other run
+  could still get past it.
+- Unpacking scan by scan, the learning of companions, the same output on any number of cores,
+  refusing damaged runs without a crash, and leaving an old output file whole when a command fails
+  or is killed are all tested.
 
 The layout of a packed run is at the top of src/archive.stet, and that of a scan in src/codec.stet.
 src/pipeline.stet spreads the work over the cores, and src/format1 has the old codec.
