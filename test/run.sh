@@ -38,3 +38,10 @@ wait $! || status=$?
 exec 3>&-
 test "$status" = 1
 test ! -e bad.pk
+
+# A packed run isn't spoiled by sending its own text to the end of it.
+cp "$examples/run.pk" own.pk
+status=0
+"$PROGRAM" unpack own.pk >> own.pk 2> error.txt || status=$?
+cmp own.pk "$examples/run.pk"
+test "$status" = 2
