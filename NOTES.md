@@ -40,6 +40,8 @@
   with `-o` is left as it was. Nothing after the damage can be recovered. Damage to a frame's size
   may be reported as a run that's cut short.
 - Nothing may follow the end of a packed run, so two can't be joined with `cat`.
-- A command won't write over the file that it was told to read, and `pack` won't write to a terminal.
+- A command won't write to the file that it reads, whether that's named or redirected. But the shell
+  empties the file in `pack run.txt > run.txt` before the command can refuse.
+- `pack` won't write to a terminal.
 - A small packed run can unpack to a very large one. The only limit on a scan's size is that tracks
   are numbered in 30 bits, so the program stops at about a billion at once, if memory lasts that long.

@@ -109,11 +109,22 @@ fn is_worth_cores(input: io.Reader, batch_size: Size) -> Bool {
 }
 
 fn open_input(file: Path?, out: Path?) -> io.Reader {
-  if file is some(from) and out is some(to) and io.is_same_file(from, to) {
+  // What's written to a terminal or a socket isn't read back, so one can be both input and output.
+  if look_at(file, "/dev/stdin") is some(from)
+      and from.kind is not :char_device | :socket
+      and look_at(out, "/dev/stdout") is some(to)
+      and from.is_same_file(to) {
     fail Refusal.output_is_input
   }
 
   io.reader_or_stdin(file)
+}
+
+// Describes the named file, or else the standard stream. A stream that can't be looked at may still
+// work, so that's no failure.
+fn look_at(named: Path?, stream: Path) -> system.Stat? {
+  if named is some(path) { return io.stat(path) }
+  io.stat(stream) catch _ { none }
 }
 
 fn main() -> u8 {
