@@ -45,3 +45,12 @@ status=0
 "$PROGRAM" unpack own.pk >> own.pk 2> error.txt || status=$?
 cmp own.pk "$examples/run.pk"
 test "$status" = 2
+
+# The 53 scans before a cut reach a pipe that's named with -o.
+head -c 3000 "$examples/run.pk" > cut.pk
+cat received > salvaged.txt &
+status=0
+"$PROGRAM" unpack cut.pk -o received 2> error.txt || status=$?
+wait $!
+test "$status" = 1
+head -n 53 "$examples/run.txt" | cmp - salvaged.txt
