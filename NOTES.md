@@ -36,12 +36,13 @@
   `--max-absence` applies from a track's second peak on.
 - Of two peaks at a fixed distance, the heavier is the companion, and is forecast from the lighter,
   or from the lighter's own leader if it has one.
-- When a run is damaged, the scans before the damage still go to standard output, but a file named
-  with `-o` is left as it was. Nothing after the damage can be recovered. Damage to a frame's size
-  may be reported as a run that's cut short.
+- When a run is damaged, the scans before the damage still go to standard output, or to a pipe, a
+  terminal or a /dev/fd/N that's named with `-o`. But a file named with `-o` is left as it was.
+  Nothing after the damage can be recovered. Damage to a frame's size may be reported as a run
+  that's cut short.
 - Nothing may follow the end of a packed run, so two can't be joined with `cat`.
 - A command won't write to the file that it reads, whether that's named or redirected. But the shell
   empties the file in `pack run.txt > run.txt` before the command can refuse.
-- `pack` won't write to a terminal.
+- `pack` won't write to standard output if that's a terminal.
 - A small packed run can unpack to a very large one. The only limit on a scan's size is that tracks
   are numbered in 30 bits, so the program stops at about a billion at once, if memory lasts that long.

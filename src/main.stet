@@ -55,7 +55,7 @@ fn pack(options: Pack, out: Path?) {
     return pack_on_cores(input, settings, out, min(cores.count(), max_packers))
   }
 
-  io.save_or_print(out, add => {
+  write_output(out, add => {
     var output = List<u8>(), peaks = List<Peak>(), number = 0
     var packer = Packer.start(settings, edit output)
     while input.read_line() is some(line) {
@@ -89,7 +89,7 @@ fn unpack_on_one_core(edit input: io.Reader, out: Path?) {
     last Frame.check(_, checked) returned _ and checked == written
   }
 
-  io.save_or_print(out, add => {
+  write_output(out, add => {
     var unpacker = Unpacker(), line = List<u8>()
     while input.next() is some(piece) {
       unpacker.feed(piece, peaks => {
@@ -127,9 +127,38 @@ fn look_at(named: Path?, stream: Path) -> system.Stat? {
   io.stat(stream) catch _ { none }
 }
 
+// A stream gets each piece at once. `io.save_or_print` would hold up to 64 KB back, and drop that
+// if `fill` failed.
+fn write_output<E>(out: Path?, fill: fn(fn([u8]) fails io.Error) fails E | io.Error) {
+  if out is some(path) and is_stream(path) {
+    stream = file_changes.create(path, durable: false)
+    fill(bytes => stream.add(bytes))
+  } else {
+    io.save_or_print(out, fill)
+  }
+}
+
+// Whether an output is written in order, and not replaced whole. A descriptor is, even if it's open
+// on a plain file, but one whose file isn't empty is left for `io.save_or_print` to refuse.
+fn is_stream(path: Path) -> Bool {
+  found = io.stat(path) else return false
+  name = path.display()
+  found.kind is :pipe | :char_device
+    or name == "/dev/stderr"
+    or (name.starts_with("/dev/fd/") and found.size == 0)
+}
+
+// Returns none if the output is only another name for standard output, such as /dev/stdout.
+fn unless_stdout(out: Path?) -> Path? {
+  path = try out
+  if is_plain_file_or_missing(path) { return path }
+  is_stdout = io.is_same_file(path, "/dev/stdout") catch _ { false }  // Writing will say why.
+  if is_stdout { none } else { path }
+}
+
 fn main() -> u8 {
   options = cli.read<Options>("peakpack") catch e { return cli.report(e) }
-  out = options.out?.path()
+  out = unless_stdout(options.out?.path())
   match options.command {
     :pack(packing) => pack(packing, out)
     :unpack(unpacking) => unpack(unpacking, out)

@@ -57,7 +57,7 @@ fn save_pieces(count: Size, out: Path?, start: [u8]) {
   if out is some(path) and is_plain_file_or_missing(path) {
     file_changes.save_by_writer(path, (edit file) => add_pieces(count, start, edit file))
   } else {
-    io.save_or_print(out, add => each_piece(count, start, add))
+    write_output(out, add => each_piece(count, start, add))
   }
 }
 

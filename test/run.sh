@@ -54,3 +54,13 @@ status=0
 wait $!
 test "$status" = 1
 head -n 53 "$examples/run.txt" | cmp - salvaged.txt
+
+# So they do a descriptor that's open on a plain file. One whose file isn't empty is refused.
+for expected_status in 1 2; do
+  status=0
+  "$PROGRAM" unpack cut.pk -o /dev/fd/3 3>> opened.txt 2> error.txt || status=$?
+  test "$status" = "$expected_status"
+  cmp opened.txt salvaged.txt
+done
+"$PROGRAM" unpack cut.pk -o /dev/stderr 2> error.txt || test $? = 1
+head -n 53 error.txt | cmp - salvaged.txt
