@@ -43,7 +43,8 @@ on a machine with AVX-512. They include syncing the output.
 
 The packed bytes are the same on any number of cores. Memory grows with the size of the largest
 scans, by about 250 bytes for each peak or track. Each scan also costs about a microsecond and at
-least 7 bytes, however few peaks it has.
+least 7 bytes, however few peaks it has. Every track costs time in every scan until it's retired, so
+with a huge `--max-absence` the time can grow with the square of the run's length.
 
 `pack` writes format 2. Runs in format 1, which earlier versions wrote, still unpack, on one core
 and at their old speed of about 8 s for that run. Earlier versions can't read format 2.
@@ -67,7 +68,8 @@ Cutting the input into lines, and which mistake a bad line is reported for, are 
   two that are as near. It's a stray only if there's none.
 - The tracks are always in order of mass, which the matcher relies on.
 
-That it takes one pass is only tested, on scans of a million peaks.
+That it takes one pass is only tested, on scans of a million peaks. So is that the tolerance here,
+and the longest absence below, are the ones that you asked for.
 
 **Tracks, in format 2**
 - A track outlives a scan just if a peak continues it, or it has had two peaks and hasn't yet missed
@@ -111,7 +113,8 @@ These suppose that both ends make the same guess and pass the same tokens, which
   could still get past it.
 - Unpacking scan by scan, the learning of companions, the same output on any number of cores,
   refusing damaged runs without a crash, and leaving an old output file whole when a command fails
-  or is killed are all tested.
+  or is killed are all tested. So are refusing to write to the input, and passing each scan on at
+  once to every kind of pipe or terminal.
 
 The layout of a packed run is at the top of src/archive.stet, and that of a scan in src/codec.stet.
 src/pipeline.stet spreads the work over the cores, and src/format1 has the old codec.
