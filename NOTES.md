@@ -9,6 +9,16 @@
   dalton. With whole daltons nothing is lost, but a run packs about a third larger than it does at 0.
 - **Who gets a track that two peaks want?** Peaks choose in the order of the scan, so the lighter one
   gets it, even if the heavier one is nearer. A peak halfway between two tracks takes the lighter.
+- **Should a last line with no line ending be refused?** It's accepted, so text that's cut short, or
+  that the instrument is still writing, can pack with no warning. If it stops inside `990581:8680`,
+  the peak may be stored as `990581:86`. Refusing it would catch that, but would also refuse whole
+  files that just lack the last line ending.
+- **Do instruments alternate between two kinds of scan?** A peak that's only in every other scan
+  never gets a track, whatever `--max-absence` is, since a track of one peak is retired at once.
+  Nothing is lost, but two made-up runs that take turns pack to 17.8 MB, against 9.4 MB end to end.
+  Letting such tracks wait would need a new format.
+- **Should `pack` check its own work?** It doesn't unpack what it writes, so a slip in the codec
+  would only show when the run is opened. Checking would take about twice the work.
 - **May the packed bytes change?** The ticket for speed keeps every answer, and asks that old data
   still opens. That's taken to allow a new format, so `pack` writes format 2, which programs from
   before it refuse. Long runs like the ticket's pack to within about 1% of their old size. Each scan takes about 3
