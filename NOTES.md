@@ -1,28 +1,9 @@
 # Notes
 
 ## Open questions about the spec
-- **What does a run look like?** The spec names no file format. It's text here, with a scan on each
-  line and each peak written as `mass:strength`.
-- **How wide is the tolerance, and how long is too long?** The spec gives no numbers, and they depend
-  on the instrument. Both are options of `pack`, and are stored in the packed run.
-- **What unit are masses in?** The default tolerance of 3 suits fine units, such as thousandths of a
-  dalton. With whole daltons nothing is lost, but a run packs about a third larger than it does at 0.
-- **Who gets a track that two peaks want?** Peaks choose in the order of the scan, so the lighter one
-  gets it, even if the heavier one is nearer. A peak halfway between two tracks takes the lighter.
-- **Should a last line with no line ending be refused?** It's accepted, so text that's cut short, or
-  that the instrument is still writing, can pack with no warning. If it stops inside `990581:8680`,
-  the peak may be stored as `990581:86`. Refusing it would catch that, but would also refuse whole
-  files that just lack the last line ending.
-- **Do instruments alternate between two kinds of scan?** A peak that's only in every other scan
-  never gets a track, whatever `--max-absence` is, since a track of one peak is retired at once.
-  Nothing is lost, but two made-up runs that take turns pack to 17.8 MB, against 9.4 MB end to end.
-  Letting such tracks wait would need a new format.
-- **Should `pack` check its own work?** It doesn't unpack what it writes, so a slip in the codec
-  would only show when the run is opened. Checking would take about twice the work.
-- **May the packed bytes change?** The ticket for speed keeps every answer, and asks that old data
-  still opens. That's taken to allow a new format, so `pack` writes format 2, which programs from
-  before it refuse. Long runs like the ticket's pack to within about 1% of their old size. Each scan takes about 3
-  bytes more, which shows in runs that are short or have very small scans.
+- **What should an option that's given twice mean?** The last one counts, as with `pack`'s options.
+  So `--series pos --series neg` gives only `neg`, and no command picks out two series at once.
+- **How does one choose the series with no name?** `--series` needs a NAME, so there's no way.
 
 ## Rules that must always hold
 1. Every peak comes back with its own mass and strength, in its own place in its own scan, however
@@ -35,17 +16,39 @@
 7. A command that fails never spoils a file that was already there.
 8. A run that any earlier version packed still unpacks, whatever its format, length and settings.
 9. The output, and any report of bad input, are the same on any number of cores.
+10. A peak never continues another series' track, and other series' scans never change when a track
+    is retired. Every rule for tracks applies to a series as if it were alone in the run.
+11. Every scan comes back with exactly its own time and series, and damage never gives a wrong label.
+12. Choosing scans gives exactly the matching lines of a whole unpack.
 
 ## Other rules
 - Peaks are kept exactly, but their spelling isn't. Tabs, extra spaces, leading zeros, CR LF and a
   byte-order mark are accepted, and come back as single spaces, plain numbers and LF.
+- A last line needs no line ending. So text that's cut inside `990581:8680` packs with no warning, and
+  the peak may be stored as `990581:86`.
+- A line may have `time=N`, `series=NAME` or both before its peaks, in either order. They come back
+  time first. A label that's unknown, malformed, given twice or after a peak is refused with its
+  line's number. Times may repeat or go back, and a time of 0 differs from no time.
+- Scans with the same name form a series, and those with no name form one more. Case matters.
 - A strength of 0 is a peak like any other. Peaks may share a mass, and keep their order.
 - A scan that's out of order is refused with its line's number, and isn't sorted.
+- Peaks choose tracks in the order of the scan, so the lighter of two gets a track that both want,
+  even if the heavier is nearer. A peak halfway between two tracks takes the lighter.
 - A track's mass is that of its latest peak.
-- Every stray starts a track, which is retired at once unless the very next scan continues it.
-  `--max-absence` applies from a track's second peak on.
+- Every stray starts a track, which is retired at once unless the very next scan of its series
+  continues it. `--max-absence` applies from a track's second peak on, counts only that series'
+  scans, and has no cap.
 - Of two peaks at a fixed distance, the heavier is the companion, and is forecast from the lighter,
   or from the lighter's own leader if it has one.
+- Two long runs that take turns as two series pack to within 3% of their sizes packed apart.
+- There's no limit on the number of series. 5,000 of them, each with 20 scans of 10 peaks, take a few
+  seconds at most and under 200 MB.
+- A run with no labels takes at most a byte a scan more than it did in format 2.
+- `unpack` keeps the scans that meet all of `--series`, `--from` and `--to` that are given. Either
+  bound leaves out scans with no time. N is only digits, as in a label, so `+5` is refused. Damage
+  outside the chosen scans is still refused.
+- `list` prints a line for each series, in order of first appearance, and nothing for a damaged run.
+  Its `strays` are the peaks that continued no track, so they include all of a series' first scan.
 - When a run is damaged, the scans before the damage still go to standard output, or to a pipe, a
   terminal or a /dev/fd/N that's named with `-o`. But a file named with `-o` is left as it was.
   Nothing after the damage can be recovered. Damage to a frame's size may be reported as a run
