@@ -20,6 +20,7 @@ import leb128
 import ./codec { ScanReader, ScanWriter }
 import ./format1/codec as format1
 import ./scans { Peak, Whole, is_in_mass_order }
+import ./series { unnamed }
 import ./settings { Settings }
 
 const magic = "PKPK"
@@ -60,7 +61,7 @@ pub fn Packer.start(settings: Settings, edit output: List<u8>) -> Packer {
 pub fn Packer.add(edit self, peaks: [Peak], edit output: List<u8>) {
   proved require is_in_mass_order(peaks)
 
-  @framer.add(@scans.encode(peaks), peaks, edit output)
+  @framer.add(@scans.encode(unnamed, peaks), peaks, edit output)
 }
 
 pub type Framer { crc: u32 = 0 }
@@ -215,7 +216,7 @@ fn reader_for(header: Header) -> AnyReader {
 fn AnyReader.decode(edit self, body: [u8]) -> List<Peak> {
   match edit self {
     :first(reader) => reader.decode(body)
-    :second(reader) => reader.decode(body)
+    :second(reader) => reader.decode(unnamed, body)
   }
 }
 

@@ -106,7 +106,7 @@ test "a scan that decodes to other peaks than were packed is refused" {
   var packer = Packer.start(settings, edit bytes)
   packed_peak = each(Peak { mass: 101, strength: 50 }, Peak { mass: 100, strength: 51 })
   packer.framer.add(
-    packer.scans.encode([Peak { mass: 100, strength: 50 }]),
+    packer.scans.encode(unnamed, [Peak { mass: 100, strength: 50 }]),
     [packed_peak],
     edit bytes,
   )

@@ -1,5 +1,6 @@
 // Turns each scan of a run into bytes, and back. Both directions learn from every scan, so the one
-// that decodes a run has to see the same scans in the same order as the one that encoded it.
+// that decodes a run has to see the same scans in the same order as the one that encoded it. Each
+// series has its own tracks, and its own forecasts of their masses and strengths.
 //
 // A scan's bytes are two messages of src/entropy.stet:
 //
@@ -15,28 +16,34 @@ import ./entropy { Decoder, Encoder, Garbled, Message, Token }
 import ./matching { Matches, is_ascending }
 import ./positions { Positions }
 import ./scans { Peak, Whole, is_in_mass_order }
+import ./series as by_series { PerSeries, Series }
 import ./settings { Settings }
 import ./strengths { Strengths }
 import ./tracks { Outcome, Tracks }
 
-pub data ScanWriter { tracks: Tracks, masses: MassWriter, strengths: Strengths, encoder: Encoder }
+pub data ScanWriter {
+  tracks: PerSeries<Tracks>,
+  masses: MassWriter,
+  strengths: PerSeries<Strengths>,
+  encoder: Encoder,
+}
 
 pub fn ScanWriter.new(settings: Settings) -> ScanWriter {
   ScanWriter {
-    tracks: Tracks(settings),
-    masses: MassWriter { positions: Positions(), encoder: Encoder() },
-    strengths: Strengths(settings),
+    tracks: PerSeries(Tracks(settings)),
+    masses: MassWriter { positions: PerSeries(Positions()), encoder: Encoder() },
+    strengths: PerSeries(Strengths(settings)),
     encoder: Encoder(),
   }
 }
 
-pub fn ScanWriter.encode(edit self, peaks: [Peak]) -> List<u8> {
+pub fn ScanWriter.encode(edit self, series: Series, peaks: [Peak]) -> List<u8> {
   proved require is_in_mass_order(peaks)
 
   scan = Columns.of(peaks)
-  (matches, outcome) = link(edit @tracks, scan)
-  var body = @masses.start_body(matches, outcome)
-  @encoder.write(@strengths.write(scan.masses, scan.strengths, outcome), edit body)
+  (matches, outcome) = link_in_series(edit @tracks, series, scan)
+  var body = @masses.start_body(series, matches, outcome)
+  @encoder.write(@strengths.at(series).write(scan.masses, scan.strengths, outcome), edit body)
   body
 }
 
@@ -73,7 +80,25 @@ pub simd fn Columns.peaks(self) -> List<Peak> {
   peaks
 }
 
-pub fn link(edit tracks: Tracks, scan: Columns) -> (Matches, Outcome) {
+pub fn link_in_series(
+  edit tracks: PerSeries<Tracks>,
+  series: Series,
+  scan: Columns,
+) -> (Matches, Outcome) {
+  spec own = (old tracks).get(series)
+
+  // Peaks choose only among their own series' tracks, and no other series' tracks change.
+  claim result.0.describes(
+    scan.masses,
+    own.masses,
+    matching.link(scan.masses, own.masses, own.settings.tolerance),
+  )
+  claim tracks.has_only_changed(series, old tracks)
+
+  link(edit tracks.at(series), scan)
+}
+
+fn link(edit tracks: Tracks, scan: Columns) -> (Matches, Outcome) {
   // Peaks take the tracks that the rule gives them.
   claim result.0.describes(
     scan.masses,
@@ -95,13 +120,19 @@ fn relink(edit tracks: Tracks, matches: Matches) -> (List<Whole>, Outcome) fails
   (tracks.peak_masses(), outcome)
 }
 
-pub type MassWriter { positions: Positions, encoder: Encoder }
+pub type MassWriter { positions: PerSeries<Positions>, encoder: Encoder }
 
 // Returns a scan's bytes as far as the strengths.
-pub fn MassWriter.start_body(edit self, matches: Matches, outcome: Outcome) -> List<u8> {
+pub fn MassWriter.start_body(
+  edit self,
+  series: Series,
+  matches: Matches,
+  outcome: Outcome,
+) -> List<u8> {
   var body = List<u8>()
-  @encoder.write(@positions.write(matches), edit body)
-  @positions.follow(matches, outcome.sources)
+  edit positions = @positions.at(series)
+  @encoder.write(positions.write(matches), edit body)
+  positions.follow(matches, outcome.sources)
   body
 }
 
@@ -109,39 +140,42 @@ pub data ScanReader { masses: MassReader, strengths: StrengthReader }
 
 pub fn ScanReader.new(settings: Settings) -> ScanReader {
   ScanReader {
-    masses: MassReader { tracks: Tracks(settings), positions: Positions(), decoder: Decoder() },
-    strengths: StrengthReader { strengths: Strengths(settings), decoder: Decoder() },
+    masses: MassReader {
+      tracks: PerSeries(Tracks(settings)),
+      positions: PerSeries(Positions()),
+      decoder: Decoder(),
+    },
+    strengths: StrengthReader { strengths: PerSeries(Strengths(settings)), decoder: Decoder() },
   }
 }
 
-pub fn ScanReader.decode(edit self, body: [u8]) -> List<Peak> fails Garbled {
-  @strengths.finish(@masses.start(body)).peaks()
+pub fn ScanReader.decode(edit self, series: Series, body: [u8]) -> List<Peak> fails Garbled {
+  @strengths.finish(@masses.start(series, body)).peaks()
 }
 
 // A scan whose peaks have their masses, and the message that has their strengths.
-pub type HalfRead { masses: List<Whole>, outcome: Outcome, strengths: Message }
+pub type HalfRead { series: Series, masses: List<Whole>, outcome: Outcome, strengths: Message }
   claim is_ascending(@masses)
 
-pub type MassReader { tracks: Tracks, positions: Positions, decoder: Decoder }
+pub type MassReader { tracks: PerSeries<Tracks>, positions: PerSeries<Positions>, decoder: Decoder }
 
-pub fn MassReader.start(edit self, body: [u8]) -> HalfRead fails Garbled {
-  (matches, strengths) = @positions.read(edit @decoder, Message(body))
-  (masses, outcome) = relink(edit @tracks, matches)
-  @positions.follow(matches, outcome.sources)
-  HalfRead { masses, outcome, strengths }
+pub fn MassReader.start(edit self, series: Series, body: [u8]) -> HalfRead fails Garbled {
+  claim @tracks.has_only_changed(series, old @tracks)
+
+  edit positions = @positions.at(series)
+  (matches, strengths) = positions.read(edit @decoder, Message(body))
+  (masses, outcome) = relink(edit @tracks.at(series), matches)
+  positions.follow(matches, outcome.sources)
+  HalfRead { series, masses, outcome, strengths }
 }
 
-pub type StrengthReader { strengths: Strengths, decoder: Decoder, is_lost: Bool = false }
+pub type StrengthReader { strengths: PerSeries<Strengths>, decoder: Decoder, is_lost: Bool = false }
 
 // After one scan has failed, so does every later one, since it may continue that scan's strays.
 pub fn StrengthReader.finish(edit self, take scan: HalfRead) -> Columns fails Garbled {
   if @is_lost { fail Garbled {} }
-  strengths = @strengths.read(
-    edit @decoder,
-    scan.strengths,
-    scan.masses,
-    scan.outcome,
-  ) catch error {
+  strengths = @strengths.at(scan.series)
+      .read(edit @decoder, scan.strengths, scan.masses, scan.outcome) catch error {
     @is_lost = true
     fail error
   }

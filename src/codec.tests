@@ -1,4 +1,5 @@
 import random
+import ./series { unnamed }
 
 const usual = Settings { tolerance: 3, max_absence: 3 }
 
@@ -6,8 +7,8 @@ const usual = Settings { tolerance: 3, max_absence: 3 }
 fn expect_round_trip(run: [List<Peak>], settings: Settings = usual) -> ignorable Int {
   var packing = ScanWriter(settings), unpacking = ScanReader(settings), size = 0
   for scan in run {
-    bytes = packing.encode(scan)
-    expect unpacking.decode(bytes) == scan
+    bytes = packing.encode(unnamed, scan)
+    expect unpacking.decode(unnamed, bytes) == scan
 
     // The two ends have the same tracks, and so have retired the same ones.
     expect unpacking.masses.tracks == packing.tracks
@@ -92,16 +93,16 @@ test "companions cost much less when they're at a fixed distance" {
 test "no bytes make the decoder panic" (messages: List<List<u8>>, settings: Settings) {
   var codec = ScanReader(settings)
   for bytes in messages {
-    _ = codec.decode(bytes) catch _ { return }
+    _ = codec.decode(unnamed, bytes) catch _ { return }
   }
 }
 
 test "nor does any damage to a true scan" (at: u16, change: u8) {
   var packing = ScanWriter(usual), unpacking = ScanReader(usual)
   for i, scan in pairs(_ => 1003)[..6] {
-    var bytes = packing.encode(scan)
+    var bytes = packing.encode(unnamed, scan)
     if i == 3 { bytes[at % bytes.size] ^= change }
-    _ = unpacking.decode(bytes) catch _ { return }
+    _ = unpacking.decode(unnamed, bytes) catch _ { return }
   }
 }
 
@@ -116,21 +117,21 @@ test "small scans come back after a large one, which is coded in strips" {
 test "once a scan's strengths are garbled, so are those of every later scan" {
   var packing = ScanWriter(usual), unpacking = ScanReader(usual)
   scan = List.filled_by(50, i => Peak { mass: 100 * i, strength: 1000 + i })
-  (first, second) = (packing.encode(scan), packing.encode(scan))
-  cut = unpacking.masses.start(first[..first.size - 30])
-  next = unpacking.masses.start(second)
+  (first, second) = (packing.encode(unnamed, scan), packing.encode(unnamed, scan))
+  cut = unpacking.masses.start(unnamed, first[..first.size - 30])
+  next = unpacking.masses.start(unnamed, second)
   expect unpacking.strengths.finish(cut) fails Garbled {}
   expect unpacking.strengths.finish(next) fails Garbled {}
 }
 
 test "a scan that moves a track out of the range of masses is refused" {
   var packing = ScanWriter(usual), unpacking = ScanReader(usual)
-  _ = unpacking.decode(packing.encode([Peak { mass: 1, strength: 5 }]))
+  _ = unpacking.decode(unnamed, packing.encode(unnamed, [Peak { mass: 1, strength: 5 }]))
   var body = List<u8>()
-  tokens =
-    packing.masses.positions.write(Matches { shifts: [each(-2, Int.max_value())], strays: [] })
+  tokens = packing.masses.positions.at(unnamed)
+    .write(Matches { shifts: [each(-2, Int.max_value())], strays: [] })
   packing.masses.encoder.write(tokens, edit body)
-  expect unpacking.masses.start(body) fails Garbled {}
+  expect unpacking.masses.start(unnamed, body) fails Garbled {}
 }
 
 // Strengths are coded in several ways by their size, and a leader's is a clue to its companion's.
@@ -156,4 +157,25 @@ test "a run comes back whose strengths hover and leap at any size" (seed: u32, m
   }
 
   expect_round_trip(in_order(run), Settings { ..usual, max_absence: max_absence % 5 })
+}
+
+type Few = Int where 0 <= it < 4
+type Small = Int where 0 <= it < 12
+
+test "scans of several series come back, and each series has the tracks that it would alone" (
+  run: List<(Few, List<Small>)>,
+  tolerance: Few,
+  max_absence: Few,
+) {
+  settings = Settings { tolerance, max_absence }
+  var packing = ScanWriter(settings), unpacking = ScanReader(settings)
+  var alone = List.filled(4, Tracks(settings))
+  for (series, masses) in run {
+    scan = masses.sorted().map(mass => Peak { mass, strength: 100 * series + mass })
+    expect unpacking.decode(series, packing.encode(series, scan)) == scan
+    _ = link(edit alone[series], Columns.of(scan))
+    for each, tracks in alone {
+      expect packing.tracks.get(each) == tracks and unpacking.masses.tracks.get(each) == tracks
+    }
+  }
 }

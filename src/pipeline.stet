@@ -144,9 +144,9 @@ fn pack_on_cores(take input: io.Reader, settings: Settings, out: Path?, workers:
   with Relay<Piece> = relay.empty_trays<Piece>(workers, max_unsaved),
       Relay<Buffer> = relay.empty_trays<Buffer>(workers, max_unsaved + 2),
       Relay<LineSource> = relay.trays(workers, LineSource { input }),
-      Relay<Tracks> = relay.trays(workers, tracks),
+      Relay<PerSeries<Tracks>> = relay.trays(workers, tracks),
       Relay<MassWriter> = relay.trays(workers, masses),
-      Relay<Strengths> = relay.trays(workers, strengths),
+      Relay<PerSeries<Strengths>> = relay.trays(workers, strengths),
       Relay<LastStage> = relay.trays(workers, LastStage { encoder, framer }) {
     run_workers(workers, out, start, worker => {
       pack_batch(worker, try worker.take_turn<LineSource, Lines?>(LineSource.next))
@@ -165,15 +165,19 @@ fn pack_batch(worker: Worker, take batch: Lines) -> Piece {
     parsed.push(Columns.of(peaks))
   }
 
-  links =
-    worker.take_turn((edit tracks: Tracks) => parsed.map(scan => codec.link(edit tracks, scan)))
-  var bodies = worker.take_turn((edit masses: MassWriter) => {
-    links.map(((matches, outcome)) => masses.start_body(matches, outcome))
+  links = worker.take_turn((edit tracks: PerSeries<Tracks>) => {
+    parsed.map(scan => codec.link_in_series(edit tracks, unnamed, scan))
   })
 
-  tokens = worker.take_turn((edit strengths: Strengths) => List.filled_by(parsed.size, i => {
-    strengths.write(parsed[i].masses, parsed[i].strengths, links[i].1)
-  }))
+  var bodies = worker.take_turn((edit masses: MassWriter) => {
+    links.map(((matches, outcome)) => masses.start_body(unnamed, matches, outcome))
+  })
+
+  tokens = worker.take_turn(
+    (edit strengths: PerSeries<Strengths>) => List.filled_by(parsed.size, i => {
+      strengths.at(unnamed).write(parsed[i].masses, parsed[i].strengths, links[i].1)
+    })
+  )
 
   var bytes = empty_buffer(worker)
   worker.take_turn((edit last: LastStage) => {
@@ -250,7 +254,7 @@ fn unpack_batch(worker: Worker, batch: Frames) -> Piece {
   var started = List<HalfRead>(), finished = List<Columns>()
   worker.take_turn((edit masses: MassReader) => {
     for frame in batch.frames {
-      started.push(masses.start(frame.body()) catch _ { break })
+      started.push(masses.start(unnamed, frame.body()) catch _ { break })
     }
   })
 
