@@ -16,7 +16,7 @@ import ./entropy { Decoder, Encoder, Garbled, Message, Token }
 import ./matching { Matches, is_ascending }
 import ./positions { Positions }
 import ./scans { Peak, Whole, is_in_mass_order }
-import ./series as by_series { PerSeries, Series }
+import ./series as by_series { Coders, PerSeries, Series }
 import ./settings { Settings }
 import ./strengths { Strengths }
 import ./tracks { Outcome, Tracks }
@@ -25,15 +25,15 @@ pub data ScanWriter {
   tracks: PerSeries<Tracks>,
   masses: MassWriter,
   strengths: PerSeries<Strengths>,
-  encoder: Encoder,
+  encoders: Coders<Encoder>,
 }
 
 pub fn ScanWriter.new(settings: Settings) -> ScanWriter {
   ScanWriter {
     tracks: PerSeries(Tracks(settings)),
-    masses: MassWriter { positions: PerSeries(Positions()), encoder: Encoder() },
+    masses: MassWriter { positions: PerSeries(Positions()), encoders: Coders(Encoder()) },
     strengths: PerSeries(Strengths(settings)),
-    encoder: Encoder(),
+    encoders: Coders(Encoder()),
   }
 }
 
@@ -43,7 +43,8 @@ pub fn ScanWriter.encode(edit self, series: Series, peaks: [Peak]) -> List<u8> {
   scan = Columns.of(peaks)
   (matches, outcome) = link_in_series(edit @tracks, series, scan)
   var body = @masses.start_body(series, matches, outcome)
-  @encoder.write(@strengths.at(series).write(scan.masses, scan.strengths, outcome), edit body)
+  tokens = @strengths.at(series).write(scan.masses, scan.strengths, outcome)
+  @encoders.for_scan(series).write(tokens, edit body)
   body
 }
 
@@ -120,7 +121,7 @@ fn relink(edit tracks: Tracks, matches: Matches) -> (List<Whole>, Outcome) fails
   (tracks.peak_masses(), outcome)
 }
 
-pub type MassWriter { positions: PerSeries<Positions>, encoder: Encoder }
+pub type MassWriter { positions: PerSeries<Positions>, encoders: Coders<Encoder> }
 
 // Returns a scan's bytes as far as the strengths.
 pub fn MassWriter.start_body(
@@ -131,7 +132,7 @@ pub fn MassWriter.start_body(
 ) -> List<u8> {
   var body = List<u8>()
   edit positions = @positions.at(series)
-  @encoder.write(positions.write(matches), edit body)
+  @encoders.for_scan(series).write(positions.write(matches), edit body)
   positions.follow(matches, outcome.sources)
   body
 }
@@ -143,9 +144,12 @@ pub fn ScanReader.new(settings: Settings) -> ScanReader {
     masses: MassReader {
       tracks: PerSeries(Tracks(settings)),
       positions: PerSeries(Positions()),
-      decoder: Decoder(),
+      decoders: Coders(Decoder()),
     },
-    strengths: StrengthReader { strengths: PerSeries(Strengths(settings)), decoder: Decoder() },
+    strengths: StrengthReader {
+      strengths: PerSeries(Strengths(settings)),
+      decoders: Coders(Decoder()),
+    },
   }
 }
 
@@ -157,25 +161,37 @@ pub fn ScanReader.decode(edit self, series: Series, body: [u8]) -> List<Peak> fa
 pub type HalfRead { series: Series, masses: List<Whole>, outcome: Outcome, strengths: Message }
   claim is_ascending(@masses)
 
-pub type MassReader { tracks: PerSeries<Tracks>, positions: PerSeries<Positions>, decoder: Decoder }
+pub type MassReader {
+  tracks: PerSeries<Tracks>,
+  positions: PerSeries<Positions>,
+  decoders: Coders<Decoder>,
+}
 
 pub fn MassReader.start(edit self, series: Series, body: [u8]) -> HalfRead fails Garbled {
   claim @tracks.has_only_changed(series, old @tracks)
 
   edit positions = @positions.at(series)
-  (matches, strengths) = positions.read(edit @decoder, Message(body))
+  (matches, strengths) = positions.read(edit @decoders.for_scan(series), Message(body))
   (masses, outcome) = relink(edit @tracks.at(series), matches)
   positions.follow(matches, outcome.sources)
   HalfRead { series, masses, outcome, strengths }
 }
 
-pub type StrengthReader { strengths: PerSeries<Strengths>, decoder: Decoder, is_lost: Bool = false }
+pub type StrengthReader {
+  strengths: PerSeries<Strengths>,
+  decoders: Coders<Decoder>,
+  is_lost: Bool = false,
+}
 
 // After one scan has failed, so does every later one, since it may continue that scan's strays.
 pub fn StrengthReader.finish(edit self, take scan: HalfRead) -> Columns fails Garbled {
   if @is_lost { fail Garbled {} }
-  strengths = @strengths.at(scan.series)
-      .read(edit @decoder, scan.strengths, scan.masses, scan.outcome) catch error {
+  strengths = @strengths.at(scan.series).read(
+    edit @decoders.for_scan(scan.series),
+    scan.strengths,
+    scan.masses,
+    scan.outcome,
+  ) catch error {
     @is_lost = true
     fail error
   }

@@ -130,7 +130,7 @@ test "a scan that moves a track out of the range of masses is refused" {
   var body = List<u8>()
   tokens = packing.masses.positions.at(unnamed)
     .write(Matches { shifts: [each(-2, Int.max_value())], strays: [] })
-  packing.masses.encoder.write(tokens, edit body)
+  packing.masses.encoders.for_scan(unnamed).write(tokens, edit body)
   expect unpacking.masses.start(unnamed, body) fails Garbled {}
 }
 
@@ -176,6 +176,27 @@ test "scans of several series come back, and each series has the tracks that it 
     _ = link(edit alone[series], Columns.of(scan))
     for each, tracks in alone {
       expect packing.tracks.get(each) == tracks and unpacking.masses.tracks.get(each) == tracks
+    }
+  }
+}
+
+test "two unlike series that take turns are coded just as they are apart" {
+  steady = List.filled(300, List.filled_by(20, i => Peak { mass: 1000 * i + 3, strength: 7 }))
+  runs = [pairs(_ => 1003), steady]
+  var together = ScanWriter(usual), apart = [ScanWriter(usual), ScanWriter(usual)]
+  for i in 0..300 {
+    for series, run in runs {
+      expect together.encode(series, run[i]) == apart[series].encode(unnamed, run[i])
+    }
+  }
+}
+
+test "series come back that share a coder, and then earn their own" {
+  var packing = ScanWriter(usual), unpacking = ScanReader(usual)
+  for scan in pairs(_ => 1003)[..140] {
+    for series in 0..18 {
+      peaks = scan[series % 5..series % 5 + 3]
+      expect unpacking.decode(series, packing.encode(series, peaks)) == peaks
     }
   }
 }

@@ -13,7 +13,7 @@ import ./codec { Columns, HalfRead, MassReader, MassWriter, ScanReader, ScanWrit
 import ./entropy { Encoder }
 import ./relay { Relay, Stopped, Worker }
 import ./scans { BadPeak, Peak, Whole }
-import ./series as by_series { PerSeries, unnamed }
+import ./series as by_series { Coders, PerSeries, unnamed }
 import ./settings { Settings }
 import ./strengths as strength_coding { Strengths }
 import ./tracks as tracking { Tracks }

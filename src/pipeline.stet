@@ -135,19 +135,19 @@ fn LineSource.next(edit self) -> Lines? {
   batch
 }
 
-type LastStage { encoder: Encoder, framer: Framer }
+type LastStage { encoders: Coders<Encoder>, framer: Framer }
 
 fn pack_on_cores(take input: io.Reader, settings: Settings, out: Path?, workers: Size) {
   var start = List<u8>()
   Packer { scans: writer, framer } = Packer.start(settings, edit start)
-  ScanWriter { tracks, masses, strengths, encoder } = take writer
+  ScanWriter { tracks, masses, strengths, encoders } = take writer
   with Relay<Piece> = relay.empty_trays<Piece>(workers, max_unsaved),
       Relay<Buffer> = relay.empty_trays<Buffer>(workers, max_unsaved + 2),
       Relay<LineSource> = relay.trays(workers, LineSource { input }),
       Relay<PerSeries<Tracks>> = relay.trays(workers, tracks),
       Relay<MassWriter> = relay.trays(workers, masses),
       Relay<PerSeries<Strengths>> = relay.trays(workers, strengths),
-      Relay<LastStage> = relay.trays(workers, LastStage { encoder, framer }) {
+      Relay<LastStage> = relay.trays(workers, LastStage { encoders, framer }) {
     run_workers(workers, out, start, worker => {
       pack_batch(worker, try worker.take_turn<LineSource, Lines?>(LineSource.next))
     })
@@ -182,7 +182,7 @@ fn pack_batch(worker: Worker, take batch: Lines) -> Piece {
   var bytes = empty_buffer(worker)
   worker.take_turn((edit last: LastStage) => {
     for i, edit body in bodies {
-      last.encoder.write(tokens[i], edit body)
+      last.encoders.for_scan(unnamed).write(tokens[i], edit body)
       last.framer.add(body, parsed[i].peaks(), edit bytes)
     }
 
