@@ -1,30 +1,36 @@
 // The layout of a packed run.
 //
 //   4 bytes   "PKPK"
-//   1 byte    the format's version, which is 2, or 1 for the codec in src/format1
+//   1 byte    the format's version, which is 3, 2 from before labels, or 1 for src/format1
 //   a frame with the tolerance and the longest absence, each in LEB128
-//   a frame for each scan, whose body the codec writes, and is never empty
+//   a frame for each scan, whose body is its labels, as src/roster.stet writes them, and then what
+//     the codec writes, which is never empty
 //   a frame with no body, which marks the end
 //
 // A frame is:
 //
-//   LEB128    the size of the body
+//   LEB128    the size of the body, less the first byte of any labels
 //   the body
 //   4 bytes   a CRC-32, lowest byte first
 //
-// The CRC runs on from frame to frame, so it notices one that's lost or moved. It covers
-// each frame's size and body, and then its peaks as pairs of 64-bit numbers. So it also notices if
-// the decoder gets anything but what the encoder was given.
+// Leaving that byte out of the size keeps the size from growing longer, so a scan with no labels
+// takes just one byte more than in format 2.
+//
+// The CRC runs on from frame to frame, so it notices one that's lost or moved. It covers each
+// frame's size and body, then any time and name, and then its peaks as pairs of 64-bit numbers. So
+// it also notices if the decoder gets anything but what the encoder was given.
 import crc
 import leb128
 import ./codec { ScanReader, ScanWriter }
 import ./format1/codec as format1
+import ./labels as labeling { Labels }
+import ./roster { Roster }
 import ./scans { Peak, Whole, is_in_mass_order }
-import ./series { unnamed }
+import ./series as by_series { Series, unnamed }
 import ./settings { Settings }
 
 const magic = "PKPK"
-const version: u8 = 2
+const version: u8 = 3
 const check_size = 4
 
 // `after` is how many scans were unpacked before the damage.
@@ -39,7 +45,7 @@ pub Damage is Shown {
   fn text(self) -> Text {
     match self {
       :not_packed => "this isn't a packed run"
-      :other_version(found) => "the run is in format {found}, and this program reads 1 and 2"
+      :other_version(found) => "the run is in format {found}, and this program reads 1 to {version}"
       :corrupt(after) => "the run is damaged after {after.with_noun("scan", "scans")}"
       :cut_short(after) => "the run is cut short after {after.with_noun("scan", "scans")}"
       :trailing_bytes => "there's more data after the end of the run"
@@ -47,30 +53,57 @@ pub Damage is Shown {
   }
 }
 
-pub data Packer { scans: ScanWriter, framer: Framer }
+pub data Packer { roster: Roster, scans: ScanWriter, framer: Framer }
 
 // Adds the start of a run to `output`.
 pub fn Packer.start(settings: Settings, edit output: List<u8>) -> Packer {
-  output.extend(magic)
-  output.push(version)
-  var framer = Framer {}
-  framer.add(settings_body(settings), [], edit output)
-  Packer { scans: ScanWriter(settings), framer }
+  framer = Framer.start(version, settings, edit output)
+  Packer { roster: Roster(), scans: ScanWriter(settings), framer }
 }
 
-pub fn Packer.add(edit self, peaks: [Peak], edit output: List<u8>) {
+pub fn Packer.add(edit self, labels: Labels, peaks: [Peak], edit output: List<u8>) {
   proved require is_in_mass_order(peaks)
 
-  @framer.add(@scans.encode(unnamed, peaks), peaks, edit output)
+  var label_bytes = List<u8>()
+  series = @roster.write(labels, edit label_bytes)
+  @framer.add_labeled(label_bytes, @scans.encode(series, peaks), labels, peaks, edit output)
 }
 
-pub type Framer { crc: u32 = 0 }
+fn has_labels(format: u8) -> Bool { format >= 3 }
+
+// Format 3's CRC starts from its version, so that damage can't pass a run off as another format.
+fn first_crc(format: u8) -> u32 {
+  if has_labels(format) { format } else { 0 }
+}
+
+pub type Framer { crc: u32 }
+
+// Adds the start of a run to `output`. Only tests start one in an older format.
+pub fn Framer.start(format: u8, settings: Settings, edit output: List<u8>) -> Framer {
+  output.extend(magic)
+  output.push(format)
+  var framer = Framer { crc: first_crc(format) }
+  framer.add(settings_body(settings), [], edit output)
+  framer
+}
 
 pub fn Framer.add(edit self, body: [u8], peaks: [Peak], edit output: List<u8>) {
+  @add_labeled([], body, Labels {}, peaks, edit output)
+}
+
+pub fn Framer.add_labeled(
+  edit self,
+  label_bytes: [u8],
+  body: [u8],
+  labels: Labels,
+  peaks: [Peak],
+  edit output: List<u8>,
+) {
   start = output.size
-  leb128.put(edit output, u64(body.size))
+  leb128.put(edit output, u64(max(label_bytes.size - 1, 0) + body.size))
+  output.extend(label_bytes)
   output.extend(body)
-  @crc = next_crc(@crc, output[start..], peaks)
+  @crc = next_crc(@crc, output[start..], labels, peaks)
   output.put_le32(@crc)
 }
 
@@ -79,6 +112,8 @@ pub fn Framer.finish(edit self, edit output: List<u8>) { @add([], [], edit outpu
 // `checked` is the size and the body. A frame brings the CRC that it runs on from, so that it can
 // be checked on any core.
 pub type Frame {
+  pub readonly labels: Labels = Labels {},
+  pub readonly series: Series = unnamed,
   checked: List<u8>,
   body_start: Size,
   previous_crc: u32,
@@ -86,12 +121,13 @@ pub type Frame {
   scans_before: Int,
 } where body_start <= checked.size
 
+// Returns what comes after any labels.
 pub fn Frame.body(self) -> [u8] { @checked[@body_start..] }
 
 pub fn Frame.damage(self) -> Damage { :corrupt(@scans_before) }
 
 pub fn Frame.check(self, peaks: [Peak]) fails Damage {
-  if next_crc(@previous_crc, @checked, peaks) != @crc { fail @damage() }
+  if next_crc(@previous_crc, @checked, @labels, peaks) != @crc { fail @damage() }
 }
 
 pub data Header { version: u8, settings: Settings }
@@ -107,6 +143,7 @@ pub type Splitter {
   at: Size = 0,
   crc: u32 = 0,
   scan_count: Int = 0,
+  roster: Roster? = none,  // This is set once the frames that have labels begin.
 }
 
 pub fn Splitter.new() -> Splitter { Splitter {} }
@@ -120,7 +157,9 @@ pub fn Splitter.feed(edit self, piece: [u8]) {
 // Returns the next scan's frame, unchecked, or none if it hasn't all arrived.
 pub fn Splitter.next(edit self) -> Frame? fails Damage {
   if @stage is :start {
-    @stage = :settings(try read_version(@pending))
+    found = try read_version(@pending)
+    @stage = :settings(found)
+    @crc = first_crc(found)
     @at = magic.size + 1
   }
 
@@ -136,6 +175,7 @@ pub fn Splitter.next(edit self) -> Frame? fails Damage {
       settings = read_settings(frame.body()) else fail frame.damage()
       @header = Header { version: found, settings }
       @stage = :scans
+      if has_labels(found) { @roster = Roster() }
     } else {
       @stage = :ended
     }
@@ -159,9 +199,10 @@ fn Splitter.next_frame(edit self) -> Frame? fails Damage {
     return none
   }
 
-  if size > bytes.size - start - check_size { return none }
-  end = start + Int(size)
-  frame = Frame {
+  uncounted = Int(@roster is not none and size > 0)
+  if size > bytes.size - start - uncounted - check_size { return none }
+  end = start + uncounted + Int(size)
+  var frame = Frame {
     checked: copy bytes[..end],
     body_start: start,
     previous_crc: @crc,
@@ -169,36 +210,43 @@ fn Splitter.next_frame(edit self) -> Frame? fails Damage {
     scans_before: @scan_count,
   }
 
+  if size > 0 and edit @roster is some(roster) {
+    (labels, series) = roster.read(frame.checked, edit start) else fail frame.damage()
+    if start == end { fail frame.damage() }
+    (frame.labels, frame.series, frame.body_start) = (labels, series, start)
+  }
+
   @at += end + check_size
   @crc = frame.crc
   frame
 }
 
-// Returns the settings, if these bytes hold the whole start of a run in the present format.
+// Returns the settings, if these bytes hold the whole start of a run that src/codec.stet reads.
 pub fn peek_settings(bytes: [u8]) -> Settings? {
   var splitter = Splitter {}
   splitter.feed(bytes)
   _ = splitter.next() catch _ { none }  // Any damage is reported when the run is read.
   header = try splitter.header
-  if header.version == version { header.settings } else { none }
+  if header.version > 1 { header.settings } else { none }
 }
 
 pub type AnyReader = first(format1.Codec) | second(ScanReader)
 
-// Unpacks a run of either format, a scan at a time.
+// Unpacks a run of any format, a scan at a time.
 pub data Unpacker { splitter: Splitter = Splitter {}, scans: AnyReader? = none }
 
 pub fn Unpacker.new() -> Unpacker { Unpacker {} }
 
 // Calls `visit` with each scan that this piece completes, once that scan has passed its check.
-pub fn Unpacker.feed<E>(edit self, piece: [u8], visit: fn([Peak]) fails E) fails E | Damage {
+pub fn Unpacker.feed<E>(edit self, piece: [u8], visit: fn(Labels, [Peak]) fails E)
+    fails E | Damage {
   @splitter.feed(piece)
   while @splitter.next() is some(frame) {
     if @scans is none and @splitter.header is some(header) { @scans = reader_for(header) }
     edit reader = @scans else panic("the header comes before any scan")
-    peaks = reader.decode(frame.body()) catch _ { fail frame.damage() }
+    peaks = reader.decode(frame.series, frame.body()) catch _ { fail frame.damage() }
     frame.check(peaks)
-    visit(peaks)
+    visit(frame.labels, peaks)
   }
 }
 
@@ -213,10 +261,10 @@ fn reader_for(header: Header) -> AnyReader {
   }
 }
 
-fn AnyReader.decode(edit self, body: [u8]) -> List<Peak> {
+fn AnyReader.decode(edit self, series: Series, body: [u8]) -> List<Peak> {
   match edit self {
     :first(reader) => reader.decode(body)
-    :second(reader) => reader.decode(unnamed, body)
+    :second(reader) => reader.decode(series, body)
   }
 }
 
@@ -247,8 +295,10 @@ fn read_settings(body: [u8]) -> Settings? {
   if at == body.size { Settings { tolerance, max_absence } } else { none }
 }
 
-simd fn next_crc(previous: u32, frame: [u8], peaks: [Peak]) -> u32 {
+simd fn next_crc(previous: u32, frame: [u8], labels: Labels, peaks: [Peak]) -> u32 {
   var sum = crc.crc32(previous, frame), bytes = [u8(0); 4096]
+  if labels.time is some(time) { sum = crc.crc32(sum, u64(time).le_bytes()) }
+  if labels.series is some(name) { sum = crc.crc32(sum, name) }
   for group in peaks.chunks(bytes.size / 16) {
     for i, peak in group {
       bytes.store_le64(16 * i, u64(peak.mass))

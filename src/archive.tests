@@ -1,17 +1,28 @@
-const sample: List<List<Peak>> = [
-  [Peak { mass: 100, strength: 50 }, Peak { mass: 200, strength: 7000 }],
-  [Peak { mass: 100, strength: 55 }],
-  [],
-  [Peak { mass: 101, strength: 60 }, Peak { mass: 150, strength: 1 }],
+import ./labels as labeling { Name }
+
+data Scan { labels: Labels = Labels {}, peaks: List<Peak> }
+
+const unlabeled: List<Scan> = [
+  Scan { peaks: [Peak { mass: 100, strength: 50 }, Peak { mass: 200, strength: 7000 }] },
+  Scan { peaks: [Peak { mass: 100, strength: 55 }] },
+  Scan { peaks: [] },
+  Scan { peaks: [Peak { mass: 101, strength: 60 }, Peak { mass: 150, strength: 1 }] },
+]
+
+const sample: List<Scan> = unlabeled + [
+  Scan { labels: Labels { time: 900, series: Name(['a']) }, peaks: unlabeled[1].peaks },
+  Scan { labels: Labels { series: Name(['c']) }, peaks: [] },
+  Scan { labels: Labels { time: 0 }, peaks: unlabeled[3].peaks },
+  Scan { labels: Labels { time: 800, series: Name(['a']) }, peaks: unlabeled[0].peaks },
 ]
 
 // Returns the start, each scan's frame and the end.
-fn packed_parts(run: [List<Peak>]) -> List<List<u8>> {
+fn packed_parts(run: [Scan]) -> List<List<u8>> {
   var parts = List<List<u8>>(), output = List<u8>()
   var packer = Packer.start(Settings { tolerance: 1, max_absence: 2 }, edit output)
   parts.push(output.take())
   for scan in run {
-    packer.add(scan, edit output)
+    packer.add(scan.labels, scan.peaks, edit output)
     parts.push(output.take())
   }
 
@@ -19,22 +30,30 @@ fn packed_parts(run: [List<Peak>]) -> List<List<u8>> {
   parts + [output]
 }
 
-fn packed(run: [List<Peak>]) -> List<u8> { packed_parts(run).join([]) }
+fn packed(run: [Scan]) -> List<u8> { packed_parts(run).join([]) }
 
-fn packed_in_format_1(run: [List<Peak>]) -> List<u8> {
+fn packed_in(format: u8, run: [Scan]) -> List<u8> {
+  if format == version { return packed(run) }
   settings = Settings { tolerance: 1, max_absence: 2 }
-  var output = concat([magic, [u8(1)]]), framer = Framer {}, old_codec = format1.Codec(settings)
-  framer.add(settings_body(settings), [], edit output)
-  for scan in run { framer.add(old_codec.encode(scan), scan, edit output) }
+  var output = List<u8>(), first = format1.Codec(settings), second = ScanWriter(settings)
+  var framer = Framer.start(format, settings, edit output)
+  for scan in run {
+    body = if format == 1 { first.encode(scan.peaks) } else { second.encode(unnamed, scan.peaks) }
+    framer.add(body, scan.peaks, edit output)
+  }
+
   framer.finish(edit output)
   output
 }
 
 // Returns the scans that came out, and the damage that stopped them.
-fn unpacked(bytes: [u8], piece_size: Int = 1000) -> (List<List<Peak>>, Damage?) {
-  var unpacker = Unpacker(), run = List<List<Peak>>()
+fn unpacked(bytes: [u8], piece_size: Int = 1000) -> (List<Scan>, Damage?) {
+  var unpacker = Unpacker(), run = List<Scan>()
   {
-    for piece in bytes.chunks(piece_size) { unpacker.feed(piece, scan => run.push(copy scan)) }
+    for piece in bytes.chunks(piece_size) {
+      unpacker.feed(piece, (labels, peaks) => run.push(Scan { labels, peaks }))
+    }
+
     unpacker.finish()
   } catch damage {
     return (run, damage)
@@ -45,15 +64,15 @@ fn unpacked(bytes: [u8], piece_size: Int = 1000) -> (List<List<Peak>>, Damage?) 
 
 test "a run comes back, however its bytes are split" {
   expect unpacked(packed(sample), each(1, 2, 7, 1000)) == (sample, none)
-  expect unpacked(packed_in_format_1(sample), each(1, 1000)) == (sample, none)
+  expect unpacked(packed_in(each(1, 2), unlabeled), each(1, 1000)) == (unlabeled, none)
   expect unpacked(packed([])) == ([], none)
 }
 
 test "each scan comes out as soon as its own frame is in" {
   parts = packed_parts(sample)
-  var unpacker = Unpacker(), run = List<List<Peak>>()
+  var unpacker = Unpacker(), run = List<Scan>()
   for count, part in parts[..=sample.size] {
-    unpacker.feed(part, scan => run.push(copy scan))
+    unpacker.feed(part, (labels, peaks) => run.push(Scan { labels, peaks }))
     expect run == sample[..count]
   }
 }
@@ -67,12 +86,13 @@ test "a run that's cut short anywhere is refused, after its whole scans" {
 }
 
 test "any flipped bit is noticed, and no wrong scan comes out" {
-  bytes = if each(1, 2) == 1 { packed_in_format_1(sample) } else { packed(sample) }
+  (format, given) = each((1, unlabeled), (2, unlabeled), (3, sample), (2, []), (3, []))
+  bytes = packed_in(u8(format), given)
   for bit in 0..8 * bytes.size {
     var damaged = copy bytes
     damaged[bit / 8] ^= u8(1) << (bit % 8)
     (run, damage) = unpacked(damaged)
-    expect damage is not none and sample.first_items(run.size) == run
+    expect damage is not none and given.first_items(run.size) == run
   }
 }
 
@@ -95,21 +115,39 @@ test "other data is refused" {
 }
 
 test "settings that make no sense are refused, though their CRC is right" {
-  var bytes = concat([magic, [version]]), framer = Framer {}
+  var bytes = concat([magic, [version]]), framer = Framer { crc: first_crc(version) }
   framer.add(each([u8(3)], [3, 3, 3], List.filled(9, u8(255)) + [1, 3]), [], edit bytes)
   expect unpacked(bytes) == ([], :corrupt(0))
 }
 
-test "a scan that decodes to other peaks than were packed is refused" {
+test "a scan that decodes to other peaks or labels than were packed is refused" {
   settings = Settings { tolerance: 1, max_absence: 2 }
-  var bytes = List<u8>()
+  var bytes = List<u8>(), label_bytes = List<u8>()
   var packer = Packer.start(settings, edit bytes)
-  packed_peak = each(Peak { mass: 101, strength: 50 }, Peak { mass: 100, strength: 51 })
-  packer.framer.add(
-    packer.scans.encode(unnamed, [Peak { mass: 100, strength: 50 }]),
-    [packed_peak],
-    edit bytes,
+  (labels, peak) = (Labels { time: 0, series: Name(['a']) }, Peak { mass: 100, strength: 50 })
+  (packed_labels, packed_peak) = each(
+    (labels, Peak { ..peak, mass: 101 }),
+    (labels, Peak { ..peak, strength: 51 }),
+    (Labels { ..labels, time: each(1, none) }, peak),
+    (Labels { ..labels, series: each(Name(['b']), none) }, peak),
   )
+
+  body = packer.scans.encode(packer.roster.write(labels, edit label_bytes), [peak])
+  packer.framer.add_labeled(label_bytes, body, packed_labels, [packed_peak], edit bytes)
   packer.framer.finish(edit bytes)
   expect unpacked(bytes) == ([], :corrupt(0))
+}
+
+test "a frame with labels and nothing else doesn't end the run" {
+  var bytes = List<u8>()
+  var packer = Packer.start(Settings { tolerance: 1, max_absence: 2 }, edit bytes)
+  packer.framer.add_labeled([1, 0], [], Labels { time: 0 }, [], edit bytes)
+  expect unpacked(bytes) == ([], :corrupt(0))
+}
+
+test "a scan with no labels takes one byte more than in format 2, whatever its size" {
+  for size in 0..150 {
+    run = [Scan { peaks: List.filled_by(size, i => Peak { mass: i, strength: 0 }) }]
+    expect packed(run).size == packed_in(2, run).size + 1
+  }
 }

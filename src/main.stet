@@ -11,15 +11,19 @@ import tasks
 import ./archive { Damage, Frame, Framer, Packer, Splitter, Unpacker }
 import ./codec { Columns, HalfRead, MassReader, MassWriter, ScanReader, ScanWriter, StrengthReader }
 import ./entropy { Encoder }
+import ./labels as labeling { Fault, Labels, parse_line, write_line }
+import ./matching { Matches }
 import ./relay { Relay, Stopped, Worker }
-import ./scans { BadPeak, Peak, Whole }
-import ./series as by_series { Coders, PerSeries, unnamed }
+import ./roster { Roster }
+import ./scans { Peak, Whole }
+import ./series as by_series { Coders, PerSeries, Series }
 import ./settings { Settings }
 import ./strengths as strength_coding { Strengths }
-import ./tracks as tracking { Tracks }
+import ./tracks as tracking { Outcome, Tracks }
 
 // Packs a run of mass spectra without loss. A run is text with a scan on each line, such as
-// "195:4200 196:410", which has two peaks as mass:strength, lightest first.
+// "195:4200 196:410", which has two peaks as mass:strength, lightest first. A line may begin with
+// time=N, series=NAME or both.
 data Options {
   out: cli.FileOrDash?,  // write to this file, and not to standard output
   command: Command,
@@ -41,7 +45,7 @@ Options is cli.Cli { out as "-o --out FILE", command as "COMMAND" }
 Pack is cli.Cli { file as "FILE" }
 Unpack is cli.Cli { file as "FILE" }
 
-data BadLine { number: Int, peak: BadPeak }
+data BadLine { number: Int, fault: Fault }
 
 table Refusal     | message: LogLine {
   output_is_input | "the output would replace the input"
@@ -61,8 +65,8 @@ fn pack(options: Pack, out: Path?) {
     var packer = Packer.start(settings, edit output)
     while input.read_line() is some(line) {
       number += 1
-      scans.parse(line, edit peaks) catch peak { fail BadLine { number, peak } }
-      packer.add(peaks, edit output)
+      labels = parse_line(line, edit peaks) catch fault { fail BadLine { number, fault } }
+      packer.add(labels, peaks, edit output)
       add(output)
       output.clear()
     }
@@ -85,17 +89,17 @@ fn unpack(options: Unpack, out: Path?) {
 }
 
 fn unpack_on_one_core(edit input: io.Reader, out: Path?) {
-  // No scan is turned into text unless those very peaks have just passed their frame's check.
-  claim before scans.write(written, _) {
-    last Frame.check(_, checked) returned _ and checked == written
+  // No scan is turned into text unless those very labels and peaks have just passed their check.
+  claim before write_line(labels, written, _) {
+    last Frame.check(frame, checked) returned _ and frame.labels == labels and checked == written
   }
 
   write_output(out, add => {
     var unpacker = Unpacker(), line = List<u8>()
     while input.next() is some(piece) {
-      unpacker.feed(piece, peaks => {
+      unpacker.feed(piece, (labels, peaks) => {
         line.clear()
-        scans.write(peaks, edit line)
+        write_line(labels, peaks, edit line)
         add(line)
       })
     }
@@ -165,7 +169,7 @@ fn main() -> u8 {
     :unpack(unpacking) => unpack(unpacking, out)
   } catch failure {
     return match failure {
-      BadLine(line) => report(1, "line {line.number}: {line.peak}")
+      BadLine(line) => report(1, "line {line.number}: {line.fault}")
       Damage(damage) => report(1, "{damage}")
       Refusal(refusal) => report(2, "{refusal.message}")
       io.Error(error) => report(2, "{error}")

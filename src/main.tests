@@ -42,11 +42,46 @@ test "the format hasn't changed" with scenarios {
 }
 
 const example_in_format_1: [u8] = embed "../examples/format1.pk"
+const example_in_format_2: [u8] = embed "../examples/format2.pk"
 
-test "a run that was packed in format 1 still opens" with scenarios {
-  with_tool(() => {
-    expect run_command("unpack", input: example_in_format_1).stdout.bytes == example_text
-  })
+test "a run that was packed in an older format still opens" with scenarios {
+  packed = each(example_in_format_1, example_in_format_2)
+  expect outcome_on(each(1, 4), "unpack", packed).0.stdout.bytes == example_text
+}
+
+const labeled_text = """
+  time=1000 series=pos 195:4200 300:50
+  series=neg  time=01250 195:90
+  time=1500 series=pos 196:5100 300:60
+  time=1750 series=neg 193:80
+  series=neg
+  time=1900 series=neg
+  time=2000 series=pos 195:4800
+  time=0 195:7
+
+  time=900 series=neg 193:70
+  time=2500 series=pos 195:10 301:40
+  series=Pos 195:11
+
+  """
+
+// Packs `labeled_text`, and returns how a command that reads it ends.
+fn on_labeled_run(command: Str) -> CommandResult {
+  core_count = each(1, 4)
+  (result, some(packed)) = outcome_on(core_count, "pack --max-absence 1 -o out", labeled_text)
+    else panic("the run is a good one")
+  expect result == CommandResult {}
+  outcome_on(core_count, command, packed).0
+}
+
+test "each scan comes back with its own labels" with scenarios {
+  tidy = labeled_text.replace("series=neg  time=01250", "time=1250 series=neg")
+  expect on_labeled_run("unpack") == CommandResult { stdout: tidy }
+}
+
+test "a bad label is reported with its line" with scenarios {
+  expect outcome_on(each(1, 4), "pack -o out", "time=5 195:1\nseries=pos 195:2 time=6\n")
+    == (refusal(1, "line 2: a label comes after a peak"), none)
 }
 
 test "unpack needs no settings, since it finds them in the run" with scenarios {
@@ -113,9 +148,15 @@ test "a run can be unpacked while it's being replaced" with scenarios {
   })
 }
 
-// These 300 scans make several batches for each worker.
+// These 300 scans make several batches for each worker, and new series turn up in each.
 fn long_run() -> Text {
-  List.filled_by(300, i => "100:{50 + i} {200 + i % 3}:{i * i} {1000 + 50 * i}:7\n").join("")
+  lines = List.filled_by(300, i => {
+    time = if i % 5 > 0 { "time={7 * i % 100} " } else { "" }
+    series = if i % 2 > 0 { "series=s{i / 25} " } else { "" }
+    "{time}{series}100:{50 + i} {200 + i % 3}:{i * i} {1000 + 50 * i}:7\n"
+  })
+
+  lines.join("")
 }
 
 // Returns how the command ends, and what it leaves in the file "out".

@@ -135,16 +135,17 @@ fn LineSource.next(edit self) -> Lines? {
   batch
 }
 
+type FirstStage { roster: Roster, tracks: PerSeries<Tracks> }
 type LastStage { encoders: Coders<Encoder>, framer: Framer }
 
 fn pack_on_cores(take input: io.Reader, settings: Settings, out: Path?, workers: Size) {
   var start = List<u8>()
-  Packer { scans: writer, framer } = Packer.start(settings, edit start)
+  Packer { roster, scans: writer, framer } = Packer.start(settings, edit start)
   ScanWriter { tracks, masses, strengths, encoders } = take writer
   with Relay<Piece> = relay.empty_trays<Piece>(workers, max_unsaved),
       Relay<Buffer> = relay.empty_trays<Buffer>(workers, max_unsaved + 2),
       Relay<LineSource> = relay.trays(workers, LineSource { input }),
-      Relay<PerSeries<Tracks>> = relay.trays(workers, tracks),
+      Relay<FirstStage> = relay.trays(workers, FirstStage { roster, tracks }),
       Relay<MassWriter> = relay.trays(workers, masses),
       Relay<PerSeries<Strengths>> = relay.trays(workers, strengths),
       Relay<LastStage> = relay.trays(workers, LastStage { encoders, framer }) {
@@ -154,36 +155,45 @@ fn pack_on_cores(take input: io.Reader, settings: Settings, out: Path?, workers:
   }
 }
 
+data Parsed { labels: Labels, columns: Columns }
+data Linked { series: Series, label_bytes: List<u8>, matches: Matches, outcome: Outcome }
+
+fn FirstStage.link(edit self, scan: Parsed) -> Linked {
+  var label_bytes = List<u8>()
+  series = @roster.write(scan.labels, edit label_bytes)
+  (matches, outcome) = codec.link_in_series(edit @tracks, series, scan.columns)
+  Linked { series, label_bytes, matches, outcome }
+}
+
 fn pack_batch(worker: Worker, take batch: Lines) -> Piece {
-  var parsed = List<Columns>(), peaks = List<Peak>(), sequel = batch.sequel
+  var parsed = List<Parsed>(), peaks = List<Peak>(), sequel = batch.sequel
   for line in take batch.lines {
-    scans.parse(line, edit peaks) catch peak {
-      sequel = :bad_line(BadLine { number: batch.lines_before + parsed.size + 1, peak })
+    labels = parse_line(line, edit peaks) catch fault {
+      sequel = :bad_line(BadLine { number: batch.lines_before + parsed.size + 1, fault })
       break
     }
 
-    parsed.push(Columns.of(peaks))
+    parsed.push(Parsed { labels, columns: Columns.of(peaks) })
   }
 
-  links = worker.take_turn((edit tracks: PerSeries<Tracks>) => {
-    parsed.map(scan => codec.link_in_series(edit tracks, unnamed, scan))
-  })
-
+  links = worker.take_turn((edit first: FirstStage) => parsed.map(scan => first.link(scan)))
   var bodies = worker.take_turn((edit masses: MassWriter) => {
-    links.map(((matches, outcome)) => masses.start_body(unnamed, matches, outcome))
+    links.map(link => masses.start_body(link.series, link.matches, link.outcome))
   })
 
-  tokens = worker.take_turn(
-    (edit strengths: PerSeries<Strengths>) => List.filled_by(parsed.size, i => {
-      strengths.at(unnamed).write(parsed[i].masses, parsed[i].strengths, links[i].1)
+  tokens = worker.take_turn((edit strengths: PerSeries<Strengths>) => {
+    List.filled_by(parsed.size, i => {
+      (scan, link) = (parsed[i].columns, links[i])
+      strengths.at(link.series).write(scan.masses, scan.strengths, link.outcome)
     })
-  )
+  })
 
   var bytes = empty_buffer(worker)
   worker.take_turn((edit last: LastStage) => {
     for i, edit body in bodies {
-      last.encoders.for_scan(unnamed).write(tokens[i], edit body)
-      last.framer.add(body, parsed[i].peaks(), edit bytes)
+      (scan, link) = (parsed[i], links[i])
+      last.encoders.for_scan(link.series).write(tokens[i], edit body)
+      last.framer.add_labeled(link.label_bytes, body, scan.labels, scan.columns.peaks(), edit bytes)
     }
 
     if sequel is :end { last.framer.finish(edit bytes) }
@@ -246,15 +256,15 @@ fn unpack_on_cores(take input: io.Reader, settings: Settings, out: Path?, worker
 // Each step stops at the first scan that's damaged. The batches after that one fail too or decode
 // to nonsense, and are never written.
 fn unpack_batch(worker: Worker, batch: Frames) -> Piece {
-  // No scan is turned into text unless those very peaks have just passed their frame's check.
-  claim before scans.write(written, _) {
-    last Frame.check(_, checked) returned _ and checked == written
+  // No scan is turned into text unless those very labels and peaks have just passed their check.
+  claim before write_line(labels, written, _) {
+    last Frame.check(frame, checked) returned _ and frame.labels == labels and checked == written
   }
 
   var started = List<HalfRead>(), finished = List<Columns>()
   worker.take_turn((edit masses: MassReader) => {
     for frame in batch.frames {
-      started.push(masses.start(unnamed, frame.body()) catch _ { break })
+      started.push(masses.start(frame.series, frame.body()) catch _ { break })
     }
   })
 
@@ -269,7 +279,7 @@ fn unpack_batch(worker: Worker, batch: Frames) -> Piece {
   for i, frame in batch.frames {
     peaks = finished.get(i)?.peaks() else return Piece { bytes, sequel: :damage(frame.damage()) }
     frame.check(peaks) catch damage { return Piece { bytes, sequel: :damage(damage) } }
-    scans.write(peaks, edit bytes)
+    write_line(frame.labels, peaks, edit bytes)
   }
 
   Piece { bytes, sequel: batch.sequel }

@@ -1,4 +1,4 @@
-// Pins both formats, on runs that are long and varied enough to reach each stage of learning.
+// Pins every format, on runs that are long and varied enough to reach each stage of learning.
 //
 // A digest here is that of the bytes which the program that introduced the format wrote. The runs
 // are too large to keep, so each is packed again, and has to have its digest and to unpack.
@@ -11,13 +11,16 @@ import exec
 import io
 import random
 import sha256
-import /src/archive { Packer }
+import /src/archive { Framer }
+import /src/codec as format2
 import /src/format1/codec as format1
 import /src/scans { Peak }
+import /src/series { unnamed }
 import /src/settings { Settings }
 
 // `substances` and `strays` are the most in a scan, and `max_height` is a substance's, in bits.
-// Every `wave` scans the run dies down and comes back, as if a new sample had begun.
+// Every `wave` scans the run dies down and comes back, as if a new sample had begun. In format 3,
+// this many named `series` take turns with the one that has no name.
 data Recipe {
   name: Text,
   settings: Settings = Settings { tolerance: 3, max_absence: 3 },
@@ -28,7 +31,8 @@ data Recipe {
   dalton: Int = 1000,
   jitter: Int = 1,
   max_height: Int = 22,
-  digests: [Text; 2],
+  series: Int = 0,
+  digests: [Text; 3],
 }
 
 const recipes: List<Recipe> = [
@@ -37,7 +41,8 @@ const recipes: List<Recipe> = [
     scans: 20_000,
     substances: 40,
     strays: 30,
-    digests: ["0b3c1b5e0d752b86d231f9d7", "56ecf07c747f5cc0fdcd85be"],
+    series: 70,
+    digests: ["0b3c1b5e0d752b86d231f9d7", "56ecf07c747f5cc0fdcd85be", "c2c30092138f53567cd87f89"],
   },
   Recipe {
     name: "whole daltons",
@@ -47,7 +52,7 @@ const recipes: List<Recipe> = [
     strays: 60,
     dalton: 1,
     jitter: 0,
-    digests: ["6469a3864a9242a9957a48c1", "26c26166ad37e98f852b1831"],
+    digests: ["6469a3864a9242a9957a48c1", "26c26166ad37e98f852b1831", "947ac317be775e69f1e03850"],
   },
   Recipe {
     name: "crowded",
@@ -57,7 +62,8 @@ const recipes: List<Recipe> = [
     strays: 40,
     dalton: 30,
     jitter: 12,
-    digests: ["c5b28cfa7a7376f0f5f9cbda", "07f2336c213cabd4b592ce05"],
+    series: 1,
+    digests: ["c5b28cfa7a7376f0f5f9cbda", "07f2336c213cabd4b592ce05", "7c09a7c4358c42025f4ebd7f"],
   },
   Recipe {
     name: "large scans",
@@ -66,7 +72,7 @@ const recipes: List<Recipe> = [
     substances: 4000,
     strays: 5000,
     wave: 70,
-    digests: ["38c1b9b22bac099f633c01d6", "88909dd75c3de9502cf20966"],
+    digests: ["38c1b9b22bac099f633c01d6", "88909dd75c3de9502cf20966", "a2ed5f455e2fdc6ac3a1a37c"],
   },
   Recipe {
     name: "large numbers",
@@ -77,7 +83,7 @@ const recipes: List<Recipe> = [
     dalton: 1 << 50,
     jitter: 900,
     max_height: 58,
-    digests: ["5e6621d983bb24bebe39e6c7", "3870008922a7f2c5944db79a"],
+    digests: ["5e6621d983bb24bebe39e6c7", "3870008922a7f2c5944db79a", "633b763cff9c15c265f3e785"],
   },
   Recipe {
     name: "any peak takes any track",
@@ -88,7 +94,7 @@ const recipes: List<Recipe> = [
     dalton: 1 << 50,
     jitter: 1 << 40,
     max_height: 58,
-    digests: ["21948dba9d5beac981376fc8", "56492cd20ebedc4de4829e3e"],
+    digests: ["21948dba9d5beac981376fc8", "56492cd20ebedc4de4829e3e", "84c4d0e274ca6f4dba7787ee"],
   },
 ]
 
@@ -146,40 +152,58 @@ fn Substance.show(edit self, jitter: Int, edit rng: random.Rng, edit peaks: List
   }
 }
 
-// The command no longer writes format 1.
-fn packed_in_format_1(run: [List<Peak>], settings: Settings) -> List<u8> {
-  var output = List<u8>(), old_codec = format1.Codec(settings)
-  var packer = Packer.start(settings, edit output)
-  output[4] = 1
+// The command no longer writes formats 1 and 2.
+fn packed_in(version: u8, run: [List<Peak>], settings: Settings) -> List<u8> {
+  var output = List<u8>(), first = format1.Codec(settings), second = format2.ScanWriter(settings)
+  var framer = Framer.start(version, settings, edit output)
   for scan in run {
     // Sorting changes nothing, but shows the prover that the scan is in order.
     peaks = scan.sorted_by(peak => peak.mass)
-    packer.framer.add(old_codec.encode(peaks), peaks, edit output)
+    body = if version == 1 { first.encode(peaks) } else { second.encode(unnamed, peaks) }
+    framer.add(body, peaks, edit output)
   }
 
-  packer.framer.finish(edit output)
+  framer.finish(edit output)
   output
+}
+
+// Each series has ten scans in a row, and most scans have a time, which may go back.
+fn labels_of(scan: Int, recipe: Recipe) -> List<Text> {
+  var labels = List<Text>()
+  if recipe.series > 0 and scan % 7 > 0 { labels.push("time={250 * scan + scan * scan % 1000}") }
+  series = scan / 10 % (recipe.series + 1)
+  if series > 0 { labels.push("series=s{series}") }
+  labels
+}
+
+fn text_of(run: [List<Peak>], labels: fn(Int) -> List<Text>) -> Text {
+  lines = List.filled_by(run.size, scan => {
+    (labels(scan) + run[scan].map(peak => "{peak.mass}:{peak.strength}")).join(" ") + "\n"
+  })
+
+  lines.join("")
 }
 
 // Returns what's wrong.
 fn check(recipe: Recipe, program: Setting) -> List<Text> {
   run = made_up_run(recipe)
-  text = run.map(scan => scan.map(peak => "{peak.mass}:{peak.strength}").join(" ") + "\n").join("")
-  io.save("run.txt", text, durable: false)
+  (text, labeled) = (text_of(run, _ => []), text_of(run, scan => labels_of(scan, recipe)))
+  io.save("run.txt", labeled, durable: false)
   Settings { tolerance, max_absence } = recipe.settings
   _ = exec.output(
-    "{program} pack run.txt -o format2 --tolerance {tolerance} --max-absence {max_absence}"
+    "{program} pack run.txt -o format3 --tolerance {tolerance} --max-absence {max_absence}"
   )
-  io.save("format1", packed_in_format_1(run, recipe.settings), durable: false)
+  io.save("format1", packed_in(1, run, recipe.settings), durable: false)
+  io.save("format2", packed_in(2, run, recipe.settings), durable: false)
   var faults = List<Text>()
-  for version in 1..=2 {
+  for version in 1..=3 {
     digest = codec.hex(sha256.sha256(io.read("./format{version}"))[..12])
     if digest != recipe.digests[version - 1] {
       faults.push("{recipe.name}: format {version} has changed, and gives {digest}")
     }
 
     unpacked = exec.run("{program} unpack format{version}")
-    if unpacked.output_if_ok() != text.bytes {
+    if unpacked.output_if_ok() != (if version == 3 { labeled } else { text }).bytes {
       faults.push("{recipe.name}: format {version} doesn't unpack")
     }
   }

@@ -10,6 +10,7 @@ examples=$(dirname "$0")/../examples
 "$PROGRAM" pack "$examples/run.txt" | cmp - "$examples/run.pk"
 "$PROGRAM" unpack "$examples/run.pk" | cmp - "$examples/run.txt"
 "$PROGRAM" unpack "$examples/format1.pk" | cmp - "$examples/run.txt"
+"$PROGRAM" unpack "$examples/format2.pk" | cmp - "$examples/run.txt"
 
 # Each scan has to come out of the far end before the next is sent, whichever core has it. If one
 # doesn't, the timeout ends the wait.
@@ -47,7 +48,7 @@ cmp own.pk "$examples/run.pk"
 test "$status" = 2
 
 # The 53 scans before a cut reach a pipe that's named with -o.
-head -c 3000 "$examples/run.pk" > cut.pk
+head -c 3053 "$examples/run.pk" > cut.pk
 cat received > salvaged.txt &
 status=0
 "$PROGRAM" unpack cut.pk -o received 2> error.txt || status=$?
