@@ -6,7 +6,7 @@ pub type Name = List<u8> where is_name(it)
 pub data Labels { time: Whole? = none, series: Name? = none }
 
 pub const time_rule = "a whole number from 0 to 9223372036854775807"
-pub const name_rule = "1 to 32 ASCII letters, digits, +, -, . or _"
+const name_rule = "1 to 32 ASCII letters, digits, +, -, . or _"
 
 pub fn is_name(bytes: [u8]) -> Bool {
   1 <= bytes.size <= 32

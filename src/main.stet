@@ -9,9 +9,10 @@ import io
 import system
 import tasks
 import ./archive { Damage, Frame, Framer, Packer, Splitter, Unpacker }
+import ./choice as choosing { Choice }
 import ./codec { Columns, HalfRead, MassReader, MassWriter, ScanReader, ScanWriter, StrengthReader }
 import ./entropy { Encoder }
-import ./labels as labeling { Fault, Labels, parse_line, write_line }
+import ./labels as labeling { Fault, Labels, Name, is_name, parse_line, time_rule, write_line }
 import ./matching { Matches }
 import ./relay { Relay, Stopped, Worker }
 import ./roster { Roster }
@@ -39,11 +40,44 @@ data Pack {
   max_absence: Whole = 3,  // how many scans in a row a track may miss
 }
 
-data Unpack { file: cli.FileOrDash? }
+// The series is an AnyText so that its name may begin with a dash, as -ve does.
+data Unpack {
+  file: cli.FileOrDash?,
+  series: cli.AnyText?,  // keep only this series
+  from: TimeOption?,     // keep only scans whose time is at least N
+  to: TimeOption?,       // keep only scans whose time is at most N
+}
+  where not (series is some(name) and not is_name(name.text())),
+    "--series has to be 1 to 32 ASCII letters, digits, +, -, . or _",
+    not (from is some(low) and to is some(high) and low.time > high.time), "--from is above --to"
+
+// It's spelled as in a label, so unlike other numbers on the command line it can't have a sign.
+data TimeOption { time: Whole }
+
+TimeOption is Shown {
+  fn text(self) -> Text { "{@time}" }
+}
+
+TimeOption is FromText {
+  misfit = "has to be {time_rule}"
+
+  fn read(text: Str) -> TimeOption? { TimeOption { time: try text.parse_digits(10) } }
+}
+
+fn Unpack.choice(self) -> Choice {
+  Choice {
+    series: @series.map(name => Name(copy name.text().bytes)),
+    from: @from?.time,
+    to: @to?.time,
+  }
+}
 
 Options is cli.Cli { out as "-o --out FILE", command as "COMMAND" }
 Pack is cli.Cli { file as "FILE" }
-Unpack is cli.Cli { file as "FILE" }
+
+Unpack is cli.Cli {
+  file as "FILE", series as "--series NAME", from as "--from N", to as "--to N"
+}
 
 data BadLine { number: Int, fault: Fault }
 
@@ -81,14 +115,20 @@ fn unpack(options: Unpack, out: Path?) {
   if is_worth_cores(input, packed_per_batch) {
     _ = input.fill(1)
     if archive.peek_settings(input.buffered()) is some(settings) {
-      return unpack_on_cores(input, settings, out, min(cores.count(), max_unpackers))
+      return unpack_on_cores(
+        input,
+        settings,
+        options.choice(),
+        out,
+        min(cores.count(), max_unpackers),
+      )
     }
   }
 
-  unpack_on_one_core(edit input, out)
+  unpack_on_one_core(edit input, options.choice(), out)
 }
 
-fn unpack_on_one_core(edit input: io.Reader, out: Path?) {
+fn unpack_on_one_core(edit input: io.Reader, choice: Choice, out: Path?) {
   // No scan is turned into text unless those very labels and peaks have just passed their check.
   claim before write_line(labels, written, _) {
     last Frame.check(frame, checked) returned _ and frame.labels == labels and checked == written
@@ -98,6 +138,7 @@ fn unpack_on_one_core(edit input: io.Reader, out: Path?) {
     var unpacker = Unpacker(), line = List<u8>()
     while input.next() is some(piece) {
       unpacker.feed(piece, (labels, peaks) => {
+        if not choice.keeps(labels) { return }
         line.clear()
         write_line(labels, peaks, edit line)
         add(line)

@@ -240,7 +240,13 @@ fn FrameSource.read_into(edit self, edit frames: List<Frame>) -> Sequel {
   :more
 }
 
-fn unpack_on_cores(take input: io.Reader, settings: Settings, out: Path?, workers: Size) {
+fn unpack_on_cores(
+  take input: io.Reader,
+  settings: Settings,
+  choice: Choice,
+  out: Path?,
+  workers: Size,
+) {
   ScanReader { masses, strengths } = ScanReader(settings)
   with Relay<Piece> = relay.empty_trays<Piece>(workers, max_unsaved),
       Relay<Buffer> = relay.empty_trays<Buffer>(workers, max_unsaved + 2),
@@ -248,14 +254,14 @@ fn unpack_on_cores(take input: io.Reader, settings: Settings, out: Path?, worker
       Relay<MassReader> = relay.trays(workers, masses),
       Relay<StrengthReader> = relay.trays(workers, strengths) {
     run_workers(workers, out, [], worker => {
-      unpack_batch(worker, try worker.take_turn<FrameSource, Frames?>(FrameSource.next))
+      unpack_batch(worker, choice, try worker.take_turn<FrameSource, Frames?>(FrameSource.next))
     })
   }
 }
 
 // Each step stops at the first scan that's damaged. The batches after that one fail too or decode
 // to nonsense, and are never written.
-fn unpack_batch(worker: Worker, batch: Frames) -> Piece {
+fn unpack_batch(worker: Worker, choice: Choice, batch: Frames) -> Piece {
   // No scan is turned into text unless those very labels and peaks have just passed their check.
   claim before write_line(labels, written, _) {
     last Frame.check(frame, checked) returned _ and frame.labels == labels and checked == written
@@ -279,7 +285,7 @@ fn unpack_batch(worker: Worker, batch: Frames) -> Piece {
   for i, frame in batch.frames {
     peaks = finished.get(i)?.peaks() else return Piece { bytes, sequel: :damage(frame.damage()) }
     frame.check(peaks) catch damage { return Piece { bytes, sequel: :damage(damage) } }
-    write_line(frame.labels, peaks, edit bytes)
+    if choice.keeps(frame.labels) { write_line(frame.labels, peaks, edit bytes) }
   }
 
   Piece { bytes, sequel: batch.sequel }
