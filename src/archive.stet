@@ -25,7 +25,7 @@ import ./codec { ScanReader, ScanWriter }
 import ./format1/codec as format1
 import ./labels as labeling { Labels }
 import ./roster { Roster }
-import ./scans { Peak, Whole, is_in_mass_order }
+import ./scans { Decoded, Peak, Whole, is_in_mass_order }
 import ./series as by_series { Series, unnamed }
 import ./settings { Settings }
 
@@ -238,15 +238,15 @@ pub data Unpacker { splitter: Splitter = Splitter {}, scans: AnyReader? = none }
 pub fn Unpacker.new() -> Unpacker { Unpacker {} }
 
 // Calls `visit` with each scan that this piece completes, once that scan has passed its check.
-pub fn Unpacker.feed<E>(edit self, piece: [u8], visit: fn(Labels, [Peak]) fails E)
+pub fn Unpacker.feed<E>(edit self, piece: [u8], visit: fn(Labels, Decoded) fails E)
     fails E | Damage {
   @splitter.feed(piece)
   while @splitter.next() is some(frame) {
     if @scans is none and @splitter.header is some(header) { @scans = reader_for(header) }
     edit reader = @scans else panic("the header comes before any scan")
-    peaks = reader.decode(frame.series, frame.body()) catch _ { fail frame.damage() }
-    frame.check(peaks)
-    visit(frame.labels, peaks)
+    scan = reader.decode(frame.series, frame.body()) catch _ { fail frame.damage() }
+    frame.check(scan.peaks)
+    visit(frame.labels, scan)
   }
 }
 
@@ -261,7 +261,7 @@ fn reader_for(header: Header) -> AnyReader {
   }
 }
 
-fn AnyReader.decode(edit self, series: Series, body: [u8]) -> List<Peak> {
+fn AnyReader.decode(edit self, series: Series, body: [u8]) -> Decoded {
   match edit self {
     :first(reader) => reader.decode(body)
     :second(reader) => reader.decode(series, body)

@@ -51,7 +51,7 @@ fn unpacked(bytes: [u8], piece_size: Int = 1000) -> (List<Scan>, Damage?) {
   var unpacker = Unpacker(), run = List<Scan>()
   {
     for piece in bytes.chunks(piece_size) {
-      unpacker.feed(piece, (labels, peaks) => run.push(Scan { labels, peaks }))
+      unpacker.feed(piece, (labels, scan) => run.push(Scan { labels, peaks: scan.peaks }))
     }
 
     unpacker.finish()
@@ -72,7 +72,7 @@ test "each scan comes out as soon as its own frame is in" {
   parts = packed_parts(sample)
   var unpacker = Unpacker(), run = List<Scan>()
   for count, part in parts[..=sample.size] {
-    unpacker.feed(part, (labels, peaks) => run.push(Scan { labels, peaks }))
+    unpacker.feed(part, (labels, scan) => run.push(Scan { labels, peaks: scan.peaks }))
     expect run == sample[..count]
   }
 }

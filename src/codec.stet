@@ -15,7 +15,7 @@ import ./columns { each_index }
 import ./entropy { Decoder, Encoder, Garbled, Message, Token }
 import ./matching { Matches, is_ascending }
 import ./positions { Positions }
-import ./scans { Peak, Whole, is_in_mass_order }
+import ./scans { Decoded, Peak, Whole, is_in_mass_order }
 import ./series as by_series { Coders, PerSeries, Series }
 import ./settings { Settings }
 import ./strengths { Strengths }
@@ -153,12 +153,20 @@ pub fn ScanReader.new(settings: Settings) -> ScanReader {
   }
 }
 
-pub fn ScanReader.decode(edit self, series: Series, body: [u8]) -> List<Peak> fails Garbled {
-  @strengths.finish(@masses.start(series, body)).peaks()
+pub fn ScanReader.decode(edit self, series: Series, body: [u8]) -> Decoded fails Garbled {
+  scan = @masses.start(series, body)
+  stray_count = scan.stray_count
+  Decoded { peaks: @strengths.finish(scan).peaks(), stray_count }
 }
 
 // A scan whose peaks have their masses, and the message that has their strengths.
-pub type HalfRead { series: Series, masses: List<Whole>, outcome: Outcome, strengths: Message }
+pub type HalfRead {
+  series: Series,
+  masses: List<Whole>,
+  stray_count: Size,
+  outcome: Outcome,
+  strengths: Message,
+}
   claim is_ascending(@masses)
 
 pub type MassReader {
@@ -174,7 +182,7 @@ pub fn MassReader.start(edit self, series: Series, body: [u8]) -> HalfRead fails
   (matches, strengths) = positions.read(edit @decoders.for_scan(series), Message(body))
   (masses, outcome) = relink(edit @tracks.at(series), matches)
   positions.follow(matches, outcome.sources)
-  HalfRead { series, masses, outcome, strengths }
+  HalfRead { series, masses, stray_count: matches.strays.size, outcome, strengths }
 }
 
 pub type StrengthReader {

@@ -8,7 +8,7 @@ fn expect_round_trip(run: [List<Peak>], settings: Settings = usual) -> ignorable
   var packing = ScanWriter(settings), unpacking = ScanReader(settings), size = 0
   for scan in run {
     bytes = packing.encode(unnamed, scan)
-    expect unpacking.decode(unnamed, bytes) == scan
+    expect unpacking.decode(unnamed, bytes).peaks == scan
 
     // The two ends have the same tracks, and so have retired the same ones.
     expect unpacking.masses.tracks == packing.tracks
@@ -172,7 +172,7 @@ test "scans of several series come back, and each series has the tracks that it 
   var alone = List.filled(4, Tracks(settings))
   for (series, masses) in run {
     scan = masses.sorted().map(mass => Peak { mass, strength: 100 * series + mass })
-    expect unpacking.decode(series, packing.encode(series, scan)) == scan
+    expect unpacking.decode(series, packing.encode(series, scan)).peaks == scan
     _ = link(edit alone[series], Columns.of(scan))
     for each, tracks in alone {
       expect packing.tracks.get(each) == tracks and unpacking.masses.tracks.get(each) == tracks
@@ -196,7 +196,7 @@ test "series come back that share a coder, and then earn their own" {
   for scan in pairs(_ => 1003)[..140] {
     for series in 0..18 {
       peaks = scan[series % 5..series % 5 + 3]
-      expect unpacking.decode(series, packing.encode(series, peaks)) == peaks
+      expect unpacking.decode(series, packing.encode(series, peaks)).peaks == peaks
     }
   }
 }

@@ -13,6 +13,7 @@ import ./choice as choosing { Choice }
 import ./codec { Columns, HalfRead, MassReader, MassWriter, ScanReader, ScanWriter, StrengthReader }
 import ./entropy { Encoder }
 import ./labels as labeling { Fault, Labels, Name, is_name, parse_line, time_rule, write_line }
+import ./listing as summing { Listing }
 import ./matching { Matches }
 import ./relay { Relay, Stopped, Worker }
 import ./roster { Roster }
@@ -31,8 +32,9 @@ data Options {
 }
 
 type Command =
-  | pack(Pack)      // pack a run
-  | unpack(Unpack)  // turn a packed run back into text
+  | pack(Pack)       // pack a run
+  | unpack(Unpack)   // turn a packed run back into text
+  | list(Summarize)  // sum up each series of a packed run
 
 data Pack {
   file: cli.FileOrDash?,
@@ -50,6 +52,8 @@ data Unpack {
   where not (series is some(name) and not is_name(name.text())),
     "--series has to be 1 to 32 ASCII letters, digits, +, -, . or _",
     not (from is some(low) and to is some(high) and low.time > high.time), "--from is above --to"
+
+data Summarize { file: cli.FileOrDash? }
 
 // It's spelled as in a label, so unlike other numbers on the command line it can't have a sign.
 data TimeOption { time: Whole }
@@ -74,6 +78,7 @@ fn Unpack.choice(self) -> Choice {
 
 Options is cli.Cli { out as "-o --out FILE", command as "COMMAND" }
 Pack is cli.Cli { file as "FILE" }
+Summarize is cli.Cli { file as "FILE" }
 
 Unpack is cli.Cli {
   file as "FILE", series as "--series NAME", from as "--from N", to as "--to N"
@@ -137,15 +142,29 @@ fn unpack_on_one_core(edit input: io.Reader, choice: Choice, out: Path?) {
   write_output(out, add => {
     var unpacker = Unpacker(), line = List<u8>()
     while input.next() is some(piece) {
-      unpacker.feed(piece, (labels, peaks) => {
+      unpacker.feed(piece, (labels, scan) => {
         if not choice.keeps(labels) { return }
         line.clear()
-        write_line(labels, peaks, edit line)
+        write_line(labels, scan.peaks, edit line)
         add(line)
       })
     }
 
     unpacker.finish()
+  })
+}
+
+// Every scan is unpacked and checked, so that it finds the same damage as `unpack` does.
+fn list(options: Summarize, out: Path?) {
+  var input = open_input(options.file?.path(), out)
+  write_output(out, add => {
+    var unpacker = Unpacker(), listing = Listing()
+    while input.next() is some(piece) {
+      unpacker.feed(piece, (labels, scan) => listing.add(labels, scan))
+    }
+
+    unpacker.finish()
+    add(listing.text())
   })
 }
 
@@ -208,6 +227,7 @@ fn main() -> u8 {
   match options.command {
     :pack(packing) => pack(packing, out)
     :unpack(unpacking) => unpack(unpacking, out)
+    :list(listing) => list(listing, out)
   } catch failure {
     return match failure {
       BadLine(line) => report(1, "line {line.number}: {line.fault}")

@@ -8,6 +8,9 @@ pub type Whole = Int where it >= 0
 
 pub data Peak { mass: Whole, strength: Whole }
 
+// What a codec gives back. `stray_count` is how many of the peaks continued no track.
+pub data Decoded { peaks: List<Peak>, stray_count: Size }
+
 pub type Mistake = not_a_peak | too_large | out_of_order
 
 // Peaks are numbered from 1.

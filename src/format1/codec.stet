@@ -17,7 +17,7 @@ import ./numbers { ErrorOdds, Guess }
 import ./positions { Positions }
 import ./range_coder { Decoder, Encoder, Garbled }
 import /src/matching { is_ascending }
-import /src/scans { Peak, Whole, is_in_mass_order }
+import /src/scans { Decoded, Peak, Whole, is_in_mass_order }
 import ./strays { Strays }
 import ./tracks { Tracks }
 import /src/settings { Settings }
@@ -63,16 +63,19 @@ pub simd fn Codec.encode(edit self, peaks: [Peak]) -> List<u8> {
   encoder.finish()
 }
 
-pub simd fn Codec.decode(edit self, bytes: [u8]) -> List<Peak> fails Garbled {
+pub simd fn Codec.decode(edit self, bytes: [u8]) -> Decoded fails Garbled {
   var decoder = Decoder(bytes), tracked_masses = List<Whole>()
   @model.positions.read(edit decoder, @model.tracks, edit tracked_masses)
   if not tracked_masses.is_sorted() { tracked_masses.sort() }
-  masses = merged(tracked_masses, @strays.read_masses(edit decoder))
+  stray_masses = @strays.read_masses(edit decoder)
+  masses = merged(tracked_masses, stray_masses)
   links = @model.tracks.link(masses)
-  @model.follow(masses, links, (_, guess) => match guess {
+  peaks = @model.follow(masses, links, (_, guess) => match guess {
     some(known) => @strength_errors.read(edit decoder, known)
     none => @strays.read_size(edit decoder)
   })
+
+  Decoded { peaks, stray_count: stray_masses.size }
 }
 
 type Model { tracks: Tracks, positions: Positions, forecaster: Forecaster, companions: Companions }

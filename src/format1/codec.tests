@@ -7,7 +7,7 @@ fn expect_round_trip(run: [List<Peak>], settings: Settings = usual) -> ignorable
   var packing = Codec(settings), unpacking = Codec(settings), size = 0
   for scan in run {
     bytes = packing.encode(scan)
-    expect unpacking.decode(bytes) == scan
+    expect unpacking.decode(bytes).peaks == scan
 
     // The two ends have the same tracks, and so have retired the same ones.
     expect unpacking.model.tracks.all == packing.model.tracks.all
