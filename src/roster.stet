@@ -12,11 +12,22 @@ import ./series as by_series { Series }
 
 // A series' number is its position in the map.
 pub type Roster { latest_times: Map<Name?, Whole> }
+  claim @latest_times.has(none)
 
 pub fn Roster.new() -> Roster { Roster { latest_times: Map.of_pairs([(none, 0)]) } }
 
+spec fn Roster.names(self, series: Int, name: Name?) -> Bool {
+  @latest_times.position(name) == series and @latest_times.key_at(series) == name
+}
+
 // Adds the labels to `bytes`, and returns the number of their series.
 pub fn Roster.write(edit self, labels: Labels, edit bytes: List<u8>) -> Series {
+  // A number stands for one name, and a name keeps its number.
+  claim @names(result, labels.series)
+  claim every name, _ in old @latest_times {
+    @latest_times.position(name) == (old @latest_times).position(name)
+  }
+
   known = @latest_times.size
   series = @latest_times.position_or_insert(labels.series, 0)
   leb128.put(edit bytes, u64(2 * series + Int(labels.time is not none)))
@@ -54,4 +65,17 @@ pub fn Roster.read(edit self, bytes: [u8], edit at: Int) -> (Labels, Series)? {
   }
 
   (labels, series)
+}
+
+// If the two ends have the same roster, a scan's labels and series come back from its bytes,
+// whatever follows those, and the rosters stay the same. Nothing calls this.
+pub fn labels_come_back(roster: Roster, labels: Labels, rest: [u8]) -> ProofOnly<Bool> {
+  claim result
+
+  var packing = copy roster, unpacking = copy roster, bytes = List<u8>(), at = 0
+  series = packing.write(labels, edit bytes)
+  size = bytes.size
+  bytes.extend(rest)
+  found = unpacking.read(bytes, edit at)
+  proof_only(found == (labels, series) and at == size and identical(unpacking, packing))
 }
