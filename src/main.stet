@@ -139,6 +139,9 @@ fn unpack_on_one_core(edit input: io.Reader, choice: Choice, out: Path?) {
     last Frame.check(frame, checked) returned _ and frame.labels == labels and checked == written
   }
 
+  // Nor unless it was chosen.
+  claim before write_line(labels, _, _) { choice.keeps(labels) }
+
   write_output(out, add => {
     var unpacker = Unpacker(), line = List<u8>()
     while input.next() is some(piece) {

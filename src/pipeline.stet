@@ -267,6 +267,9 @@ fn unpack_batch(worker: Worker, choice: Choice, batch: Frames) -> Piece {
     last Frame.check(frame, checked) returned _ and frame.labels == labels and checked == written
   }
 
+  // Nor unless it was chosen.
+  claim before write_line(labels, _, _) { choice.keeps(labels) }
+
   var started = List<HalfRead>(), finished = List<Columns>()
   worker.take_turn((edit masses: MassReader) => {
     for frame in batch.frames {
