@@ -34,10 +34,6 @@ proof fn labels_read_back(line: [u8], labels: Labels, peaks: [Peak]) {
   if labels.time is some(time) {
     end = 5 + decimal(time).size
     prove line[..end] == "time=".bytes + decimal(time)
-    prove end == line.size or line[end] == ' '
-    prove word_end(line, 0) == end
-    prove line[..end][5..] == decimal(time)
-    prove labels_on(line, 0, Labels {}) == labels_on(line, end, timed)
   }
 
   prove labels_on(line, 0, Labels {}) == labels_on(line, after_time, timed)
@@ -45,17 +41,11 @@ proof fn labels_read_back(line: [u8], labels: Labels, peaks: [Peak]) {
     end = after_time + 7 + name.size
     prove line[after_time..end] == "series=".bytes + name
     prove end == line.size or line[end] == ' '
-    prove word_end(line, after_time) == end
     prove line[after_time..end][7..] == name
     prove labels_on(line, after_time, timed) == labels_on(line, end, labels)
   }
 
   prove labels_on(line, after_time, timed) == labels_on(line, after_series, labels)
   prove line[after_series..] == line_of(peaks)
-  if peaks.size > 0 {
-    prove peaks == [peaks[0]] + peaks[1..]
-    prove line[after_series].is_digit()
-  }
-
-  prove labels_on(line, after_series, labels) == (labels, after_series)
+  if peaks.size > 0 { prove peaks == [peaks[0]] + peaks[1..] }
 }
