@@ -134,13 +134,15 @@ fn unpack(options: Unpack, out: Path?) {
 }
 
 fn unpack_on_one_core(edit input: io.Reader, choice: Choice, out: Path?) {
-  // No scan is turned into text unless those very labels and peaks have just passed their check.
-  claim before write_line(labels, written, _) {
-    last Frame.check(frame, checked) returned _ and frame.labels == labels and checked == written
+  // No scan is turned into text unless those very peaks have just passed their frame's check.
+  claim before scans.write(written, _) {
+    last Frame.check(_, checked) returned _ and checked == written
   }
 
-  // Nor unless it was chosen.
-  claim before write_line(labels, _, _) { choice.keeps(labels) }
+  // Its labels are that frame's, and they were chosen.
+  claim before write_line(labels, _, _) {
+    last Frame.check(frame, _) returned _ and frame.labels == labels and choice.keeps(labels)
+  }
 
   write_output(out, add => {
     var unpacker = Unpacker(), line = List<u8>()

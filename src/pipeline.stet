@@ -262,13 +262,15 @@ fn unpack_on_cores(
 // Each step stops at the first scan that's damaged. The batches after that one fail too or decode
 // to nonsense, and are never written.
 fn unpack_batch(worker: Worker, choice: Choice, batch: Frames) -> Piece {
-  // No scan is turned into text unless those very labels and peaks have just passed their check.
-  claim before write_line(labels, written, _) {
-    last Frame.check(frame, checked) returned _ and frame.labels == labels and checked == written
+  // No scan is turned into text unless those very peaks have just passed their frame's check.
+  claim before scans.write(written, _) {
+    last Frame.check(_, checked) returned _ and checked == written
   }
 
-  // Nor unless it was chosen.
-  claim before write_line(labels, _, _) { choice.keeps(labels) }
+  // Its labels are that frame's, and they were chosen.
+  claim before write_line(labels, _, _) {
+    last Frame.check(frame, _) returned _ and frame.labels == labels and choice.keeps(labels)
+  }
 
   var started = List<HalfRead>(), finished = List<Columns>()
   worker.take_turn((edit masses: MassReader) => {
