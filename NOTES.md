@@ -18,17 +18,18 @@
 9. The output, and any report of bad input, are the same on any number of cores.
 10. A peak never continues another series' track, and other series' scans never change when a track
     is retired. Every rule for tracks applies to a series as if it were alone in the run.
-11. Every scan comes back with exactly its own time and series, and damage never gives a wrong label.
+11. Every scan comes back with exactly its own time and series, and damage never gives a wrong
+    label.
 12. Choosing scans gives exactly the matching lines of a whole unpack.
 
 ## Other rules
 - Peaks are kept exactly, but their spelling isn't. Tabs, extra spaces, leading zeros, CR LF and a
   byte-order mark are accepted, and come back as single spaces, plain numbers and LF.
-- A last line needs no line ending. So text that's cut inside `990581:8680` packs with no warning, and
-  the peak may be stored as `990581:86`.
-- A line may have `time=N`, `series=NAME` or both before its peaks, in either order. They come back
-  time first. A label that's unknown, malformed, given twice or after a peak is refused with its
-  line's number. Times may repeat or go back, and a time of 0 differs from no time.
+- A last line needs no line ending. So text that's cut inside `990581:8680` packs with no warning,
+  and the peak may be stored as `990581:86`.
+- Labels may be in either order, and come back time first. A label that's unknown, malformed, given
+  twice or after a peak is refused with its line's number. Times may repeat or go back, and a time
+  of 0 differs from no time.
 - Scans with the same name form a series, and those with no name form one more. Case matters.
 - A strength of 0 is a peak like any other. Peaks may share a mass, and keep their order.
 - A scan that's out of order is refused with its line's number, and isn't sorted.
@@ -41,8 +42,8 @@
 - Of two peaks at a fixed distance, the heavier is the companion, and is forecast from the lighter,
   or from the lighter's own leader if it has one.
 - Two long runs that take turns as two series pack to within 3% of their sizes packed apart.
-- There's no limit on the number of series. 5,000 of them, each with 20 scans of 10 peaks, take a few
-  seconds at most and under 200 MB.
+- There's no limit on the number of series. 5,000 of them, each with 20 scans of 10 peaks, take a
+  few seconds at most and under 200 MB.
 - A run with no labels takes at most a byte a scan more than it did in format 2.
 - `unpack` keeps the scans that meet all of `--series`, `--from` and `--to` that are given. Either
   bound leaves out scans with no time. N is only digits, as in a label, so `+5` is refused. Damage
@@ -58,4 +59,5 @@
   empties the file in `pack run.txt > run.txt` before the command can refuse.
 - `pack` won't write to standard output if that's a terminal.
 - A small packed run can unpack to a very large one. The only limit on a scan's size is that tracks
-  are numbered in 30 bits, so the program stops at about a billion at once, if memory lasts that long.
+  are numbered in 30 bits, so the program stops at about a billion at once, if memory lasts that
+  long.

@@ -3,7 +3,8 @@
 Packs a run of mass spectra without loss. It links peaks across scans into tracks, forecasts each
 track's next strength, and learns companion peaks, such as isotopes, that sit a fixed distance away
 at a steady ratio. Stray peaks are coded as gaps and sizes. Both directions work a scan at a time,
-with each stage of the work on a different few scans, on up to four cores.
+with each stage of the work on a different few scans, on up to four cores. A scan may have a time
+and a series, and each series has its own tracks.
 
 ## Running it
 
@@ -16,13 +17,39 @@ A run is text with a scan on each line. A peak is `mass:strength`, both whole nu
 2^63 - 1, and a scan lists its peaks lightest first. An empty line is a scan with no peaks. With no
 file, or `-`, a command reads standard input, and with no `-o` it writes to standard output.
 
+Before its peaks, a line may have `time=N`, `series=NAME` or both. N is a whole number like a mass,
+in any unit, and NAME is 1 to 32 ASCII letters, digits, `+`, `-`, `.` or `_`. Scans with the same
+name form a series, and those with no name form one more. If an instrument takes turns between kinds
+of scan, give each kind a name, or the tracks can't follow it.
+
+    printf 'time=10 series=pos 195:4200\ntime=20 series=neg 193:80\n' | ./peakpack pack -o /tmp/two.pk
+    ./peakpack unpack /tmp/two.pk --series neg --from 15
+    ./peakpack list /tmp/two.pk
+
 | Option of `pack` | Default | Meaning |
 |-|-|-|
 | `--tolerance N` | 3 | How far a peak's mass may be from its track's. Set it a little above the masses' jitter, and **to 0 if masses are in whole daltons** |
-| `--max-absence N` | 3 | How many scans in a row a track may miss before it's retired |
+| `--max-absence N` | 3 | How many of its series' scans in a row a track may miss before it's retired |
 
-They change only the size and the speed, and `unpack` finds them in the packed run. The exit code is
-1 for bad or damaged input, and 2 for a wrong command line or a file that can't be read or written.
+They don't change what comes back, and `unpack` finds them in the packed run.
+
+| Option of `unpack` | Keeps only |
+|-|-|
+| `--series NAME` | That series |
+| `--from N` | Scans that have a time, of at least N |
+| `--to N` | Scans that have a time, of at most N |
+
+A scan has to meet every option that's given. The whole run is still read and checked.
+
+`list` prints a line for each series, in order of first appearance:
+
+    series=pos scans=4 peaks=7 strays=2 from=1000 to=2500
+
+`strays` counts the peaks that continued no track, so a large share may mean that the tolerance is
+too small. `from` and `to` are the least and greatest times, if the series has any.
+
+The exit code is 1 for bad or damaged input, and 2 for a wrong command line or a file that can't be
+read or written.
 
 ## Size and speed
 
@@ -33,8 +60,8 @@ These are for a made-up sample of 5,000 scans and 5.8 million peaks, which
 |-|-|-|-|-|
 | 68.3 MB | 28.4 MB | 19.5 MB | 18.2 MB | 9.4 MB, or 13 bits a peak |
 
-These are for a run of 30,000 similar scans, with 37 million peaks in 441 MB of text, from file to file
-on a machine with AVX-512. They include syncing the output.
+These are for a run of 30,000 similar scans, with 37 million peaks in 441 MB of text, from file to
+file on a machine with AVX-512. They include syncing the output.
 
 | | `pack` | `unpack` |
 |-|-|-|
@@ -43,11 +70,18 @@ on a machine with AVX-512. They include syncing the output.
 
 The packed bytes are the same on any number of cores. Memory grows with the size of the largest
 scans, by about 250 bytes for each peak or track. Each scan also costs about a microsecond and at
-least 7 bytes, however few peaks it has. Every track costs time in every scan until it's retired, so
-with a huge `--max-absence` the time can grow with the square of the run's length.
+least 8 bytes, however few peaks it has. Every track costs time in every scan of its series until
+it's retired, so with a huge `--max-absence` the time can grow with the square of the run's length.
+`list` unpacks the whole run, on one core.
 
-`pack` writes format 2. Runs in format 1, which earlier versions wrote, still unpack, on one core
-and at their old speed of about 8 s for that run. Earlier versions can't read format 2.
+Two runs that take turns as two series pack about as small as they do apart. Each series holds some
+memory until the run ends: 5,000 of them, each with 20 scans of 10 peaks, take 0.2 s and 22 MB, and
+a million of one small scan take 2.5 GB. After the first eight, series share entropy coders until
+they've had 128 scans, or more if there are many, so they may pack less well than they would apart.
+
+`pack` writes format 3, which is format 2 with labels, and takes one more byte for a scan that has
+none. Earlier versions can't read it. Runs in their formats, 1 and 2, can still be unpacked and
+listed. Format 1 takes one core, and about 8 s for the run in the table.
 
 ## What's proved
 
@@ -56,13 +90,15 @@ that return: that nothing panics or runs forever is only tested. `stet prove --l
 the claims, and src/proofs has their lemmas.
 
 **Text**
-- A line is accepted just if it's a list of peaks in order of mass, and the parser gives exactly the
-  peaks that it spells. Only scans that are in order reach the packer.
-- A scan is written as exactly its peaks, in the standard form, and that line parses back to them.
+- A line is accepted just if it has at most one time and one series, both well formed, and then a
+  list of peaks in order of mass. The parser gives exactly the labels and peaks that it spells. Only
+  scans that are in order reach the packer.
+- A scan is written as exactly its labels and peaks, in the standard form, and that line parses back
+  to them.
 
 Cutting the input into lines, and which mistake a bad line is reported for, are only tested.
 
-**Matching, in both formats**
+**Matching, in every format**
 - Each peak continues at most one track, and no track is continued by two peaks of a scan.
 - Each peak, in the scan's order, takes the nearest free track within tolerance, or the lighter of
   two that are as near. It's a stray only if there's none.
@@ -71,7 +107,7 @@ Cutting the input into lines, and which mistake a bad line is reported for, are 
 That it takes one pass is only tested, on scans of a million peaks. So is that the tolerance here,
 and the longest absence below, are the ones that you asked for.
 
-**Tracks, in format 2**
+**Tracks, in formats 2 and 3**
 - A track outlives a scan just if a peak continues it, or it has had two peaks and hasn't yet missed
   `--max-absence` scans in a row. So none is retired early or late.
 - Every stray starts one track, and a track's mass is that of its latest peak.
@@ -81,6 +117,21 @@ and the longest absence below, are the ones that you asked for.
 
 That the matches do arrive unchanged is only tested, since it depends on the entropy coder.
 
+**Series and labels**
+- `pack` gives two scans the same series number just if they have the same name, or both have none.
+- It matches a scan only against the tracks that are kept under its number. In `pack` and in
+  `unpack`, a scan leaves the tracks under every other number exactly as they were, so it can't
+  retire one.
+- If both ends have seen the same labels so far, a scan's time, name and number come back from their
+  bytes.
+
+That each stage of the work is handed the scan's own number is only tested.
+
+**Choosing scans**
+- A scan is chosen just if it meets every option, and `unpack` writes no scan that isn't chosen.
+
+That every chosen scan is written, and that the options are the ones you typed, are only tested.
+
 **Tracks, in format 1**
 - No track is kept that has been absent too long, and an absent one that has had two peaks is never
   retired early.
@@ -88,27 +139,28 @@ That the matches do arrive unchanged is only tested, since it depends on the ent
 That `unpack` has the same tracks as the old `pack` had is only tested.
 
 **Single numbers**
-- In format 2, a track's absence or a mass near its guess comes back from its token. So does a
+- From format 2 on, a track's absence or a mass near its guess comes back from its token. So does a
   strength near its guess, given that a float holds each strength below 2^24 - 1, which is tested
   for every one of them.
 - A strength that's far from its guess comes back from the guess and the error, however bad the
   guess. In format 1, that goes for any mass or strength that has a guess.
-- In format 2, any number comes back from its size class and raw bits, and the odds leave room for
-  every symbol, however rare it has been.
+- From format 2 on, any number comes back from its size class and raw bits, and the odds leave room
+  for every symbol, however rare it has been.
 
 These suppose that both ends make the same guess and pass the same tokens, which is only tested.
 
 **Damage**
-- `unpack` turns a scan into text only after those very peaks have passed their frame's check. That
-  the check notices damage is only tested.
+- `unpack` turns a scan into text only after those very labels and peaks have passed their frame's
+  check. That the check notices damage is only tested.
 
 ## What's only tested or checked
 
 - **The whole round trip isn't proved.** The entropy coders, the forecasts, the strays' gaps and
   sizes, the framing and the passing of scans between stages and cores are only tested, on
   generated, crowded, extreme and large runs. The result is also checked on every unpack, against a
-  CRC-32 of the peaks that were packed. `pack` doesn't unpack what it writes.
-- **Stored runs stay readable.** test/pinned.stet pins every byte of both formats on six made-up
+  CRC-32 of the labels and peaks that were packed. `pack` doesn't unpack what it writes.
+- **`list` is only tested,** as are the size of runs that take turns and the cost of many series.
+- **Stored runs stay readable.** test/pinned.stet pins every byte of each format on six made-up
   runs of up to 20,000 scans, at different settings. A change that only shows in some other run
   could still get past it.
 - Unpacking scan by scan, the learning of companions, the same output on any number of cores,
@@ -116,5 +168,6 @@ These suppose that both ends make the same guess and pass the same tokens, which
   or is killed are all tested. So are refusing to write to the input, and passing each scan on at
   once to every kind of pipe or terminal.
 
-The layout of a packed run is at the top of src/archive.stet, and that of a scan in src/codec.stet.
-src/pipeline.stet spreads the work over the cores, and src/format1 has the old codec.
+The layout of a packed run is at the top of src/archive.stet, that of a scan's labels in
+src/roster.stet, and that of its peaks in src/codec.stet. src/pipeline.stet spreads the work over
+the cores, and src/format1 has the old codec.
