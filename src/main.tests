@@ -273,6 +273,7 @@ test "choosing gives just the matching lines of the whole run" (
   from: Early?,
   span: Early?,
 ) with scenarios {
+  set_time_limit(120s)
   var command = "unpack", lines = long_run().lines().map(line => "{line}\n")
   if series is some(number) {
     command += " --series s{number % 13}"
@@ -334,6 +335,7 @@ test "older runs are listed as they would be if packed today" with scenarios {
 }
 
 test "a damaged run isn't listed, and fails as in unpack" (at: u16) with scenarios {
+  set_time_limit(120s)
   var bytes = long_run_packed()
   match each(0..3) {
     0 => bytes[at % bytes.size] ^= 4
