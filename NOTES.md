@@ -1,9 +1,7 @@
 # Notes
 
 ## Open questions about the spec
-- **What should an option that's given twice mean?** The last one counts, as with `pack`'s options.
-  So `--series pos --series neg` gives only `neg`, and no command picks out two series at once.
-- **How does one choose the series with no name?** `--series` needs a NAME, so there's no way.
+None.
 
 ## Rules that must always hold
 1. Every peak comes back with its own mass and strength, in its own place in its own scan, however
@@ -21,6 +19,8 @@
 11. Every scan comes back with exactly its own time and series, and damage never gives a wrong
     label.
 12. Choosing scans gives exactly the matching lines of a whole unpack.
+13. After an append, `unpack` gives exactly the old scans and then the new ones, each with its own
+    labels and peaks.
 
 ## Other rules
 - Peaks are kept exactly, but their spelling isn't. Tabs, extra spaces, leading zeros, CR LF and a
@@ -55,8 +55,17 @@
   Nothing after the damage can be recovered. Damage to a frame's size may be reported as a run
   that's cut short.
 - Nothing may follow the end of a packed run, so two can't be joined with `cat`.
-- A command won't write to the file that it reads, whether that's named or redirected. But the shell
-  empties the file in `pack run.txt > run.txt` before the command can refuse.
+- `pack --append` gives the very run that packing both texts at once would, with the old run's
+  settings. So tracks carry on across the join, and a run in format 1 or 2 becomes format 3.
+- `--append` with `--tolerance` or `--max-absence` is exit code 2, whatever the value. So is an `-o`
+  that's absent or isn't a plain file that exists, and no file is made. A link to one is followed.
+- An append checks the whole old run, and refuses a damaged one even if there's nothing to add. Text
+  with no scans leaves the file untouched, in whatever format. A bad line's number counts from the
+  start of the new text.
+- Appends to one run take turns, and all are kept. One that finds that something else has changed or
+  replaced the run meanwhile fails with exit code 2, and leaves that alone.
+- A command won't write to its input, whether that's named or redirected. But the shell empties the
+  file in `pack run.txt > run.txt` before the command can refuse.
 - `pack` won't write to standard output if that's a terminal.
 - A small packed run can unpack to a very large one. The only limit on a scan's size is that tracks
   are numbered in 30 bits, so the program stops at about a billion at once, if memory lasts that
