@@ -39,7 +39,11 @@ They don't change what comes back, and `unpack` finds them in the packed run.
 | `--from N` | Scans that have a time, of at least N |
 | `--to N` | Scans that have a time, of at most N |
 
-A scan has to meet every option that's given. The whole run is still read and checked.
+A scan has to meet every option that's given. The whole run is still read and checked. The series
+with no name can't be chosen by itself, since `--series` needs a name.
+
+In any command, an option that's given twice takes its last value. So `--series pos --series neg`
+gives only `neg`.
 
 `list` prints a line for each series, in order of first appearance:
 

@@ -25,7 +25,7 @@ import ./tracks as tracking { Outcome, Tracks }
 
 // Packs a run of mass spectra without loss. A run is text with a scan on each line, such as
 // "195:4200 196:410", which has two peaks as mass:strength, lightest first. A line may begin with
-// time=N, series=NAME or both.
+// time=N, series=NAME or both. An option that's given twice takes its last value.
 data Options {
   out: cli.FileOrDash?,  // write to this file, and not to standard output
   command: Command,
@@ -45,7 +45,7 @@ data Pack {
 // The series is an AnyText so that its name may begin with a dash, as -ve does.
 data Unpack {
   file: cli.FileOrDash?,
-  series: cli.AnyText?,  // keep only this series
+  series: cli.AnyText?,  // keep only this series (the one with no name can't be chosen by itself)
   from: TimeOption?,     // keep only scans whose time is at least N
   to: TimeOption?,       // keep only scans whose time is at most N
 }

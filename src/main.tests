@@ -256,6 +256,20 @@ test "a choice that makes no sense is refused" with scenarios {
   expect result.exit_code == 2 and result.stdout == ""
 }
 
+test "an option that's given twice takes its last value" with scenarios {
+  expect on_labeled_run("unpack --series neg --series Pos")
+    == CommandResult { stdout: "series=Pos 195:11\n" }
+  expect outcome_on(1, "pack -o other --tolerance 9 -o out --tolerance 3", example_text)
+    == (CommandResult {}, copy example_packed)
+}
+
+test "the help says so, and that the series with no name can't be chosen" with scenarios {
+  with_tool(() => {
+    expect run_command("--help").stdout.contains("given twice takes its last value")
+    expect run_command("unpack --help").stdout.contains("no name can't be chosen by itself")
+  })
+}
+
 test "an older run has no scan with a series or a time" with scenarios {
   packed = each(example_in_format_1, example_in_format_2)
   options = each("--series pos", "--from 0", "--to 9")
