@@ -241,17 +241,51 @@ pub fn Unpacker.new() -> Unpacker { Unpacker {} }
 pub fn Unpacker.feed<E>(edit self, piece: [u8], visit: fn(Labels, Decoded) fails E)
     fails E | Damage {
   @splitter.feed(piece)
-  while @splitter.next() is some(frame) {
-    if @scans is none and @splitter.header is some(header) { @scans = reader_for(header) }
-    edit reader = @scans else panic("the header comes before any scan")
-    scan = reader.decode(frame.series, frame.body()) catch _ { fail frame.damage() }
-    frame.check(scan.peaks)
-    visit(frame.labels, scan)
-  }
+  while @splitter.next() is some(frame) { visit(frame.labels, @decode(frame)) }
+}
+
+fn Unpacker.decode(edit self, frame: Frame) -> Decoded fails Damage {
+  if @scans is none and @splitter.header is some(header) { @scans = reader_for(header) }
+  edit reader = @scans else panic("the header comes before any scan")
+  scan = reader.decode(frame.series, frame.body()) catch _ { fail frame.damage() }
+  frame.check(scan.peaks)
+  scan
 }
 
 // Call this when the input has ended.
 pub fn Unpacker.finish(take self) fails Damage { @splitter.finish() }
+
+// Packs a run of any format again, with its own settings, so that more scans can follow its last.
+// The packer has to learn from every scan, so it can't just start where the old bytes end.
+pub type Repacker { unpacker: Unpacker = Unpacker {}, packer: Packer? = none }
+
+pub fn Repacker.new() -> Repacker { Repacker {} }
+
+// Adds each scan that this piece completes to `output`.
+pub fn Repacker.feed(edit self, piece: [u8], edit output: List<u8>) fails Damage {
+  // A scan is only packed again with the very labels and peaks that have just passed their check.
+  claim before Packer.add(_, labels, peaks, _) {
+    last Frame.check(frame, checked) returned _ and frame.labels == labels and checked == peaks
+  }
+
+  @unpacker.splitter.feed(piece)
+  while @unpacker.splitter.next() is some(frame) {
+    scan = @unpacker.decode(frame)
+    @started(edit output).add(frame.labels, scan.peaks, edit output)
+  }
+}
+
+// Call this when the old run has ended. Returns the packer, which hasn't ended the new one.
+pub fn Repacker.finish(edit self, edit output: List<u8>) -> edit Packer fails Damage {
+  @unpacker.splitter.finish()
+  @started(edit output)
+}
+
+fn Repacker.started(edit self, edit output: List<u8>) -> edit Packer {
+  header = @unpacker.splitter.header else panic("the header comes before any scan, and the end")
+  if @packer is none { @packer = Packer.start(header.settings, edit output) }
+  @packer else panic("it has just been started")
+}
 
 fn reader_for(header: Header) -> AnyReader {
   if header.version == 1 {

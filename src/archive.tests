@@ -151,3 +151,32 @@ test "a scan with no labels takes one byte more than in format 2, whatever its s
     expect packed(run).size == packed_in(2, run).size + 1
   }
 }
+
+// Packs the run in `bytes` again, with more scans after its own.
+fn extended(bytes: [u8], more: [Scan], piece_size: Int = 1000) -> List<u8> {
+  var repacker = Repacker(), output = List<u8>()
+  for piece in bytes.chunks(piece_size) { repacker.feed(piece, edit output) }
+  edit packer = repacker.finish(edit output)
+  for scan in more { packer.add(scan.labels, scan.peaks, edit output) }
+  packer.framer.finish(edit output)
+  output
+}
+
+test "a run that's extended is the one that packing all its scans at once gives" {
+  (format, given) = each((1, unlabeled), (2, unlabeled), (3, sample))
+  join = each(0..=given.size)
+  expect extended(packed_in(u8(format), given[..join]), sample[join..], each(1, 1000))
+    == packed(sample)
+}
+
+test "a run that's cut short or damaged anywhere isn't extended" {
+  bytes = packed(sample)
+  for at in 0..bytes.size {
+    var flipped = copy bytes
+    flipped[at] ^= 4
+    expect extended(flipped, sample) fails Damage(_)
+    expect extended(bytes[..at], sample) fails Damage(_)
+  }
+
+  expect extended(bytes + [0], sample) fails :trailing_bytes
+}

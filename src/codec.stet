@@ -156,7 +156,7 @@ pub fn ScanReader.new(settings: Settings) -> ScanReader {
 pub fn ScanReader.decode(edit self, series: Series, body: [u8]) -> Decoded fails Garbled {
   scan = @masses.start(series, body)
   stray_count = scan.stray_count
-  Decoded { peaks: @strengths.finish(scan).peaks(), stray_count }
+  Decoded(@strengths.finish(scan).peaks(), stray_count)
 }
 
 // A scan whose peaks have their masses, and the message that has their strengths.

@@ -9,7 +9,14 @@ pub type Whole = Int where it >= 0
 pub data Peak { mass: Whole, strength: Whole }
 
 // What a codec gives back. `stray_count` is how many of the peaks continued no track.
-pub data Decoded { peaks: List<Peak>, stray_count: Size }
+pub type Decoded { pub readonly peaks: List<Peak>, pub readonly stray_count: Size }
+  claim is_in_mass_order(@peaks)
+
+pub fn Decoded.new(take peaks: List<Peak>, stray_count: Size) -> Decoded {
+  proved require is_in_mass_order(peaks)
+
+  Decoded { peaks, stray_count }
+}
 
 pub type Mistake = not_a_peak | too_large | out_of_order
 

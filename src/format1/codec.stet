@@ -75,7 +75,7 @@ pub simd fn Codec.decode(edit self, bytes: [u8]) -> Decoded fails Garbled {
     none => @strays.read_size(edit decoder)
   })
 
-  Decoded { peaks, stray_count: stray_masses.size }
+  Decoded(peaks, stray_masses.size)
 }
 
 type Model { tracks: Tracks, positions: Positions, forecaster: Forecaster, companions: Companions }
