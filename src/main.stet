@@ -1,5 +1,5 @@
 // The command line, and all of the program's input and output.
-part pipeline
+part append, pipeline
 
 import cli
 import cores
@@ -8,7 +8,7 @@ import file_details
 import io
 import system
 import tasks
-import ./archive { Damage, Frame, Framer, Packer, Splitter, Unpacker }
+import ./archive { Damage, Frame, Framer, Packer, Repacker, Splitter, Unpacker }
 import ./choice as choosing { Choice }
 import ./codec { Columns, HalfRead, MassReader, MassWriter, ScanReader, ScanWriter, StrengthReader }
 import ./entropy { Encoder }
@@ -38,9 +38,12 @@ type Command =
 
 data Pack {
   file: cli.FileOrDash?,
-  tolerance: Whole = 3,    // how far a peak's mass may be from its track's
-  max_absence: Whole = 3,  // how many scans in a row a track may miss
+  tolerance: Whole?,    // how far a peak's mass may be from its track's (3 by default)
+  max_absence: Whole?,  // how many scans in a row a track may miss (3 by default)
+  append: Bool,         // add the scans to the packed run that -o names, which keeps its settings
 }
+  where not append or (tolerance is none and max_absence is none),
+    "--append keeps the run's settings, so it can't have --tolerance or --max-absence"
 
 // The series is an AnyText so that its name may begin with a dash, as -ve does.
 data Unpack {
@@ -89,30 +92,49 @@ data BadLine { number: Int, fault: Fault }
 table Refusal     | message: LogLine {
   output_is_input | "the output would replace the input"
   to_terminal     | "a packed run can't be shown on a terminal, so name a file with -o"
+  no_run_named    | "--append needs -o to name a plain file that exists"
 }
 
 fn pack(options: Pack, out: Path?) {
+  if options.append { return append(options.file?.path(), out) }
   if out is none and Terminal.is_terminal(:output) { fail Refusal.to_terminal }
-  settings = Settings { tolerance: options.tolerance, max_absence: options.max_absence }
+  settings = Settings {
+    tolerance: options.tolerance else 3,
+    max_absence: options.max_absence else 3,
+  }
+
   var input = open_input(options.file?.path(), out)
   if is_worth_cores(input, text_per_batch) {
     return pack_on_cores(input, settings, out, min(cores.count(), max_packers))
   }
 
   write_output(out, add => {
-    var output = List<u8>(), peaks = List<Peak>(), number = 0
+    var output = List<u8>()
     var packer = Packer.start(settings, edit output)
-    while input.read_line() is some(line) {
-      number += 1
-      labels = parse_line(line, edit peaks) catch fault { fail BadLine { number, fault } }
-      packer.add(labels, peaks, edit output)
-      add(output)
-      output.clear()
-    }
-
-    packer.framer.finish(edit output)
-    add(output)
+    _ = pack_lines(edit input, edit packer, output, add)
   })
+}
+
+// Packs the input's scans, ends the run, and returns how many scans it added. `output` is what the
+// packer has made that hasn't been written yet.
+fn pack_lines(
+  edit input: io.Reader,
+  edit packer: Packer,
+  take output: List<u8>,
+  add: fn([u8]) fails io.Error,
+) -> Int {
+  var peaks = List<Peak>(), number = 0
+  while input.read_line() is some(line) {
+    number += 1
+    labels = parse_line(line, edit peaks) catch fault { fail BadLine { number, fault } }
+    packer.add(labels, peaks, edit output)
+    add(output)
+    output.clear()
+  }
+
+  packer.framer.finish(edit output)
+  add(output)
+  number
 }
 
 fn unpack(options: Unpack, out: Path?) {
