@@ -8,11 +8,27 @@ fn append(file: Path?, out: Path?) {
   path = out else fail Refusal.no_run_named
   if io.stat(path)?.kind != :file { fail Refusal.no_run_named }
   var input = open_input(file, path)
-  run = io.open(path)
+  run = wait_for_turn(path)
+  as_read = run.stat()
   file_changes.save_by_writer(path, (edit longer) => {
     // Failing drops the new file, so that a run in an older format stays as it is.
     if repack(run, edit input, bytes => longer.add(bytes)) == 0 { fail NothingToAdd {} }
+
+    // Only appends take turns. Syncing first leaves little time between this check and the rename.
+    longer.sync()
+    if io.stat(path) != as_read { fail run.error(:changed) }
   }) catch NothingToAdd {} {}
+}
+
+// Opens the run, and keeps other appends out until it's closed. One that had its turn first may
+// have put a new file at the path, and then it's that one that has to be locked.
+fn wait_for_turn(path: Path) -> io.File {
+  loop {
+    // A network disk won't lock a file that's only read.
+    run = io.open_to_write(path, create: false)
+    run.lock()
+    if io.stat(path) is some(named) and named.is_same_file(run.stat()) { return run }
+  }
 }
 
 // Packs the run's scans and then the input's, and returns how many the input had.

@@ -489,3 +489,23 @@ test "an append needs a plain file that exists, and isn't its input" with scenar
     expect read_file_bytes("missing.pk") is none and packed_run() == before
   })
 }
+
+test "two appends at once are both kept, and a run can be unpacked during one" with scenarios {
+  other = each("pack run.txt -o run.pk --append", "unpack run.pk")
+  with_tool(() => {
+    write_file("other.txt", "7:7\n")
+    check_concurrent("pack other.txt -o run.pk --append", other)
+  })
+}
+
+test "an append doesn't undo a pack that replaced the run meanwhile" with scenarios {
+  with_tool(() => {
+    slow = start_command("pack --append -o run.pk")
+    slow.type_text("7:7\n")
+    expect slow.wait_for_exit(1s) is none
+    expect run_command("pack -o run.pk", input: "8:8\n") == CommandResult {}
+    slow.close_input()
+    expect slow.wait_for_exit(1m) == 2 and slow.stderr().contains("changed")
+    expect run_command("unpack run.pk") == CommandResult { stdout: "8:8\n" }
+  })
+}

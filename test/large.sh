@@ -3,8 +3,8 @@
 set -eu
 here=$(dirname "$0")
 
-# Packs run.txt with the given options, checks that it comes back on all cores and on one, and that
-# it took at most $1 bytes.
+# Packs run.txt with the given options, checks that it comes back on all cores and on one, that it
+# took at most $1 bytes, and that appending its second half to its first gives the same run.
 expect_round_trip() {
   max_bytes=$1
   shift
@@ -14,6 +14,11 @@ expect_round_trip() {
   STET_CORES=1 "$PROGRAM" unpack run.pk | cmp - run.txt
   size=$(wc -c < run.pk)
   test "$size" -le "$max_bytes" || { echo "packed to $size bytes, not $max_bytes"; exit 1; }
+
+  half=$(($(wc -l < run.txt) / 2))
+  head -n "$half" run.txt | "$PROGRAM" pack -o joined.pk "$@"
+  tail -n "+$((half + 1))" run.txt | timeout 300 "$PROGRAM" pack --append -o joined.pk
+  cmp joined.pk run.pk
 }
 
 # A whole sample, with 1.7 million peaks.
