@@ -33,6 +33,10 @@ fn wait_for_turn(path: Path) -> io.File {
 
 // Packs the run's scans and then the input's, and returns how many the input had.
 fn repack(run: io.File, edit input: io.Reader, add: fn([u8]) fails io.Error) -> Int {
+  // No new scan is packed, and the new run isn't ended, until the whole old one has been read.
+  claim before pack_lines(_, _, _, _) { Splitter.finish returned _ }
+  claim after pack_lines(_, _, _, _) returned _ { Repacker.feed never called }
+
   var repacker = Repacker(), output = List<u8>()
   run.read_with(piece => {
     repacker.feed(piece, edit output)

@@ -268,6 +268,9 @@ pub fn Repacker.feed(edit self, piece: [u8], edit output: List<u8>) fails Damage
     last Frame.check(frame, checked) returned _ and frame.labels == labels and checked == peaks
   }
 
+  // None is left out or packed twice.
+  claim if succeeds { Packer.add.calls.size == Unpacker.decode.calls.size }
+
   @unpacker.splitter.feed(piece)
   while @unpacker.splitter.next() is some(frame) {
     scan = @unpacker.decode(frame)
