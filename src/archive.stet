@@ -244,7 +244,8 @@ pub fn Unpacker.feed<E>(edit self, piece: [u8], visit: fn(Labels, Decoded) fails
   while @splitter.next() is some(frame) { visit(frame.labels, @decode(frame)) }
 }
 
-fn Unpacker.decode(edit self, frame: Frame) -> Decoded fails Damage {
+// Without `inline`, a run of tiny scans takes a tenth longer to unpack.
+inline fn Unpacker.decode(edit self, frame: Frame) -> Decoded fails Damage {
   if @scans is none and @splitter.header is some(header) { @scans = reader_for(header) }
   edit reader = @scans else panic("the header comes before any scan")
   scan = reader.decode(frame.series, frame.body()) catch _ { fail frame.damage() }
