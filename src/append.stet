@@ -26,7 +26,9 @@ fn wait_for_turn(path: Path) -> io.File {
   loop {
     // A network disk won't lock a file that's only read.
     run = io.open_to_write(path, create: false)
-    run.lock()
+
+    // A wait with no end would be announced on standard error.
+    run.lock(10s) catch io.Error { reason: :busy, .. } { continue }
     if io.stat(path) is some(named) and named.is_same_file(run.stat()) { return run }
   }
 }

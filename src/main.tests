@@ -498,6 +498,19 @@ test "two appends at once are both kept, and a run can be unpacked during one" w
   })
 }
 
+test "an append waits for a slow one that began first, and prints nothing" with scenarios {
+  with_tool(() => {
+    slow = start_command("pack --append -o run.pk")
+    expect slow.wait_for_exit(1s) is none
+    later = start_command("pack --append -o run.pk", piped_input: "8:8\n".bytes)
+    expect later.wait_for_exit(30s) is none
+    slow.type_text("7:7\n")
+    slow.close_input()
+    expect slow.wait_for_exit(1m) == 0 and later.wait_for_exit(1m) == 0 and later.stderr() == ""
+    expect run_command("unpack run.pk") == CommandResult { stdout: "{run_text}7:7\n8:8\n" }
+  })
+}
+
 test "an append doesn't undo a pack that replaced the run meanwhile" with scenarios {
   with_tool(() => {
     slow = start_command("pack --append -o run.pk")
