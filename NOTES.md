@@ -62,8 +62,11 @@ None.
 - An append checks the whole old run, and refuses a damaged one even if there's nothing to add. Text
   with no scans leaves the file untouched, in whatever format. A bad line's number counts from the
   start of the new text.
-- Appends to one run take turns, and all are kept. One that finds that something else has changed or
-  replaced the run meanwhile fails with exit code 2, and leaves that alone.
+- Appends to one run take turns, and all are kept. A turn lasts until its text ends, and the others
+  wait silently for as long as that takes. One that finds that something else has changed or
+  replaced the run meanwhile fails with exit code 2, and leaves that alone. But a change in the
+  instant before the new file takes its place is lost, even if it's a plain `pack`.
+- An append replaces the file, as `pack` does, so its other hard links keep the old run.
 - A command won't write to its input, whether that's named or redirected. But the shell empties the
   file in `pack run.txt > run.txt` before the command can refuse.
 - `pack` won't write to standard output if that's a terminal.

@@ -33,6 +33,15 @@ of scan, give each kind a name, or the tracks can't follow it.
 
 They don't change what comes back, and `unpack` finds them in the packed run.
 
+`pack --append` adds scans after those of the packed run that `-o` names, which has to be a plain
+file that exists. The result is one run, just as if both texts had been packed at once.
+
+    printf 'time=30 series=pos 195:5100\n' | ./peakpack pack --append -o /tmp/two.pk
+
+The run keeps its own tolerance and longest absence, so neither option may be given. The file is
+replaced whole, so the disk needs room for a second copy, and a bad line or a damaged run leaves it
+as it was. Text with no scans changes nothing. Appends to one run wait for each other.
+
 | Option of `unpack` | Keeps only |
 |-|-|
 | `--series NAME` | That series |
@@ -76,7 +85,8 @@ The packed bytes are the same on any number of cores. Memory grows with the size
 scans, by about 250 bytes for each peak or track. Each scan also costs about a microsecond and at
 least 8 bytes, however few peaks it has. Every track costs time in every scan of its series until
 it's retired, so with a huge `--max-absence` the time can grow with the square of the run's length.
-`list` unpacks the whole run, on one core.
+`list` unpacks the whole run, on one core. An append unpacks it and packs it again, a scan at a time
+and on one core, so however little it adds, it takes about the time and memory of both together.
 
 Two runs that take turns as two series pack about as small as they do apart. Each series holds some
 memory until the run ends: 5,000 of them, each with 20 scans of 10 peaks, take 0.2 s and 22 MB, and
@@ -85,7 +95,8 @@ they've had 128 scans, or more if there are many, so they may pack less well tha
 
 `pack` writes format 3, which is format 2 with labels, and takes one more byte for a scan that has
 none. Earlier versions can't read it. Runs in their formats, 1 and 2, can still be unpacked and
-listed. Format 1 takes one core, and about 8 s for the run in the table.
+listed. Format 1 takes one core, and about 8 s for the run in the table. Adding scans to such a run
+turns it into format 3.
 
 ## What's proved
 
@@ -157,6 +168,15 @@ These suppose that both ends make the same guess and pass the same tokens, which
 - `unpack` turns a scan into text only after those very labels and peaks have passed their frame's
   check. That the check notices damage is only tested.
 
+**Appending**
+- An old scan is packed again only with the very labels and peaks that have just passed their
+  frame's check, and as many are packed as are unpacked.
+- The new text's scans are packed only after the old run's end has been found, and no more of the
+  old run is packed after them.
+
+That `unpack` then gives exactly the old scans and the new ones is only tested, since it depends on
+the whole round trip. So is that the run keeps its settings.
+
 ## What's only tested or checked
 
 - **The whole round trip isn't proved.** The entropy coders, the forecasts, the strays' gaps and
@@ -171,7 +191,9 @@ These suppose that both ends make the same guess and pass the same tokens, which
   refusing damaged runs without a crash, and leaving an old output file whole when a command fails
   or is killed are all tested. So are refusing to write to the input, and passing each scan on at
   once to every kind of pipe or terminal.
+- An append is tested to give the same bytes as packing the whole text, from every format, to happen
+  whole or not at all, and to lose nothing when others run at the same time.
 
 The layout of a packed run is at the top of src/archive.stet, that of a scan's labels in
 src/roster.stet, and that of its peaks in src/codec.stet. src/pipeline.stet spreads the work over
-the cores, and src/format1 has the old codec.
+the cores, src/append.stet replaces a run with a longer one, and src/format1 has the old codec.

@@ -269,7 +269,7 @@ pub fn Repacker.feed(edit self, piece: [u8], edit output: List<u8>) fails Damage
     last Frame.check(frame, checked) returned _ and frame.labels == labels and checked == peaks
   }
 
-  // None is left out or packed twice.
+  // It packs as many scans as it unpacks.
   claim if succeeds { Packer.add.calls.size == Unpacker.decode.calls.size }
 
   @unpacker.splitter.feed(piece)
