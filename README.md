@@ -100,16 +100,20 @@ turns it into format 3.
 
 ## What's proved
 
-These are proved of the code that `pack` and `unpack` run, for any input. Each is about the calls
-that return: that nothing panics or runs forever is only tested. `stet prove --list-claims` lists
-the claims, and src/proofs has their lemmas.
+These are proved of the code that `pack` and `unpack` run, for any input. `stet prove --list-claims`
+lists the claims, and src/proofs has their lemmas. Three gaps apply to them all:
+
+- Each rule is about one step of the work, and **that a whole run comes back is only tested.**
+- That each step is handed the right things is only tested. Those are the options that you typed,
+  the scan's own series, and the tracks as that series' last scan left them.
+- That nothing panics or runs forever is only tested.
 
 **Text**
 - A line is accepted just if it has at most one time and one series, both well formed, and then a
   list of peaks in order of mass. The parser gives exactly the labels and peaks that it spells. Only
   scans that are in order reach the packer.
-- A scan is written as exactly its labels and peaks, in the standard form, and that line parses back
-  to them.
+- A scan is written as exactly its labels and peaks, with single spaces and plain numbers, and that
+  line parses back to them.
 
 Cutting the input into lines, and which mistake a bad line is reported for, are only tested.
 
@@ -119,33 +123,16 @@ Cutting the input into lines, and which mistake a bad line is reported for, are 
   two that are as near. It's a stray only if there's none.
 - The tracks are always in order of mass, which the matcher relies on.
 
-That it takes one pass is only tested, on scans of a million peaks. So is that the tolerance here,
-and the longest absence below, are the ones that you asked for.
+That matching takes one pass is only tested, on scans of a million peaks.
 
 **Tracks, in formats 2 and 3**
 - A track outlives a scan just if a peak continues it, or it has had two peaks and hasn't yet missed
-  `--max-absence` scans in a row. So none is retired early or late.
+  `--max-absence` scans in a row.
 - Every stray starts one track, and a track's mass is that of its latest peak.
-- If both ends start a scan with the same tracks, and that scan's matches reach `unpack` unchanged,
-  it accepts them, gets back every mass in order, and ends with the same tracks as `pack`. The two
-  settings read back as they were written.
-
-That the matches do arrive unchanged is only tested, since it depends on the entropy coder.
-
-**Series and labels**
-- `pack` gives two scans the same series number just if they have the same name, or both have none.
-- It matches a scan only against the tracks that are kept under its number. In `pack` and in
-  `unpack`, a scan leaves the tracks under every other number exactly as they were, so it can't
-  retire one.
-- If both ends have seen the same labels so far, a scan's time, name and number come back from their
-  bytes.
-
-That each stage of the work is handed the scan's own number is only tested.
-
-**Choosing scans**
-- A scan is chosen just if it meets every option, and `unpack` writes no scan that isn't chosen.
-
-That every chosen scan is written, and that the options are the ones you typed, are only tested.
+- If `pack` and `unpack` start a scan with the same tracks, `unpack` gets back every mass in order,
+  and ends with the same tracks as `pack`. That supposes that the strays' masses and each track's
+  move or absence are stored and read back unchanged, which is only tested.
+- The tolerance and the longest absence read back as they were written.
 
 **Tracks, in format 1**
 - No track is kept that has been absent too long, and an absent one that has had two peaks is never
@@ -153,29 +140,42 @@ That every chosen scan is written, and that the options are the ones you typed, 
 
 That `unpack` has the same tracks as the old `pack` had is only tested.
 
+**Series and labels**
+- `pack` puts two scans in the same series just if they have the same name, or both have none.
+- It matches a scan only against that series' tracks. In `pack` and in `unpack`, a scan leaves every
+  other series' tracks exactly as they were, so it can't retire one.
+- If `pack` and `unpack` have seen the same labels so far, a scan's time and series read back as
+  they were written.
+
+**Choosing scans**
+- A scan is chosen just if it meets every option, and `unpack` writes no scan that isn't chosen.
+
+That every chosen scan is written is only tested.
+
 **Single numbers**
-- From format 2 on, a track's absence or a mass near its guess comes back from its token. So does a
-  strength near its guess, given that a float holds each strength below 2^24 - 1, which is tested
-  for every one of them.
-- A strength that's far from its guess comes back from the guess and the error, however bad the
-  guess. In format 1, that goes for any mass or strength that has a guess.
-- From format 2 on, any number comes back from its size class and raw bits, and the odds leave room
-  for every symbol, however rare it has been.
 
-These suppose that both ends make the same guess and pass the same tokens, which is only tested.
+A mass or a strength is stored as a short code for how far it is from a guess, or else by its size.
+These rules suppose that `unpack` makes the same guess as `pack` and reads the same code, which is
+only tested.
+- From format 2 on, a track's absence comes back from its code, and so does a mass or a strength
+  that's near its guess. That relies on a float holding each strength below 2^24 - 1 exactly, which
+  is tested for every one of them.
+- A strength that's far from its guess comes back, however bad the guess. In format 1, that goes for
+  any mass or strength that has a guess.
+- From format 2 on, any number that's stored by its size comes back, and the coder always leaves
+  room for every code, however rare it has been.
 
-**Damage**
-- `unpack` turns a scan into text only after those very labels and peaks have passed their frame's
-  check. That the check notices damage is only tested.
+**Damage and appending**
 
-**Appending**
-- An old scan is packed again only with the very labels and peaks that have just passed their
-  frame's check, and as many are packed as are unpacked.
-- The new text's scans are packed only after the old run's end has been found, and no more of the
-  old run is packed after them.
+Each packed scan has a checksum.
+- `unpack` writes a scan, and an append packs an old one again, only after those very labels and
+  peaks have passed that check.
+- An append packs as many old scans as it unpacks. It packs the new ones only after checking that
+  the old run has ended, and no old one after them.
 
-That `unpack` then gives exactly the old scans and the new ones is only tested, since it depends on
-the whole round trip. So is that the run keeps its settings.
+It's proved that those two checks are made, and not that they work. **That a damaged or cut-short
+run is refused is only tested.** So is that an append keeps the run's settings, and that `unpack`
+then gives exactly the old scans and the new ones.
 
 ## What's only tested or checked
 
@@ -192,7 +192,8 @@ the whole round trip. So is that the run keeps its settings.
   or is killed are all tested. So are refusing to write to the input, and passing each scan on at
   once to every kind of pipe or terminal.
 - An append is tested to give the same bytes as packing the whole text, from every format, to happen
-  whole or not at all, and to lose nothing when others run at the same time.
+  whole or not at all, and to lose nothing when other appends run at the same time. A plain `pack`
+  to the same file at that moment can be lost.
 
 The layout of a packed run is at the top of src/archive.stet, that of a scan's labels in
 src/roster.stet, and that of its peaks in src/codec.stet. src/pipeline.stet spreads the work over
