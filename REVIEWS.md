@@ -52,3 +52,57 @@ Each was seen. NOTES.md names the first, second and fourth, so they aren't count
   out of room, 200 at once, behind one that took 13 s, and to a run that was moved or replaced
   meanwhile. Repeated options, and piping a run into itself.
 - Not tried: another user's permissions, a network disk, another kind of processor, or real data.
+
+## 2027-01-09, of 3d30a2b, looking where the review above didn't
+The code is the same, so that review's bug and questions still stand. One more small bug was found.
+No packed peak or label came back wrong, and nothing panicked.
+
+### Bug: `unpack` takes far more memory than README.md says, if the run packs very well
+Scans on a fixed grid of masses, where most strengths are 0, are such a run.
+
+    awk 'BEGIN { for (s = 0; s < 1000; s++) for (i = 0; i < 20000; i++)
+      printf "%d:%d%s", 100000 + 10 * i, i % 500 ? 0 : 1000 + s, i < 19999 ? " " : "\n" }' |
+      peakpack pack -o flat.pk
+    peakpack unpack flat.pk -o flat.txt
+
+- **Right answer:** about 20 MB at most. README.md gives 12 MB on four cores, and "about 250 bytes
+  for each peak or track" of the largest scans, which here have 20,000 of each.
+- **What it did:** it took 128 MB on four cores, against 8 MB on one, and was no quicker. `pack` took
+  20 MB. A like run with 50,000 peaks a scan took 285 MB, or 385 MB into a slow pipe. The text was
+  right.
+
+### For the owner to decide
+Both were seen, and neither README.md nor NOTES.md mentions them.
+
+1. **Should `pack` refuse a text file that grows while it runs?** It reads only as many bytes as the
+   file had when the command started, and exits with 0. One that shrinks is refused. This matters if
+   the instrument is still writing, and the text is deleted afterward. With rest.txt holding
+   `time=2 195:42`, start `pack rest.txt --append -o run.pk` behind another append. While it waits,
+   add `00\ntime=3 195:5100\n`. The text is whole before its turn comes, yet the run gets a strength
+   of 42 and no scan at time 3. A plain `pack` does the same, from a named or a redirected file. A
+   file that's overwritten at the same length meanwhile also exits with 0.
+2. **Should a failed append say when its scans were added anyway?** If the disk fails the last sync,
+   that of the folder, the exit code is 2 and the message is just "the system reported an error".
+   But the run already has the new scans, so trying again adds them twice. This was only seen with a
+   made-up fault: `strace -e inject=fsync:error=EIO:when=3 peakpack pack rest.txt --append -o run.pk`.
+   A plain `pack` or `unpack` has likewise replaced its output by then.
+
+### What was tried
+- 673 long runs, with 300 million peaks in all, long enough for the odds to be sampled. They had
+  scans at the edges of blocks and strips, strengths that leap across 2^24 and up to 2^63 - 1, and
+  up to 30 series. Each came back, with the same bytes every time. 529 were run with the AVX-512
+  code, the AVX2 code, the code for processors with neither, and a `--dev` build, all on this one
+  processor. The rest were run with `STET_CORES` at 1, 5, 16 and 256.
+- 8,000 damaged copies of those, with flipped bits, zeroed, lost or doubled blocks, or another
+  format's number, and texts with two bad lines. Each was refused with the same output and message
+  on one core and several.
+- About 1,450 failed system calls, one at a time, in `pack`, `unpack`, `list` and an append. The output
+  file was always the whole old one or the whole new one, and exit code 0 always meant the new one.
+- Read-only and write-only files and folders, a full output, closed streams, few descriptors, little
+  address space, `..` after a link, a 255-byte name, and three plain `pack`s to one file at once.
+- Input a scan at a time from a named pipe, a socket, a terminal and a non-blocking pipe, with a stop
+  and a resume. No scan was held back. A byte-order mark and a CR LF split between reads.
+- Series named like options, odd numbers and misspelled options, a line of 20 million peaks through a
+  pipe, and 300,000 tiny scans after huge ones. Companions are still learned after 300 empty scans,
+  though more slowly.
+- Not tried: another user's files, a network disk, an ARM processor, or real data.
