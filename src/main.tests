@@ -522,3 +522,16 @@ test "an append doesn't undo a pack that replaced the run meanwhile" with scenar
     expect run_command("unpack run.pk") == CommandResult { stdout: "8:8\n" }
   })
 }
+
+const mark = "\u{feff}"
+
+test "a text that's only a byte-order mark has no scans" with scenarios {
+  with_tool(() => {
+    write_file("mark.txt", mark)
+    write_file("old.pk", example_in_format_1)
+    expect run_command("pack mark.txt -o none.pk") == CommandResult {}
+    expect run_command("list none.pk") == CommandResult {}
+    expect run_command("pack mark.txt --append -o old.pk") == CommandResult {}
+    expect read_file_bytes("old.pk") == example_in_format_1
+  })
+}
