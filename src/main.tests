@@ -535,3 +535,39 @@ test "a text that's only a byte-order mark has no scans" with scenarios {
     expect read_file_bytes("old.pk") == example_in_format_1
   })
 }
+
+table Spelling | written: Str      | tidy: Str {
+  empty        | ""                | ""
+  blank        | " \t"             | ""
+  peaks        | "1:02 3:4 "       | "1:2 3:4"
+  labeled      | "series=a time=7" | "time=7 series=a"
+}
+
+// Each way of giving `pack` the text that's in new.txt and on standard input. run.pk is empty.
+fn with_each_way_to_pack(text: Str, check: fn(CommandResult)) {
+  (core_count, options) = each((1, ""), (4, ""), (4, "new.txt"), (4, "--append"))
+  scenarios.run(main, autostart: false, settings: ["STET_CORES={core_count}"], () => {
+    expect run_command("pack -o run.pk") == CommandResult {}
+    write_file("new.txt", text)
+    check(run_command("pack {options} -o run.pk", input: text))
+  })
+}
+
+test "a run has just one scan for each line of its text, however that begins and ends" (
+  ended_lines: List<(Spelling, Bool)>,
+) with scenarios {
+  set_time_limit(120s)
+  var text = "{each("", mark)}", stdout = ""
+  for (line, has_cr) in ended_lines[..each(0, ended_lines.size)] {
+    text += line.written + if has_cr { "\r\n" } else { "\n" }
+    stdout += line.tidy + "\n"
+  }
+
+  rest = each(Spelling.all)
+  text += rest.written
+  if rest is not :empty { stdout += rest.tidy + "\n" }
+  with_each_way_to_pack(text, result => {
+    expect result == CommandResult {}
+    expect run_command("unpack run.pk") == CommandResult { stdout }
+  })
+}
