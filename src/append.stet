@@ -7,12 +7,14 @@ data NothingToAdd {}
 fn append(file: Path?, out: Path?) {
   path = out else fail Refusal.no_run_named
   if io.stat(path)?.kind != :file { fail Refusal.no_run_named }
-  var input = open_input(file, path)
+  var lines = LineReader { input: open_input(file, path) }
   run = wait_for_turn(path)
   as_read = run.stat()
   file_changes.save_by_writer(path, (edit longer) => {
+    repack(run, edit lines, bytes => longer.add(bytes))
+
     // Failing drops the new file, so that a run in an older format stays as it is.
-    if repack(run, edit input, bytes => longer.add(bytes)) == 0 { fail NothingToAdd {} }
+    if lines.count == 0 { fail NothingToAdd {} }
 
     // Only appends take turns. Syncing first leaves little time between this check and the rename.
     longer.sync()
@@ -33,8 +35,8 @@ fn wait_for_turn(path: Path) -> io.File {
   }
 }
 
-// Packs the run's scans and then the input's, and returns how many the input had.
-fn repack(run: io.File, edit input: io.Reader, add: fn([u8]) fails io.Error) -> Int {
+// Packs the run's scans and then the text's.
+fn repack(run: io.File, edit lines: LineReader, add: fn([u8]) fails io.Error) {
   // No new scan is packed, and the new run isn't ended, until the whole old one has been read.
   claim before pack_lines(_, _, _, _) { Splitter.finish returned _ }
   claim after pack_lines(_, _, _, _) returned _ { Repacker.feed never called }
@@ -47,5 +49,5 @@ fn repack(run: io.File, edit input: io.Reader, add: fn([u8]) fails io.Error) -> 
   })
 
   edit packer = repacker.finish(edit output)
-  pack_lines(edit input, edit packer, output, add)
+  pack_lines(edit lines, edit packer, output, add)
 }

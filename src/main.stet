@@ -1,5 +1,5 @@
 // The command line, and all of the program's input and output.
-part append, pipeline
+part append, lines, pipeline
 
 import cli
 import cores
@@ -103,30 +103,32 @@ fn pack(options: Pack, out: Path?) {
     max_absence: options.max_absence else 3,
   }
 
-  var input = open_input(options.file?.path(), out)
-  if is_worth_cores(input, text_per_batch) {
-    return pack_on_cores(input, settings, out, min(cores.count(), max_packers))
+  var lines = LineReader { input: open_input(options.file?.path(), out) }
+  if is_worth_cores(lines.input, text_per_batch) {
+    return pack_on_cores(lines, settings, out, min(cores.count(), max_packers))
   }
 
   write_output(out, add => {
     var output = List<u8>()
     var packer = Packer.start(settings, edit output)
-    _ = pack_lines(edit input, edit packer, output, add)
+    pack_lines(edit lines, edit packer, output, add)
   })
 }
 
-// Packs the input's scans, ends the run, and returns how many scans it added. `output` is what the
-// packer has made that hasn't been written yet.
+// Packs the text's scans, and ends the run. `output` is what the packer has made that hasn't been
+// written yet.
 fn pack_lines(
-  edit input: io.Reader,
+  edit lines: LineReader,
   edit packer: Packer,
   take output: List<u8>,
   add: fn([u8]) fails io.Error,
-) -> Int {
-  var peaks = List<Peak>(), number = 0
-  while input.read_line() is some(line) {
-    number += 1
-    labels = parse_line(line, edit peaks) catch fault { fail BadLine { number, fault } }
+) {
+  var peaks = List<Peak>()
+  while lines.next() is some(line) {
+    labels = parse_line(line, edit peaks) catch fault {
+      fail BadLine { number: lines.count, fault }
+    }
+
     packer.add(labels, peaks, edit output)
     add(output)
     output.clear()
@@ -134,7 +136,6 @@ fn pack_lines(
 
   packer.framer.finish(edit output)
   add(output)
-  number
 }
 
 fn unpack(options: Unpack, out: Path?) {

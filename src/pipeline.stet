@@ -106,17 +106,17 @@ fn empty_buffer(worker: Worker) -> Buffer {
   buffer
 }
 
-type LineSource { input: io.Reader, line_count: Int = 0, has_ended: Bool = false }
+type LineSource { lines: LineReader, has_ended: Bool = false }
 
 data Lines { lines: List<List<u8>>, lines_before: Int, sequel: Sequel }
 
 // Returns none once the last batch has been taken. It never holds a line back to wait for another.
 fn LineSource.next(edit self) -> Lines? {
   if @has_ended { return none }
-  var batch = Lines { lines: [], lines_before: @line_count, sequel: :more }, size = 0
+  var batch = Lines { lines: [], lines_before: @lines.count, sequel: :more }, size = 0
   while size < text_per_batch and batch.lines.size < max_scans_per_batch {
-    if size > 0 and @input.size() is none and not @input.buffered().has('\n') { break }
-    found = @input.read_line() catch error {
+    if size > 0 and not @lines.is_ready() { break }
+    found = @lines.next() catch error {
       batch.sequel = :unreadable(error)
       break
     }
@@ -130,7 +130,6 @@ fn LineSource.next(edit self) -> Lines? {
     batch.lines.push(line)
   }
 
-  @line_count += batch.lines.size
   @has_ended = batch.sequel is not :more
   batch
 }
@@ -138,13 +137,13 @@ fn LineSource.next(edit self) -> Lines? {
 type FirstStage { roster: Roster, tracks: PerSeries<Tracks> }
 type LastStage { encoders: Coders<Encoder>, framer: Framer }
 
-fn pack_on_cores(take input: io.Reader, settings: Settings, out: Path?, workers: Size) {
+fn pack_on_cores(take lines: LineReader, settings: Settings, out: Path?, workers: Size) {
   var start = List<u8>()
   Packer { roster, scans: writer, framer } = Packer.start(settings, edit start)
   ScanWriter { tracks, masses, strengths, encoders } = take writer
   with Relay<Piece> = relay.empty_trays<Piece>(workers, max_unsaved),
       Relay<Buffer> = relay.empty_trays<Buffer>(workers, max_unsaved + 2),
-      Relay<LineSource> = relay.trays(workers, LineSource { input }),
+      Relay<LineSource> = relay.trays(workers, LineSource { lines }),
       Relay<FirstStage> = relay.trays(workers, FirstStage { roster, tracks }),
       Relay<MassWriter> = relay.trays(workers, masses),
       Relay<PerSeries<Strengths>> = relay.trays(workers, strengths),
