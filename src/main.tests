@@ -571,3 +571,25 @@ test "a run has just one scan for each line of its text, however that begins and
     expect run_command("unpack run.pk") == CommandResult { stdout }
   })
 }
+
+fn cut_warning(line: Int) -> CommandResult {
+  CommandResult {
+    stderr: "peakpack: warning: line {line} has no line ending, so it may be cut short\n",
+  }
+}
+
+test "a last line with no ending is packed with a warning, by its number in the new text"
+    with scenarios {
+  with_tool(() => {
+    write_file("first.txt", "time=1 195:4200\n")
+    write_file("mark.txt", mark)
+    write_file("cut.txt", "time=2 195:4300\ntime=3 195:5100 990581:86")
+    expect run_command("pack first.txt -o run.pk") == CommandResult {}
+    expect run_command("pack mark.txt --append -o run.pk") == CommandResult {}
+    expect run_command("pack cut.txt --append -o run.pk") == cut_warning(2)
+    expect run_command("pack --append -o run.pk", input: "{mark}\r\n") == CommandResult {}
+    stdout = "time=1 195:4200\ntime=2 195:4300\ntime=3 195:5100 990581:86\n\n"
+    expect run_command("unpack run.pk") == CommandResult { stdout }
+    expect run_command("pack -o piped.pk", input: "195:4200\n\ntime=17") == cut_warning(3)
+  })
+}
