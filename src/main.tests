@@ -553,7 +553,7 @@ fn with_each_way_to_pack(text: Str, check: fn(CommandResult)) {
   })
 }
 
-test "a run has just one scan for each line of its text, however that begins and ends" (
+test "a run has one scan for each line of its text, and only an unended line is warned of" (
   ended_lines: List<(Spelling, Bool)>,
 ) with scenarios {
   set_time_limit(120s)
@@ -567,7 +567,7 @@ test "a run has just one scan for each line of its text, however that begins and
   text += rest.written
   if rest is not :empty { stdout += rest.tidy + "\n" }
   with_each_way_to_pack(text, result => {
-    expect result == CommandResult {}
+    expect result == if rest is :empty { CommandResult {} } else { cut_warning(stdout.count("\n")) }
     expect run_command("unpack run.pk") == CommandResult { stdout }
   })
 }
@@ -592,4 +592,28 @@ test "a last line with no ending is packed with a warning, by its number in the 
     expect run_command("unpack run.pk") == CommandResult { stdout }
     expect run_command("pack -o piped.pk", input: "195:4200\n\ntime=17") == cut_warning(3)
   })
+}
+
+test "a text that's cut anywhere but at a line's end gets one warning or one error" (at: u16)
+    with scenarios {
+  set_time_limit(120s)
+  whole = long_run().replace("\n", each("\n", "\r\n"))
+  text = whole.first_bytes(whole.size - at % whole.size)
+  line = text.count("\n") + 1
+  with_each_way_to_pack(text, result => {
+    if text.ends_with("\n") {
+      expect result == CommandResult {}
+    } else if result.exit_code == 0 {
+      expect result == cut_warning(line)
+    } else {
+      expect result.exit_code == 1 and result.stderr.lines().size == 1
+      expect result.stderr.starts_with("peakpack: line {line}: ")
+    }
+  })
+}
+
+test "a pack that fails gives no warning" with scenarios {
+  expect outcome_on(each(1, 4), "pack -o out", "1:1\n1:1\r")
+    == (refusal(1, "line 2: peak 1 isn't two whole numbers, as in 195:4200"), none)
+  expect outcome_on(each(1, 4), "pack -o missing/out", "1:1").0.stderr.lines().size == 1
 }
