@@ -26,8 +26,8 @@ None.
 - Peaks are kept exactly, but their spelling isn't. Tabs, extra spaces, leading zeros, CR LF and a
   byte-order mark are accepted, and come back as single spaces, plain numbers and LF. A text that's
   only a mark has no scans, and one that's a mark and a line ending has one empty scan.
-- A last line needs no line ending. So text that's cut inside `990581:8680` packs with no warning,
-  and the peak may be stored as `990581:86`.
+- A last line with no line ending is packed with a warning, even if it's only blanks. A CR by itself
+  isn't an ending, so a text that's cut inside a CR LF has a bad line.
 - Labels may be in either order, and come back time first. A label that's unknown, malformed, given
   twice or after a peak is refused with its line's number. Times may repeat or go back, and a time
   of 0 differs from no time.

@@ -17,6 +17,10 @@ A run is text with a scan on each line. A peak is `mass:strength`, both whole nu
 2^63 - 1, and a scan lists its peaks lightest first. An empty line is a scan with no peaks. With no
 file, or `-`, a command reads standard input, and with no `-o` it writes to standard output.
 
+A last line with no line ending is still packed, but `pack` gives its number in a warning on standard
+error, since `990581:86` may be all that's left of `990581:8680`. In an append, lines count from the
+new text's start. A text that's cut at a line's end can't be told from a whole one.
+
 Before its peaks, a line may have `time=N`, `series=NAME` or both. N is a whole number like a mass,
 in any unit, and NAME is 1 to 32 ASCII letters, digits, `+`, `-`, `.` or `_`. Scans with the same
 name form a series, and those with no name form one more. If an instrument takes turns between kinds

@@ -4,7 +4,8 @@ part of main
 
 data NothingToAdd {}
 
-fn append(file: Path?, out: Path?) {
+// Returns the text's reader, which has reached its end.
+fn append(file: Path?, out: Path?) -> LineReader {
   path = out else fail Refusal.no_run_named
   if io.stat(path)?.kind != :file { fail Refusal.no_run_named }
   var lines = LineReader { input: open_input(file, path) }
@@ -20,6 +21,8 @@ fn append(file: Path?, out: Path?) {
     longer.sync()
     if io.stat(path) != as_read { fail run.error(:changed) }
   }) catch NothingToAdd {} {}
+
+  lines
 }
 
 // Opens the run, and keeps other appends out until it's closed. One that had its turn first may

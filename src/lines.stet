@@ -3,7 +3,8 @@ part of main
 
 const byte_order_mark = "\u{feff}"
 
-type LineReader { input: io.Reader, count: Int = 0 }
+// `unended` is the last line's number, once that has turned out to have no line ending.
+type LineReader { input: io.Reader, count: Int = 0, unended: Int? = none }
 
 // Returns the next line without its LF or CR LF, and the first without any byte-order mark.
 // `io.Reader.read_line` doesn't say whether a line had an ending.
@@ -15,6 +16,7 @@ fn LineReader.next(edit self) -> List<u8>? {
   if has_ending and line.last() == '\r' { line.pop() }
   if line.is_empty() and not has_ending { return none }
   @count += 1
+  if not has_ending { @unended = @count }
   line
 }
 

@@ -96,7 +96,14 @@ table Refusal     | message: LogLine {
 }
 
 fn pack(options: Pack, out: Path?) {
-  if options.append { return append(options.file?.path(), out) }
+  lines = if options.append { append(options.file?.path(), out) } else { pack_anew(options, out) }
+  if lines.unended is some(number) {
+    io.print_error("peakpack: warning: line {number} has no line ending, so it may be cut short")
+  }
+}
+
+// Returns the text's reader, which has reached its end.
+fn pack_anew(options: Pack, out: Path?) -> LineReader {
   if out is none and Terminal.is_terminal(:output) { fail Refusal.to_terminal }
   settings = Settings {
     tolerance: options.tolerance else 3,
@@ -113,6 +120,8 @@ fn pack(options: Pack, out: Path?) {
     var packer = Packer.start(settings, edit output)
     pack_lines(edit lines, edit packer, output, add)
   })
+
+  lines
 }
 
 // Packs the text's scans, and ends the run. `output` is what the packer has made that hasn't been

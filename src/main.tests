@@ -93,9 +93,14 @@ test "unpack needs no settings, since it finds them in the run" with scenarios {
 }
 
 test "spacing and line endings come back in the standard form" with scenarios {
-  (given, expected) = each(("", ""), ("\n", "\n"), (" 1:02\t3:4 \r\n\r\n5:6", "1:2 3:4\n\n5:6\n"))
+  (given, expected, result) = each(
+    ("", "", CommandResult {}),
+    ("\n", "\n", CommandResult {}),
+    (" 1:02\t3:4 \r\n\r\n5:6", "1:2 3:4\n\n5:6\n", cut_warning(3)),
+  )
+
   with_tool(() => {
-    expect run_command("pack - -o new.pk", input: given) == CommandResult {}
+    expect run_command("pack - -o new.pk", input: given) == result
     expect run_command("unpack new.pk") == CommandResult { stdout: expected }
   })
 }

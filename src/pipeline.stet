@@ -137,7 +137,12 @@ fn LineSource.next(edit self) -> Lines? {
 type FirstStage { roster: Roster, tracks: PerSeries<Tracks> }
 type LastStage { encoders: Coders<Encoder>, framer: Framer }
 
-fn pack_on_cores(take lines: LineReader, settings: Settings, out: Path?, workers: Size) {
+fn pack_on_cores(
+  take lines: LineReader,
+  settings: Settings,
+  out: Path?,
+  workers: Size,
+) -> LineReader {
   var start = List<u8>()
   Packer { roster, scans: writer, framer } = Packer.start(settings, edit start)
   ScanWriter { tracks, masses, strengths, encoders } = take writer
@@ -151,6 +156,8 @@ fn pack_on_cores(take lines: LineReader, settings: Settings, out: Path?, workers
     run_workers(workers, out, start, worker => {
       pack_batch(worker, try worker.take_turn<LineSource, Lines?>(LineSource.next))
     })
+
+    relay.take_back<LineSource>(workers).lines
   }
 }
 

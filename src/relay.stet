@@ -55,3 +55,12 @@ pub fn try_receive<T: Owned>(worker: Int) -> T? {
   :ok(item) = queue.try_pop<T>(request => Relay<T>.handle(worker, request)) else return none
   item
 }
+
+// Returns a stage's state, once the workers have all finished.
+pub fn take_back<T: Owned>(workers: Size) -> T {
+  for worker in 0..workers {
+    if take try_receive<T>(worker) is some(state) { return state }
+  }
+
+  panic("every turn ends by passing the state on")
+}
