@@ -622,3 +622,26 @@ test "a pack that fails gives no warning" with scenarios {
     == (refusal(1, "line 2: peak 1 isn't two whole numbers, as in 195:4200"), none)
   expect outcome_on(each(1, 4), "pack -o missing/out", "1:1").0.stderr.lines().size == 1
 }
+
+test "a text that changes while its append waits is refused" with scenarios {
+  (given, later) = each(
+    ("time=2 195:42", "time=2 195:4200\ntime=3 195:5100\n"),
+    ("time=2 195:", "time=2 195:4200\n"),
+    ("", "time=2 195:4200\n"),
+    ("time=2 195:4200\n", "time=2 195:4300\n"),
+    ("time=2 195:4200\n", "time=2\n"),
+  )
+
+  with_tool(() => {
+    write_file("rest.txt", given)
+    slow = start_command("pack --append -o run.pk")
+    expect slow.wait_for_exit(1s) is none
+    waiting = start_command("pack rest.txt --append -o run.pk")
+    expect waiting.wait_for_exit(1s) is none
+    write_file("rest.txt", later)
+    slow.close_input()
+    expect slow.wait_for_exit(1m) == 0 and waiting.wait_for_exit(1m) == 2
+    expect waiting.stderr() == "peakpack: \"rest.txt\": it has changed since it was read\n"
+    expect run_command("unpack run.pk") == CommandResult { stdout: run_text }
+  })
+}
