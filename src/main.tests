@@ -1,7 +1,8 @@
 // These tests run the real main on a simulated machine.
+import sim
 import server/scenarios {
   CommandResult, check_all_or_nothing, check_concurrent, read_file, read_file_bytes, run_command,
-  start_command, write_file,
+  start_command, wait, write_file,
 }
 
 const run_text = "100:50 200:7000\n\n101:60 150:0 150:1 200:7100\n"
@@ -644,4 +645,53 @@ test "a text that changes while its append waits is refused" with scenarios {
     expect waiting.stderr() == "peakpack: \"rest.txt\": it has changed since it was read\n"
     expect run_command("unpack run.pk") == CommandResult { stdout: run_text }
   })
+}
+
+// Which text a `pack` stored, if new.txt was changed just before one of its file operations.
+type Stored = earlier | later | neither
+
+// This takes several reads.
+fn padded_text() -> Text { "1:1{" ".repeat(3000)}\n".repeat(5) }
+
+// Returns none if the command ended before that operation.
+fn stored_if_changed(operation: Int, options: Str, later: Str) -> Stored? {
+  var stored: Stored? = none
+  files: List<(Str, [u8])> = [("new.txt", padded_text()), ("run.pk", example_packed)]
+  scenarios.run(main, autostart: false, files: files, () => {
+    wait(1s)  // The change has to get a later time.
+    (result, some(_)) = sim.pause_at_file_operation(
+      operation,
+      1m,
+      () => run_command("pack new.txt {options}"),
+      _ => write_file("new.txt", later),
+    ) else return
+
+    if result.exit_code != 0 {
+      expect result == refusal(2, "\"new.txt\": it has changed since it was read")
+      expect packed_run() == example_packed
+      stored = :neither
+      return
+    }
+
+    kept = if options.contains("--append") { example_text } else { [] }
+    text = run_command("unpack run.pk").stdout
+    is_later = text.bytes == concat([kept, later.replace(" ", "")])
+    expect is_later or text.bytes == concat([kept, padded_text().replace(" ", "")])
+    stored = if is_later { :later } else { :earlier }
+  })
+
+  stored
+}
+
+// Emptying the text shows how far a pack had got, since it can't store what it hadn't read by then.
+test "whenever a text changes before its end is read, pack stores all of it or refuses it"
+    with scenarios {
+  set_time_limit(120s)
+  (options, operation) = (each("-o run.pk", "-o run.pk --append"), each(1..=80))
+  text = padded_text()
+  expected = stored_if_changed(operation, options, "")
+  if operation == 80 { expect expected is none }  // So no operation was left out.
+  for later in [text + "2:2\n", text.replace("1:1", "2:2"), text.replace("1:1", "22:22"), "1:1\n"] {
+    expect stored_if_changed(operation, options, later) == expected
+  }
 }
