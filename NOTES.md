@@ -21,6 +21,7 @@ None.
 12. Choosing scans gives exactly the matching lines of a whole unpack.
 13. After an append, `unpack` gives exactly the old scans and then the new ones, each with its own
     labels and peaks.
+14. A successful `pack` has stored all of its text, and no scan that wasn't there.
 
 ## Other rules
 - Peaks are kept exactly, but their spelling isn't. Tabs, extra spaces, leading zeros, CR LF and a
@@ -28,6 +29,8 @@ None.
   only a mark has no scans, and one that's a mark and a line ending has one empty scan.
 - A last line with no line ending is packed with a warning, even if it's only blanks. A CR by itself
   isn't an ending, so a text that's cut inside a CR LF has a bad line.
+- A named text that's replaced by another file has changed. One that's only moved, removed or given
+  other permissions hasn't. A bad line in a text that had changed by then is reported as the change.
 - Labels may be in either order, and come back time first. A label that's unknown, malformed, given
   twice or after a peak is refused with its line's number. Times may repeat or go back, and a time
   of 0 differs from no time.

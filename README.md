@@ -21,6 +21,12 @@ A last line with no line ending is still packed, but `pack` gives its number in 
 error, since `990581:86` may be all that's left of `990581:8680`. In an append, lines count from the
 new text's start. A text that's cut at a line's end can't be told from a whole one.
 
+If a text file, named or redirected, changes between being opened and being read to its end, `pack`
+refuses it with exit code 2. The file that `-o` names stays as it was, and a run that's sent to
+standard output is left cut short. A later change can't be noticed, nor one that keeps the file's
+size and modification time, nor a new file that takes a redirected one's name. So let the instrument
+finish before you pack its text and delete it.
+
 Before its peaks, a line may have `time=N`, `series=NAME` or both. N is a whole number like a mass,
 in any unit, and NAME is 1 to 32 ASCII letters, digits, `+`, `-`, `.` or `_`. Scans with the same
 name form a series, and those with no name form one more. If an instrument takes turns between kinds

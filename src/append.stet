@@ -8,7 +8,7 @@ data NothingToAdd {}
 fn append(file: Path?, out: Path?) -> LineReader {
   path = out else fail Refusal.no_run_named
   if io.stat(path)?.kind != :file { fail Refusal.no_run_named }
-  var lines = LineReader { input: open_input(file, path) }
+  var lines = LineReader.open(file, path)
   run = wait_for_turn(path)
   as_read = run.stat()
   file_changes.save_by_writer(path, (edit longer) => {

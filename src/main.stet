@@ -110,7 +110,7 @@ fn pack_anew(options: Pack, out: Path?) -> LineReader {
     max_absence: options.max_absence else 3,
   }
 
-  var lines = LineReader { input: open_input(options.file?.path(), out) }
+  var lines = LineReader.open(options.file?.path(), out)
   if is_worth_cores(lines.input, text_per_batch) {
     return pack_on_cores(lines, settings, out, min(cores.count(), max_packers))
   }
@@ -211,6 +211,11 @@ fn is_worth_cores(input: io.Reader, batch_size: Size) -> Bool {
 }
 
 fn open_input(file: Path?, out: Path?) -> io.Reader {
+  refuse_output_as_input(file, out)
+  io.reader_or_stdin(file)
+}
+
+fn refuse_output_as_input(file: Path?, out: Path?) {
   // What's written to a terminal or a socket isn't read back, so one can be both input and output.
   if look_at(file, "/dev/stdin") is some(from)
       and from.kind is not :char_device | :socket
@@ -218,8 +223,6 @@ fn open_input(file: Path?, out: Path?) -> io.Reader {
       and from.is_same_file(to) {
     fail Refusal.output_is_input
   }
-
-  io.reader_or_stdin(file)
 }
 
 // Describes the named file, or else the standard stream. A stream that can't be looked at may still
