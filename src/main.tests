@@ -695,3 +695,13 @@ test "whenever a text changes before its end is read, pack stores all of it or r
     expect stored_if_changed(operation, options, later) == expected
   }
 }
+
+test "a plain pack isn't lost to an append" with scenarios {
+  with_tool(() => {
+    expect run_command("pack -o run.pk", input: "1:1\n") == CommandResult {}
+    write_file("b.txt", "2:2\n")
+    write_file("new.txt", "9:9\n")
+    (append, plain) = ("pack b.txt --append -o run.pk", "pack new.txt -o run.pk")
+    check_concurrent(append, plain, reads: ["unpack run.pk"], busy: ["changed"])
+  })
+}
