@@ -705,3 +705,23 @@ test "a plain pack isn't lost to an append" with scenarios {
     check_concurrent(append, plain, reads: ["unpack run.pk"], busy: ["changed"])
   })
 }
+
+test "an append and any command that replaces its run act as if one came first" with scenarios {
+  set_time_limit(120s)
+  (command, input) = each(
+    ("pack", concat([run_text])),
+    ("unpack", copy example_packed),
+    ("list", copy example_packed),
+  )
+
+  (append, other) = ("pack b.txt --append -o run.pk", "{command} -o run.pk")
+  scenarios.run(main, autostart: false, settings: ["STET_CORES={each(1, 2)}"], () => {
+    expect run_command("pack -o run.pk", input: "1:1\n") == CommandResult {}
+    write_file("b.txt", "2:2\n")
+    if each(true, false) {
+      check_concurrent(append, other, busy: ["changed"], second_input: input)
+    } else {
+      check_concurrent(other, append, busy: ["changed"], first_input: input)
+    }
+  })
+}

@@ -49,3 +49,16 @@ for job in $jobs; do wait "$job"; done
 "$PROGRAM" unpack run.pk > all.txt
 test "$(wc -l < all.txt)" -eq 40
 test "$(uniq -d all.txt | sort -u | wc -l)" -eq 20
+
+# An append never undoes a plain pack that starts with it, by either name, from a file or a pipe.
+echo 9:9 > new.txt
+for try in $(seq 25); do
+  for plain in "new.txt -o run.pk" "new.txt -o link.pk" "-o run.pk" "-o link.pk"; do
+    echo 1:1 | "$PROGRAM" pack -o run.pk
+    timeout 60 "$PROGRAM" pack more.txt --append -o run.pk 2> error.txt &
+    echo 9:9 | timeout 60 "$PROGRAM" pack $plain
+    wait $! || test $? = 2
+    found=$("$PROGRAM" unpack run.pk | xargs)
+    test "$found" = 9:9 || test "$found" = "9:9 2:2" || { echo "try $try left $found" >&2; exit 1; }
+  done
+done
