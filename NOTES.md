@@ -22,6 +22,7 @@ None.
 13. After an append, `unpack` gives exactly the old scans and then the new ones, each with its own
     labels and peaks.
 14. A successful `pack` has stored all of its text, and no scan that wasn't there.
+15. An append never undoes another successful command's work.
 
 ## Other rules
 - Peaks are kept exactly, but their spelling isn't. Tabs, extra spaces, leading zeros, CR LF and a
@@ -67,10 +68,12 @@ None.
   with no scans leaves the file untouched, in whatever format. A bad line's number counts from the
   start of the new text.
 - Appends to one run take turns, and all are kept. A turn lasts until its text ends, and the others
-  wait silently for as long as that takes. One that finds that something else has changed or
-  replaced the run meanwhile fails with exit code 2, and leaves that alone. But a change in the
-  instant before the new file takes its place is lost, even if it's a plain `pack`.
-- An append replaces the file, as `pack` does, so its other hard links keep the old run.
+  wait silently for as long as that takes.
+- Any other command that replaces a file waits for a turn too, but only once its output is whole, so
+  it keeps nobody waiting while it works. A `pack` whose text has changed by then is refused. There's
+  no turn if the file is missing or can't be read, or if the disk has no locks.
+- A turn is the lock that `flock` takes on the file, so `flock run.pk peakpack pack -o run.pk` waits
+  forever.
 - A command won't write to its input, whether that's named or redirected. But the shell empties the
   file in `pack run.txt > run.txt` before the command can refuse.
 - `pack` won't write to standard output if that's a terminal.

@@ -50,7 +50,12 @@ file that exists. The result is one run, just as if both texts had been packed a
 
 The run keeps its own tolerance and longest absence, so neither option may be given. The file is
 replaced whole, so the disk needs room for a second copy, and a bad line or a damaged run leaves it
-as it was. Text with no scans changes nothing. Appends to one run wait for each other.
+as it was. Text with no scans changes nothing.
+
+Appends to one run wait for each other, and any command whose `-o` names that run waits for an
+append to end before it replaces it. Other programs don't wait, and nor does the shell's `>`. An
+append that finds that one has changed the run fails with exit code 2, but a change in the instant
+before it ends is lost.
 
 | Option of `unpack` | Keeps only |
 |-|-|
@@ -202,8 +207,7 @@ then gives exactly the old scans and the new ones.
   or is killed are all tested. So are refusing to write to the input, and passing each scan on at
   once to every kind of pipe or terminal.
 - An append is tested to give the same bytes as packing the whole text, from every format, to happen
-  whole or not at all, and to lose nothing when other appends run at the same time. A plain `pack`
-  to the same file at that moment can be lost.
+  whole or not at all, and to lose nothing when other commands replace the run at the same time.
 
 The layout of a packed run is at the top of src/archive.stet, that of a scan's labels in
 src/roster.stet, and that of its peaks in src/codec.stet. src/pipeline.stet spreads the work over

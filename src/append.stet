@@ -17,7 +17,7 @@ fn append(file: Path?, out: Path?) -> LineReader {
     // Failing drops the new file, so that a run in an older format stays as it is.
     if lines.count == 0 { fail NothingToAdd {} }
 
-    // Only appends take turns. Syncing first leaves little time between this check and the rename.
+    // Other programs take no turn. Syncing first leaves little time between this and the rename.
     longer.sync()
     if io.stat(path) != as_read { fail run.error(:changed) }
   }) catch NothingToAdd {} {}
@@ -25,8 +25,24 @@ fn append(file: Path?, out: Path?) -> LineReader {
   lines
 }
 
-// Opens the run, and keeps other appends out until it's closed. One that had its turn first may
-// have put a new file at the path, and then it's that one that has to be locked.
+// Keeps an append from putting the old run back over a new output. Call this once the output is
+// whole, and keep the result until it's in place. `text` is what was packed, if that's a file.
+fn wait_to_replace(out: Path?, text: Stamp?) -> io.File? {
+  path = try out
+  if io.stat(path)?.kind != :file { return none }
+
+  turn = wait_for_turn(path) catch error {
+    // A file that can't be opened or locked may still be replaced, though not by an append.
+    if error.reason is :missing | :denied | :busy | :unsupported | :invalid { return none }
+    fail error
+  }
+
+  if text is some(stamp) { stamp.check_by_name() }  // The wait may have been long.
+  turn
+}
+
+// Opens the run, and keeps other commands from replacing it until it's closed. One that had its
+// turn first may have put a new file at the path, and then it's that one that has to be locked.
 fn wait_for_turn(path: Path) -> io.File {
   loop {
     // A network disk won't lock a file that's only read.

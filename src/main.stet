@@ -115,7 +115,8 @@ fn pack_anew(options: Pack, out: Path?) -> LineReader {
     return pack_on_cores(lines, settings, out, min(cores.count(), max_packers))
   }
 
-  write_output(out, add => {
+  text = copy lines.stamp
+  write_output(out, text, add => {
     var output = List<u8>()
     var packer = Packer.start(settings, edit output)
     pack_lines(edit lines, edit packer, output, add)
@@ -176,7 +177,7 @@ fn unpack_on_one_core(edit input: io.Reader, choice: Choice, out: Path?) {
     last Frame.check(frame, _) returned _ and frame.labels == labels and choice.keeps(labels)
   }
 
-  write_output(out, add => {
+  write_output(out, none, add => {
     var unpacker = Unpacker(), line = List<u8>()
     while input.next() is some(piece) {
       unpacker.feed(piece, (labels, scan) => {
@@ -194,7 +195,7 @@ fn unpack_on_one_core(edit input: io.Reader, choice: Choice, out: Path?) {
 // Every scan is unpacked and checked, so that it finds the same damage as `unpack` does.
 fn list(options: Summarize, out: Path?) {
   var input = open_input(options.file?.path(), out)
-  write_output(out, add => {
+  write_output(out, none, add => {
     var unpacker = Unpacker(), listing = Listing()
     while input.next() is some(piece) {
       unpacker.feed(piece, (labels, scan) => listing.add(labels, scan))
@@ -234,12 +235,18 @@ fn look_at(named: Path?, stream: Path) -> system.Stat? {
 
 // A stream gets each piece at once. `io.save_or_print` would hold up to 64 KB back, and drop that
 // if `fill` failed.
-fn write_output<E>(out: Path?, fill: fn(fn([u8]) fails io.Error) fails E | io.Error) {
+fn write_output<E>(out: Path?, text: Stamp?, fill: fn(fn([u8]) fails io.Error) fails E | io.Error) {
   if out is some(path) and is_stream(path) {
     stream = file_changes.create(path, durable: false)
     fill(bytes => stream.add(bytes))
   } else {
-    io.save_or_print(out, fill)
+    var turn: io.File? = none
+    io.save_or_print(out, add => {
+      fill(add)
+      turn = wait_to_replace(out, text)
+    })
+
+    _ = take turn
   }
 }
 

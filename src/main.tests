@@ -517,14 +517,47 @@ test "an append waits for a slow one that began first, and prints nothing" with 
   })
 }
 
-test "an append doesn't undo a pack that replaced the run meanwhile" with scenarios {
+test "an append doesn't undo a pack that comes meanwhile, which waits silently" with scenarios {
   with_tool(() => {
     slow = start_command("pack --append -o run.pk")
     slow.type_text("7:7\n")
     expect slow.wait_for_exit(1s) is none
-    expect run_command("pack -o run.pk", input: "8:8\n") == CommandResult {}
+    plain = start_command("pack -o run.pk", piped_input: "8:8\n".bytes)
+    expect plain.wait_for_exit(30s) is none
+    slow.close_input()
+    expect slow.wait_for_exit(1m) == 0 and plain.wait_for_exit(1m) == 0 and plain.stderr() == ""
+    expect run_command("unpack run.pk") == CommandResult { stdout: "8:8\n" }
+  })
+}
+
+test "an append doesn't undo what another program did to the run meanwhile" with scenarios {
+  with_tool(() => {
+    slow = start_command("pack --append -o run.pk")
+    slow.type_text("7:7\n")
+    expect slow.wait_for_exit(1s) is none
+    write_file("run.pk", example_packed)
     slow.close_input()
     expect slow.wait_for_exit(1m) == 2 and slow.stderr().contains("changed")
+    expect packed_run() == example_packed
+  })
+}
+
+test "a slow pack keeps no other command waiting" with scenarios {
+  with_tool(() => {
+    slow = start_command("pack -o run.pk")
+    slow.type_text("7:7\n")
+    expect slow.wait_for_exit(1s) is none
+    expect run_command("pack -o run.pk{each("", " --append")}", input: "8:8\n") == CommandResult {}
+    slow.close_input()
+    expect slow.wait_for_exit(1m) == 0
+    expect run_command("unpack run.pk") == CommandResult { stdout: "7:7\n" }
+  })
+}
+
+test "a file is still replaced on a disk that has no locks" with scenarios {
+  with_tool(() => {
+    scenarios.main_host().edit_disk(disk => { disk.has_flock = false })
+    expect run_command("pack -o run.pk", input: "8:8\n") == CommandResult {}
     expect run_command("unpack run.pk") == CommandResult { stdout: "8:8\n" }
   })
 }
@@ -723,5 +756,22 @@ test "an append and any command that replaces its run act as if one came first" 
     } else {
       check_concurrent(other, append, busy: ["changed"], first_input: input)
     }
+  })
+}
+
+test "a text that changes while a plain pack waits for an append is refused" with scenarios {
+  // The longer text is packed on several cores.
+  text = each("1:1\n", "1:1{" ".repeat(300_000)}\n")
+  scenarios.run(main, autostart: false, settings: ["STET_CORES=2"], () => {
+    write_file("run.pk", example_packed)
+    write_file("new.txt", text)
+    slow = start_command("pack --append -o run.pk")
+    expect slow.wait_for_exit(1s) is none
+    waiting = start_command("pack new.txt -o run.pk")
+    expect waiting.wait_for_exit(1s) is none
+    write_file("new.txt", text + "2:2\n")
+    slow.close_input()
+    expect waiting.wait_for_exit(1m) == 2 and waiting.stderr().contains("changed")
+    expect packed_run() == example_packed
   })
 }

@@ -33,15 +33,16 @@ data Piece { bytes: Buffer, sequel: Sequel }
 fn run_workers(
   count: Size,
   out: Path?,
+  text: Stamp?,
   start: [u8],
   next_piece: concurrent fn(Worker) -> Piece? fails Stopped,
 ) {
   spare_cores = Int(cores.count() > count)
   cores.each(count + spare_cores, core => {
-    if core < spare_cores { return save_pieces(count, out, start) }
+    if core < spare_cores { return save_pieces(count, out, text, start) }
     worker = Worker { number: core - spare_cores, count }
     if core > 0 { return work(worker, next_piece) }
-    _ = tasks.all(() => save_pieces(count, out, start), () => work(worker, next_piece))
+    _ = tasks.all(() => save_pieces(count, out, text, start), () => work(worker, next_piece))
   })
 }
 
@@ -53,11 +54,17 @@ fn work(worker: Worker, next_piece: fn(Worker) -> Piece? fails Stopped) {
 }
 
 // A plain file is synced as it grows, while the workers go on, so that little is left for the end.
-fn save_pieces(count: Size, out: Path?, start: [u8]) {
+fn save_pieces(count: Size, out: Path?, text: Stamp?, start: [u8]) {
   if out is some(path) and is_plain_file_or_missing(path) {
-    file_changes.save_by_writer(path, (edit file) => add_pieces(count, start, edit file))
+    var turn: io.File? = none
+    file_changes.save_by_writer(path, (edit file) => {
+      add_pieces(count, start, edit file)
+      turn = wait_to_replace(path, text)
+    })
+
+    _ = take turn
   } else {
-    write_output(out, add => each_piece(count, start, add))
+    write_output(out, text, add => each_piece(count, start, add))
   }
 }
 
@@ -143,6 +150,7 @@ fn pack_on_cores(
   out: Path?,
   workers: Size,
 ) -> LineReader {
+  text = lines.stamp
   var start = List<u8>()
   Packer { roster, scans: writer, framer } = Packer.start(settings, edit start)
   ScanWriter { tracks, masses, strengths, encoders } = take writer
@@ -153,7 +161,7 @@ fn pack_on_cores(
       Relay<MassWriter> = relay.trays(workers, masses),
       Relay<PerSeries<Strengths>> = relay.trays(workers, strengths),
       Relay<LastStage> = relay.trays(workers, LastStage { encoders, framer }) {
-    run_workers(workers, out, start, worker => {
+    run_workers(workers, out, text, start, worker => {
       pack_batch(worker, try worker.take_turn<LineSource, Lines?>(LineSource.next))
     })
 
@@ -259,7 +267,7 @@ fn unpack_on_cores(
       Relay<FrameSource> = relay.trays(workers, FrameSource { input }),
       Relay<MassReader> = relay.trays(workers, masses),
       Relay<StrengthReader> = relay.trays(workers, strengths) {
-    run_workers(workers, out, [], worker => {
+    run_workers(workers, out, none, [], worker => {
       unpack_batch(worker, choice, try worker.take_turn<FrameSource, Frames?>(FrameSource.next))
     })
   }
