@@ -12,11 +12,18 @@ PROGRAM = os.environ["PROGRAM"]
 ENVIRONMENT = {**os.environ, "STET_CORES": "4"}
 
 
-def grid(scans, peaks):
+def grid(scans, peaks, lightest=100_000, series=""):
     """Yields lines whose masses stay put, and whose strengths are nearly all 0."""
-    line = " ".join(f"{100_000 + 10 * i}:{0 if i % 500 else 'S'}" for i in range(peaks)) + "\n"
+    line = " ".join(f"{lightest + 10 * i}:{0 if i % 500 else 'S'}" for i in range(peaks)) + "\n"
     for scan in range(scans):
-        yield line.replace("S", str(1000 + scan)).encode()
+        yield (series + line.replace("S", str(1000 + scan))).encode()
+
+
+def bursts():
+    """Yields large scans just when the small ones before them suggest a long batch."""
+    for _ in range(3):
+        yield from grid(500, 1, series="series=small ")
+        yield from grid(150, 20_000)
 
 
 def checksum(pieces):
@@ -43,11 +50,22 @@ def unpack(command):
 COMMANDS = [
     '"$PROGRAM" unpack run.pk -o run.txt && cat run.txt && rm run.txt',
     '"$PROGRAM" unpack run.pk',
+    'cat run.pk | "$PROGRAM" unpack',
 ]
 
 # Each has its most peaks in a scan, its most tracks, its options and its lines.
 RUNS = {
     "a grid": (20_000, 20_000, [], lambda: grid(1000, 20_000)),
+    "a small grid": (2000, 2000, [], lambda: grid(2000, 2000)),
+    "a large grid": (100_000, 100_000, [], lambda: grid(60, 100_000)),
+    "a grid of long numbers": (20_000, 20_000, [], lambda: grid(200, 20_000, lightest=10**18)),
+    "bursts": (20_000, 20_001, [], bursts),
+    "tracks with no peaks": (
+        50_000,
+        50_000,
+        ["--max-absence", "1000"],
+        lambda: [*grid(2, 50_000), *[b"\n"] * 900],
+    ),
 }
 
 faults = 0
