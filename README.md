@@ -97,7 +97,9 @@ file on a machine with AVX-512. They include syncing the output.
 | One core, as with `STET_CORES=1` | 1.8 s, in 4 MB | 1.8 s, in 4 MB |
 
 The packed bytes are the same on any number of cores. Memory grows with the size of the largest
-scans, by about 250 bytes for each peak or track. Each scan also costs about a microsecond and at
+scans, by about 250 bytes for each peak or track, however well the run packs and wherever the output
+goes. But if a large `--max-absence` keeps far more tracks than a scan has peaks, `pack` on four
+cores can take up to 3 KB for each. Each scan also costs about a microsecond and at
 least 8 bytes, however few peaks it has. Every track costs time in every scan of its series until
 it's retired, so with a huge `--max-absence` the time can grow with the square of the run's length.
 `list` unpacks the whole run, on one core. An append unpacks it and packs it again, a scan at a time

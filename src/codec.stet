@@ -169,6 +169,9 @@ pub type HalfRead {
 }
   claim is_ascending(@masses)
 
+// Each of the scan's peaks has a track, so this bounds what it takes to hold and to write.
+pub fn HalfRead.track_count(self) -> Size { @outcome.sources.size }
+
 pub type MassReader {
   tracks: PerSeries<Tracks>,
   positions: PerSeries<Positions>,

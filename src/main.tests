@@ -159,7 +159,7 @@ test "a run can be unpacked while it's being replaced" with scenarios {
   })
 }
 
-// These 300 scans make several batches for each worker, and new series turn up in each.
+// These 300 scans make several batches, and new series turn up in each.
 fn long_run() -> Text {
   lines = List.filled_by(300, i => {
     time = if i % 5 > 0 { "time={7 * i % 100} " } else { "" }

@@ -10,7 +10,11 @@ const max_unpackers = 3
 // A batch has to be worth moving each stage's state to another core for.
 const text_per_batch = 256 * 1024
 const packed_per_batch = 40 * 1024
-const max_scans_per_batch = 64
+const max_lines_per_batch = 64
+const max_frames_per_batch = 128
+
+// A few packed bytes can stand for any number of peaks, so it's this that bounds `unpack`'s memory.
+const tracks_per_batch = 16_000
 
 // How many pieces each worker may have waiting, which has to last through a sync.
 const max_unsaved = 2
@@ -121,7 +125,7 @@ data Lines { lines: List<List<u8>>, lines_before: Int, sequel: Sequel }
 fn LineSource.next(edit self) -> Lines? {
   if @has_ended { return none }
   var batch = Lines { lines: [], lines_before: @lines.count, sequel: :more }, size = 0
-  while size < text_per_batch and batch.lines.size < max_scans_per_batch {
+  while size < text_per_batch and batch.lines.size < max_lines_per_batch {
     if size > 0 and not @lines.is_ready() { break }
     found = @lines.next() catch error {
       batch.sequel = :unreadable(error)
@@ -216,31 +220,43 @@ fn pack_batch(worker: Worker, take batch: Lines) -> Piece {
   Piece { bytes, sequel }
 }
 
-type FrameSource { input: io.Reader, splitter: Splitter = Splitter(), has_ended: Bool = false }
+// It reads each frame's masses too, since only they show how large the scan is.
+type FrameSource {
+  input: io.Reader,
+  masses: MassReader,
+  splitter: Splitter = Splitter(),
+  has_ended: Bool = false,
+}
 
-data Frames { frames: List<Frame>, sequel: Sequel }
+// `started` has an item for each frame.
+data Frames { frames: List<Frame> = [], started: List<HalfRead> = [], sequel: Sequel = :more }
 
 // Returns none once the last batch has been taken. It never holds a frame back to wait for another.
 fn FrameSource.next(edit self) -> Frames? {
   if @has_ended { return none }
-  var frames = List<Frame>()
-  sequel = @read_into(edit frames) catch failure {
+  var batch = Frames {}
+  batch.sequel = @read_into(edit batch) catch failure {
     match failure {
       Damage(damage) => Sequel.damage(damage)
       io.Error(error) => Sequel.unreadable(error)
     }
   }
 
-  @has_ended = sequel is not :more
-  Frames { frames, sequel }
+  @has_ended = batch.sequel is not :more
+  batch
 }
 
-fn FrameSource.read_into(edit self, edit frames: List<Frame>) -> Sequel {
-  var size = 0
-  while size < packed_per_batch and frames.size < max_scans_per_batch {
+fn FrameSource.read_into(edit self, edit batch: Frames) -> Sequel {
+  var size = 0, tracks = 0
+  while size < packed_per_batch
+      and tracks < tracks_per_batch
+      and batch.frames.size < max_frames_per_batch {
     if @splitter.next() is some(frame) {
+      scan = @masses.start(frame.series, frame.body()) catch _ { fail frame.damage() }
       size += frame.body().size
-      frames.push(frame)
+      tracks += scan.track_count()
+      batch.frames.push(frame)
+      batch.started.push(scan)
     } else if size > 0 and @input.size() is none {
       break
     } else if @input.next() is some(piece) {
@@ -262,10 +278,12 @@ fn unpack_on_cores(
   workers: Size,
 ) {
   ScanReader { masses, strengths } = ScanReader(settings)
-  with Relay<Piece> = relay.empty_trays<Piece>(workers, max_unsaved),
+
+  // A slow reader keeps every tray full, and a stream has no sync to last through.
+  room = if out is some(path) and is_plain_file_or_missing(path) { max_unsaved } else { 1 }
+  with Relay<Piece> = relay.empty_trays<Piece>(workers, room),
       Relay<Buffer> = relay.empty_trays<Buffer>(workers, max_unsaved + 2),
-      Relay<FrameSource> = relay.trays(workers, FrameSource { input }),
-      Relay<MassReader> = relay.trays(workers, masses),
+      Relay<FrameSource> = relay.trays(workers, FrameSource { input, masses }),
       Relay<StrengthReader> = relay.trays(workers, strengths) {
     run_workers(workers, out, none, [], worker => {
       unpack_batch(worker, choice, try worker.take_turn<FrameSource, Frames?>(FrameSource.next))
@@ -275,7 +293,7 @@ fn unpack_on_cores(
 
 // Each step stops at the first scan that's damaged. The batches after that one fail too or decode
 // to nonsense, and are never written.
-fn unpack_batch(worker: Worker, choice: Choice, batch: Frames) -> Piece {
+fn unpack_batch(worker: Worker, choice: Choice, take batch: Frames) -> Piece {
   // No scan is turned into text unless those very peaks have just passed their frame's check.
   claim before scans.write(written, _) {
     last Frame.check(_, checked) returned _ and checked == written
@@ -286,13 +304,7 @@ fn unpack_batch(worker: Worker, choice: Choice, batch: Frames) -> Piece {
     last Frame.check(frame, _) returned _ and frame.labels == labels and choice.keeps(labels)
   }
 
-  var started = List<HalfRead>(), finished = List<Columns>()
-  worker.take_turn((edit masses: MassReader) => {
-    for frame in batch.frames {
-      started.push(masses.start(frame.series, frame.body()) catch _ { break })
-    }
-  })
-
+  var started = take batch.started, finished = List<Columns>()
   worker.take_turn((edit strengths: StrengthReader) => {
     for scan in started.take() {
       finished.push(strengths.finish(scan) catch _ { break })

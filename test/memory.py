@@ -12,11 +12,11 @@ PROGRAM = os.environ["PROGRAM"]
 ENVIRONMENT = {**os.environ, "STET_CORES": "4"}
 
 
-def grid(scans, peaks, lightest=100_000, series=""):
-    """Yields lines whose masses stay put, and whose strengths are nearly all 0."""
-    line = " ".join(f"{lightest + 10 * i}:{0 if i % 500 else 'S'}" for i in range(peaks)) + "\n"
+def grid(scans, peaks, lightest=100_000, faintest=0, series=""):
+    """Yields lines whose masses stay put, and whose strengths are nearly all the same."""
+    line = " ".join(f"{lightest + 10 * i}:{faintest if i % 500 else 'S'}" for i in range(peaks))
     for scan in range(scans):
-        yield (series + line.replace("S", str(1000 + scan))).encode()
+        yield (series + line.replace("S", str(1000 + scan)) + "\n").encode()
 
 
 def bursts():
@@ -33,18 +33,25 @@ def checksum(pieces):
     return found
 
 
-def read_all(stream):
-    return checksum(iter(lambda: stream.read(1 << 16), b""))
+# A child's peak memory counts its parent's too, so each command gets a small parent of its own.
+MEASURE = """
+import os, resource, sys
+assert os.system(sys.argv[1]) == 0
+print(resource.getrusage(resource.RUSAGE_CHILDREN).ru_maxrss, file=sys.stderr)
+"""
 
 
 def unpack(command):
     """Returns the text's checksum, and the most bytes that the command held."""
-    process = subprocess.Popen(command, shell=True, stdout=subprocess.PIPE, env=ENVIRONMENT)
+    process = subprocess.Popen(
+        [sys.executable, "-S", "-c", MEASURE, command],
+        stdout=subprocess.PIPE,
+        stderr=subprocess.PIPE,
+        env=ENVIRONMENT,
+    )
     time.sleep(0.5)  # A pipe that isn't read lets every queue fill up.
-    found = read_all(process.stdout)
-    _, status, usage = os.wait4(process.pid, 0)
-    assert status == 0
-    return found, usage.ru_maxrss * 1024
+    found = checksum(iter(lambda: process.stdout.read(1 << 16), b""))
+    return found, int(process.communicate()[1]) * 1024
 
 
 COMMANDS = [
@@ -59,6 +66,7 @@ RUNS = {
     "a small grid": (2000, 2000, [], lambda: grid(2000, 2000)),
     "a large grid": (100_000, 100_000, [], lambda: grid(60, 100_000)),
     "a grid of long numbers": (20_000, 20_000, [], lambda: grid(200, 20_000, lightest=10**18)),
+    "the longest peaks": (100_000, 100_000, [], lambda: grid(30, 100_000, 10**18, 10**18)),
     "bursts": (20_000, 20_001, [], bursts),
     "tracks with no peaks": (
         50_000,
