@@ -70,8 +70,8 @@ None.
 - Appends to one run take turns, and all are kept. A turn lasts until its text ends, and the others
   wait silently for as long as that takes.
 - Any other command that replaces a file waits for a turn too, but only once its output is whole, so
-  it keeps nobody waiting while it works. A `pack` whose text has changed by then is refused. There's
-  no turn if the file is missing or can't be read, or if the disk has no locks.
+  it keeps nobody waiting while it works. A `pack` whose text has changed by then is refused.
+  There's no turn if the file is missing or can't be read, or if the disk has no locks.
 - A turn is the lock that `flock` takes on the file, so `flock run.pk peakpack pack -o run.pk` waits
   forever.
 - A command won't write to its input, whether that's named or redirected. But the shell empties the

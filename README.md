@@ -17,9 +17,9 @@ A run is text with a scan on each line. A peak is `mass:strength`, both whole nu
 2^63 - 1, and a scan lists its peaks lightest first. An empty line is a scan with no peaks. With no
 file, or `-`, a command reads standard input, and with no `-o` it writes to standard output.
 
-A last line with no line ending is still packed, but `pack` gives its number in a warning on standard
-error, since `990581:86` may be all that's left of `990581:8680`. In an append, lines count from the
-new text's start. A text that's cut at a line's end can't be told from a whole one.
+A last line with no line ending is still packed, but `pack` gives its number in a warning on
+standard error, since `990581:86` may be all that's left of `990581:8680`. In an append, lines count
+from the new text's start. A text that's cut at a line's end can't be told from a whole one.
 
 If a text file, named or redirected, changes between being opened and being read to its end, `pack`
 refuses it with exit code 2. The file that `-o` names stays as it was, and a run that's sent to
@@ -56,6 +56,11 @@ Appends to one run wait for each other, and any command whose `-o` names that ru
 append to end before it replaces it. Other programs don't wait, and nor does the shell's `>`. An
 append that finds that one has changed the run fails with exit code 2, but a change in the instant
 before it ends is lost.
+
+- Other hard links to the file keep the old run after an append.
+- Permissions that are changed during an append may be undone.
+- If the disk fails at the very end of a command, the output may already have been replaced, though
+  the exit code is 2. So `list` the run before you repeat an append.
 
 | Option of `unpack` | Keeps only |
 |-|-|
@@ -99,11 +104,11 @@ file on a machine with AVX-512. They include syncing the output.
 The packed bytes are the same on any number of cores. Memory grows with the size of the largest
 scans, by about 250 bytes for each peak or track, however well the run packs and wherever the output
 goes. But if a large `--max-absence` keeps far more tracks than a scan has peaks, `pack` on four
-cores can take up to 3 KB for each. Each scan also costs about a microsecond and at
-least 8 bytes, however few peaks it has. Every track costs time in every scan of its series until
-it's retired, so with a huge `--max-absence` the time can grow with the square of the run's length.
-`list` unpacks the whole run, on one core. An append unpacks it and packs it again, a scan at a time
-and on one core, so however little it adds, it takes about the time and memory of both together.
+cores can take up to 3 KB for each. Each scan also costs about a microsecond and at least 8 bytes,
+however few peaks it has. Every track costs time in every scan of its series until it's retired, so
+with a huge `--max-absence` the time can grow with the square of the run's length. `list` unpacks
+the whole run, on one core. An append unpacks it and packs it again, a scan at a time and on one
+core, so however little it adds, it takes about the time and memory of both together.
 
 Two runs that take turns as two series pack about as small as they do apart. Each series holds some
 memory until the run ends: 5,000 of them, each with 20 scans of 10 peaks, take 0.2 s and 22 MB, and
@@ -208,9 +213,12 @@ then gives exactly the old scans and the new ones.
   refusing damaged runs without a crash, and leaving an old output file whole when a command fails
   or is killed are all tested. So are refusing to write to the input, and passing each scan on at
   once to every kind of pipe or terminal.
+- Refusing a text that changes, the warning for a last line with no ending, and `unpack`'s memory
+  are only tested.
 - An append is tested to give the same bytes as packing the whole text, from every format, to happen
   whole or not at all, and to lose nothing when other commands replace the run at the same time.
 
 The layout of a packed run is at the top of src/archive.stet, that of a scan's labels in
-src/roster.stet, and that of its peaks in src/codec.stet. src/pipeline.stet spreads the work over
-the cores, src/append.stet replaces a run with a longer one, and src/format1 has the old codec.
+src/roster.stet, and that of its peaks in src/codec.stet. src/lines.stet reads the text,
+src/pipeline.stet spreads the work over the cores, src/append.stet replaces a run with a longer one,
+and src/format1 has the old codec.
