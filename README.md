@@ -57,6 +57,8 @@ append to end before it replaces it. Other programs don't wait, and nor does the
 append that finds that one has changed the run fails with exit code 2, but a change in the instant
 before it ends is lost.
 
+- A command waits for the lock that `flock` takes, so one that's run under `flock` on its own output,
+  as in `flock run.pk peakpack pack -o run.pk`, waits forever.
 - Other hard links to the file keep the old run after an append.
 - Permissions that are changed during an append may be undone.
 - If the disk fails at the very end of a command, the output may already have been replaced, though
