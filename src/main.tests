@@ -775,3 +775,44 @@ test "a text that changes while a plain pack waits for an append is refused" wit
     expect packed_run() == example_packed
   })
 }
+
+// What another command finds at run.pk, while one that replaces it is paused.
+type Found = old_run | turn_taken | new_output
+
+fn found_at_run() -> Found {
+  if packed_run() != example_packed { return :new_output }
+  empty_append = start_command("pack --append -o run.pk", piped_input: "".bytes)
+  if empty_append.wait_for_exit(1s) == 0 { return :old_run }
+  empty_append.signal(:kill)
+  :turn_taken
+}
+
+// If the turn ended any sooner, an append could read the old run, and then put it back.
+test "a command that replaces a run keeps its turn until the new file is in place" with scenarios {
+  set_time_limit(120s)
+  (command, input) = each(
+    ("pack", concat([run_text])),
+    ("pack --append", concat([run_text])),
+    ("unpack", copy example_packed),
+    ("list", copy example_packed),
+  )
+
+  scenarios.run(main, autostart: false, settings: ["STET_CORES={each(1, 2)}"], () => {
+    var stages = List<Found>()
+    for operation in 1..1000 {
+      write_file("run.pk", example_packed)
+      (result, found) = sim.pause_at_file_operation(
+        operation,
+        1m,
+        () => run_command("{command} -o run.pk", input: input),
+        _ => found_at_run(),
+      )
+
+      expect result == CommandResult {}
+      stages.push(found else break)
+    }
+
+    stages.dedup()
+    expect stages == [:old_run, :turn_taken, :new_output]
+  })
+}
