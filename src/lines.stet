@@ -24,7 +24,7 @@ type LineReader {
   unended: Int? = none,  // the last line's number, once that has turned out to have no ending
 }
 
-fn LineReader.open(path: Path?, out: Path?) -> LineReader {
+fn LineReader.open(path: Path?, out: Output) -> LineReader {
   refuse_output_as_input(path, out)
   opened: io.File? = if path is some(named) { io.open(named) } else { io.open_stdin() }
   file = take opened else return LineReader.of_stream()

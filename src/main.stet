@@ -1,5 +1,5 @@
 // The command line, and all of the program's input and output.
-part append, lines, pipeline
+part append, lines, output, pipeline
 
 import cli
 import cores
@@ -95,7 +95,7 @@ table Refusal     | message: LogLine {
   no_run_named    | "--append needs -o to name a plain file that exists"
 }
 
-fn pack(options: Pack, out: Path?) {
+fn pack(options: Pack, out: Output) {
   lines = if options.append { append(options.file?.path(), out) } else { pack_anew(options, out) }
   if lines.unended is some(number) {
     io.print_error("peakpack: warning: line {number} has no line ending, so it may be cut short")
@@ -103,20 +103,20 @@ fn pack(options: Pack, out: Path?) {
 }
 
 // Returns the text's reader, which has reached its end.
-fn pack_anew(options: Pack, out: Path?) -> LineReader {
-  if out is none and Terminal.is_terminal(:output) { fail Refusal.to_terminal }
+fn pack_anew(options: Pack, out: Output) -> LineReader {
+  if out.path is none and Terminal.is_terminal(:output) { fail Refusal.to_terminal }
   settings = Settings {
     tolerance: options.tolerance else 3,
     max_absence: options.max_absence else 3,
   }
 
   var lines = LineReader.open(options.file?.path(), out)
+  packed = Output { ..out, source: lines.stamp }
   if is_worth_cores(lines.input, text_per_batch) {
-    return pack_on_cores(lines, settings, out, min(cores.count(), max_packers))
+    return pack_on_cores(lines, settings, packed, min(cores.count(), max_packers))
   }
 
-  text = copy lines.stamp
-  write_output(out, text, add => {
+  packed.save(:at_end, add => {
     var output = List<u8>()
     var packer = Packer.start(settings, edit output)
     pack_lines(edit lines, edit packer, output, add)
@@ -148,7 +148,7 @@ fn pack_lines(
   add(output)
 }
 
-fn unpack(options: Unpack, out: Path?) {
+fn unpack(options: Unpack, out: Output) {
   var input = open_input(options.file?.path(), out)
   if is_worth_cores(input, packed_per_batch) {
     _ = input.fill(1)
@@ -166,7 +166,7 @@ fn unpack(options: Unpack, out: Path?) {
   unpack_on_one_core(edit input, options.choice(), out)
 }
 
-fn unpack_on_one_core(edit input: io.Reader, choice: Choice, out: Path?) {
+fn unpack_on_one_core(edit input: io.Reader, choice: Choice, out: Output) {
   // No scan is turned into text unless those very peaks have just passed their frame's check.
   claim before scans.write(written, _) {
     last Frame.check(_, checked) returned _ and checked == written
@@ -177,7 +177,7 @@ fn unpack_on_one_core(edit input: io.Reader, choice: Choice, out: Path?) {
     last Frame.check(frame, _) returned _ and frame.labels == labels and choice.keeps(labels)
   }
 
-  write_output(out, none, add => {
+  out.save(:at_end, add => {
     var unpacker = Unpacker(), line = List<u8>()
     while input.next() is some(piece) {
       unpacker.feed(piece, (labels, scan) => {
@@ -193,9 +193,9 @@ fn unpack_on_one_core(edit input: io.Reader, choice: Choice, out: Path?) {
 }
 
 // Every scan is unpacked and checked, so that it finds the same damage as `unpack` does.
-fn list(options: Summarize, out: Path?) {
+fn list(options: Summarize, out: Output) {
   var input = open_input(options.file?.path(), out)
-  write_output(out, none, add => {
+  out.save(:at_end, add => {
     var unpacker = Unpacker(), listing = Listing()
     while input.next() is some(piece) {
       unpacker.feed(piece, (labels, scan) => listing.add(labels, scan))
@@ -211,16 +211,16 @@ fn is_worth_cores(input: io.Reader, batch_size: Size) -> Bool {
   not (input.size() is some(size) and size <= batch_size) and cores.count() > 1
 }
 
-fn open_input(file: Path?, out: Path?) -> io.Reader {
+fn open_input(file: Path?, out: Output) -> io.Reader {
   refuse_output_as_input(file, out)
   io.reader_or_stdin(file)
 }
 
-fn refuse_output_as_input(file: Path?, out: Path?) {
+fn refuse_output_as_input(file: Path?, out: Output) {
   // What's written to a terminal or a socket isn't read back, so one can be both input and output.
   if look_at(file, "/dev/stdin") is some(from)
       and from.kind is not :char_device | :socket
-      and look_at(out, "/dev/stdout") is some(to)
+      and look_at(out.path, "/dev/stdout") is some(to)
       and from.is_same_file(to) {
     fail Refusal.output_is_input
   }
@@ -233,44 +233,9 @@ fn look_at(named: Path?, stream: Path) -> system.Stat? {
   io.stat(stream) catch _ { none }
 }
 
-// A stream gets each piece at once. `io.save_or_print` would hold up to 64 KB back, and drop that
-// if `fill` failed.
-fn write_output<E>(out: Path?, text: Stamp?, fill: fn(fn([u8]) fails io.Error) fails E | io.Error) {
-  if out is some(path) and is_stream(path) {
-    stream = file_changes.create(path, durable: false)
-    fill(bytes => stream.add(bytes))
-  } else {
-    var turn: io.File? = none
-    io.save_or_print(out, add => {
-      fill(add)
-      turn = wait_to_replace(out, text)
-    })
-
-    _ = take turn
-  }
-}
-
-// Whether an output is written in order, and not replaced whole. A descriptor is, even if it's open
-// on a plain file, but one whose file isn't empty is left for `io.save_or_print` to refuse.
-fn is_stream(path: Path) -> Bool {
-  found = io.stat(path) else return false
-  name = path.display()
-  found.kind is :pipe | :char_device
-    or name == "/dev/stderr"
-    or (name.starts_with("/dev/fd/") and found.size == 0)
-}
-
-// Returns none if the output is only another name for standard output, such as /dev/stdout.
-fn unless_stdout(out: Path?) -> Path? {
-  path = try out
-  if is_plain_file_or_missing(path) { return path }
-  is_stdout = io.is_same_file(path, "/dev/stdout") catch _ { false }  // Writing will say why.
-  if is_stdout { none } else { path }
-}
-
 fn main() -> u8 {
   options = cli.read<Options>("peakpack") catch e { return cli.report(e) }
-  out = unless_stdout(options.out?.path())
+  out = Output(options.out?.path())
   match options.command {
     :pack(packing) => pack(packing, out)
     :unpack(unpacking) => unpack(unpacking, out)

@@ -18,11 +18,6 @@ const tracks_per_batch = 16_000
 
 // How many pieces each worker may have waiting, which has to last through a sync.
 const max_unsaved = 2
-const bytes_per_sync = 2 * 1024 * 1024
-
-// After a sync that's slower than this the next waits twice as long, so a slow disk gets only a
-// few.
-const slow_sync = 8ms
 
 // What comes after a batch.
 type Sequel = more | end | bad_line(BadLine) | damage(Damage) | unreadable(io.Error)
@@ -36,17 +31,16 @@ data Piece { bytes: Buffer, sequel: Sequel }
 // The first core saves them, and it's also a worker if there are no more cores than workers.
 fn run_workers(
   count: Size,
-  out: Path?,
-  text: Stamp?,
+  out: Output,
   start: [u8],
   next_piece: concurrent fn(Worker) -> Piece? fails Stopped,
 ) {
   spare_cores = Int(cores.count() > count)
   cores.each(count + spare_cores, core => {
-    if core < spare_cores { return save_pieces(count, out, text, start) }
+    if core < spare_cores { return save_pieces(count, out, start) }
     worker = Worker { number: core - spare_cores, count }
     if core > 0 { return work(worker, next_piece) }
-    _ = tasks.all(() => save_pieces(count, out, text, start), () => work(worker, next_piece))
+    _ = tasks.all(() => save_pieces(count, out, start), () => work(worker, next_piece))
   })
 }
 
@@ -57,37 +51,8 @@ fn work(worker: Worker, next_piece: fn(Worker) -> Piece? fails Stopped) {
   }
 }
 
-// A plain file is synced as it grows, while the workers go on, so that little is left for the end.
-fn save_pieces(count: Size, out: Path?, text: Stamp?, start: [u8]) {
-  if out is some(path) and is_plain_file_or_missing(path) {
-    var turn: io.File? = none
-    file_changes.save_by_writer(path, (edit file) => {
-      add_pieces(count, start, edit file)
-      turn = wait_to_replace(path, text)
-    })
-
-    _ = take turn
-  } else {
-    write_output(out, text, add => each_piece(count, start, add))
-  }
-}
-
-fn add_pieces(count: Size, start: [u8], edit file: file_changes.Writer) {
-  var synced = 0, interval = bytes_per_sync
-  each_piece(count, start, bytes => {
-    file.add(bytes)
-    if file.position() - synced < interval { return }
-    began = Clock.monotonic()
-    file.sync()
-    interval = if Clock.monotonic() - began > slow_sync { 2 * interval } else { bytes_per_sync }
-    synced = file.position()
-  })
-}
-
-fn is_plain_file_or_missing(path: Path) -> Bool {
-  // If it can't be looked at, the usual way of saving says why.
-  found = file_details.metadata(path, follow: false) catch _ { return false }
-  found is none or found?.kind == :file
+fn save_pieces(count: Size, out: Output, start: [u8]) {
+  out.save(:as_it_grows, add => each_piece(count, start, add))
 }
 
 fn each_piece(count: Size, start: [u8], add: fn([u8]) fails io.Error) {
@@ -151,10 +116,9 @@ type LastStage { encoders: Coders<Encoder>, framer: Framer }
 fn pack_on_cores(
   take lines: LineReader,
   settings: Settings,
-  out: Path?,
+  out: Output,
   workers: Size,
 ) -> LineReader {
-  text = lines.stamp
   var start = List<u8>()
   Packer { roster, scans: writer, framer } = Packer.start(settings, edit start)
   ScanWriter { tracks, masses, strengths, encoders } = take writer
@@ -165,7 +129,7 @@ fn pack_on_cores(
       Relay<MassWriter> = relay.trays(workers, masses),
       Relay<PerSeries<Strengths>> = relay.trays(workers, strengths),
       Relay<LastStage> = relay.trays(workers, LastStage { encoders, framer }) {
-    run_workers(workers, out, text, start, worker => {
+    run_workers(workers, out, start, worker => {
       pack_batch(worker, try worker.take_turn<LineSource, Lines?>(LineSource.next))
     })
 
@@ -274,18 +238,18 @@ fn unpack_on_cores(
   take input: io.Reader,
   settings: Settings,
   choice: Choice,
-  out: Path?,
+  out: Output,
   workers: Size,
 ) {
   ScanReader { masses, strengths } = ScanReader(settings)
 
   // A slow reader keeps every tray full, and a stream has no sync to last through.
-  room = if out is some(path) and is_plain_file_or_missing(path) { max_unsaved } else { 1 }
+  room = if out.kind().can_sync_early { max_unsaved } else { 1 }
   with Relay<Piece> = relay.empty_trays<Piece>(workers, room),
       Relay<Buffer> = relay.empty_trays<Buffer>(workers, max_unsaved + 2),
       Relay<FrameSource> = relay.trays(workers, FrameSource { input, masses }),
       Relay<StrengthReader> = relay.trays(workers, strengths) {
-    run_workers(workers, out, none, [], worker => {
+    run_workers(workers, out, [], worker => {
       unpack_batch(worker, choice, try worker.take_turn<FrameSource, Frames?>(FrameSource.next))
     })
   }
