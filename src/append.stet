@@ -4,8 +4,7 @@ part of main
 
 data NothingToAdd {}
 
-// Returns the text's reader, which has reached its end.
-fn append(file: Path?, out: Output) -> LineReader {
+fn append(file: Path?, out: Output) -> TextEnd {
   path = out.existing_file() else fail Refusal.no_run_named
   var lines = LineReader.open(file, out)
   rewrite(path, (run, add) => {
@@ -15,7 +14,7 @@ fn append(file: Path?, out: Output) -> LineReader {
     if lines.count == 0 { fail NothingToAdd {} }
   }) catch NothingToAdd {} {}
 
-  lines
+  lines.end
 }
 
 // Packs the run's scans and then the text's.

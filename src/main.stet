@@ -96,14 +96,13 @@ table Refusal     | message: LogLine {
 }
 
 fn pack(options: Pack, out: Output) {
-  lines = if options.append { append(options.file?.path(), out) } else { pack_anew(options, out) }
-  if lines.unended is some(number) {
+  end = if options.append { append(options.file?.path(), out) } else { pack_anew(options, out) }
+  if end is :unended(number) {
     io.print_error("peakpack: warning: line {number} has no line ending, so it may be cut short")
   }
 }
 
-// Returns the text's reader, which has reached its end.
-fn pack_anew(options: Pack, out: Output) -> LineReader {
+fn pack_anew(options: Pack, out: Output) -> TextEnd {
   if out.path is none and Terminal.is_terminal(:output) { fail Refusal.to_terminal }
   settings = Settings {
     tolerance: options.tolerance else 3,
@@ -111,7 +110,7 @@ fn pack_anew(options: Pack, out: Output) -> LineReader {
   }
 
   var lines = LineReader.open(options.file?.path(), out)
-  packed = Output { ..out, source: lines.stamp }
+  packed = Output { ..out, source: lines.watch?.stamp }
   if is_worth_cores(lines.input, text_per_batch) {
     return pack_on_cores(lines, settings, packed, min(cores.count(), max_packers))
   }
@@ -122,7 +121,7 @@ fn pack_anew(options: Pack, out: Output) -> LineReader {
     pack_lines(edit lines, edit packer, output, add)
   })
 
-  lines
+  lines.end
 }
 
 // Packs the text's scans, and ends the run. `output` is what the packer has made that hasn't been

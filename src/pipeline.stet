@@ -118,7 +118,7 @@ fn pack_on_cores(
   settings: Settings,
   out: Output,
   workers: Size,
-) -> LineReader {
+) -> TextEnd {
   var start = List<u8>()
   Packer { roster, scans: writer, framer } = Packer.start(settings, edit start)
   ScanWriter { tracks, masses, strengths, encoders } = take writer
@@ -133,7 +133,7 @@ fn pack_on_cores(
       pack_batch(worker, try worker.take_turn<LineSource, Lines?>(LineSource.next))
     })
 
-    relay.take_back<LineSource>(workers).lines
+    relay.take_back<LineSource>(workers).lines.end
   }
 }
 
