@@ -13,9 +13,6 @@
 //   the body
 //   4 bytes   a CRC-32, lowest byte first
 //
-// Leaving that byte out of the size keeps the size from growing longer, so a scan with no labels
-// takes just one byte more than in format 2.
-//
 // The CRC runs on from frame to frame, so it notices one that's lost or moved. It covers each
 // frame's size and body, then any time and name, and then its peaks as pairs of 64-bit numbers. So
 // it also notices if the decoder gets anything but what the encoder was given.
@@ -30,8 +27,17 @@ import ./series as by_series { Series, unnamed }
 import ./settings { Settings }
 
 const magic = "PKPK"
-const version: u8 = 3
 const check_size = 4
+
+// Format 3's CRC starts from its version, so that damage can't pass a run off as another format.
+pub table Format | version: u8 | has_old_codec: Bool | has_labels: Bool | first_crc: u32 {
+  one            | 1           | true                | false            | 0
+  two            | 2           | false               | false            | 0
+  three          | 3           | false               | true             | 3
+}
+
+// This is the one that `pack` writes.
+const newest = Format.three
 
 // `after` is how many scans were unpacked before the damage.
 pub type Damage =
@@ -45,7 +51,8 @@ pub Damage is Shown {
   fn text(self) -> Text {
     match self {
       :not_packed => "this isn't a packed run"
-      :other_version(found) => "the run is in format {found}, and this program reads 1 to {version}"
+      :other_version(found) =>
+        "the run is in format {found}, and this program reads 1 to {newest.version}"
       :corrupt(after) => "the run is damaged after {after.with_noun("scan", "scans")}"
       :cut_short(after) => "the run is cut short after {after.with_noun("scan", "scans")}"
       :trailing_bytes => "there's more data after the end of the run"
@@ -57,7 +64,7 @@ pub data Packer { roster: Roster, scans: ScanWriter, framer: Framer }
 
 // Adds the start of a run to `output`.
 pub fn Packer.start(settings: Settings, edit output: List<u8>) -> Packer {
-  framer = Framer.start(version, settings, edit output)
+  framer = Framer.start(newest, settings, edit output)
   Packer { roster: Roster(), scans: ScanWriter(settings), framer }
 }
 
@@ -66,41 +73,40 @@ pub fn Packer.add(edit self, labels: Labels, peaks: [Peak], edit output: List<u8
 
   var label_bytes = List<u8>()
   series = @roster.write(labels, edit label_bytes)
-  @framer.add_labeled(label_bytes, @scans.encode(series, peaks), labels, peaks, edit output)
+  @framer.add(@scans.encode(series, peaks), peaks, edit output, label_bytes, labels)
 }
 
-fn has_labels(format: u8) -> Bool { format >= 3 }
+// Adds the end of the run to `output`.
+pub fn Packer.finish(edit self, edit output: List<u8>) { @framer.finish(edit output) }
 
-// Format 3's CRC starts from its version, so that damage can't pass a run off as another format.
-fn first_crc(format: u8) -> u32 {
-  if has_labels(format) { format } else { 0 }
-}
+// A frame's size leaves out the first byte of any labels. If that byte could make the size itself
+// longer, a scan with no labels would sometimes take two bytes more than in format 2.
+fn uncounted_bytes(has_labels: Bool) -> Int { Int(has_labels) }
 
 pub type Framer { crc: u32 }
 
 // Adds the start of a run to `output`. Only tests start one in an older format.
-pub fn Framer.start(format: u8, settings: Settings, edit output: List<u8>) -> Framer {
+pub fn Framer.start(format: Format, settings: Settings, edit output: List<u8>) -> Framer {
   output.extend(magic)
-  output.push(format)
-  var framer = Framer { crc: first_crc(format) }
+  output.push(format.version)
+  var framer = Framer { crc: format.first_crc }
   framer.add(settings_body(settings), [], edit output)
   framer
 }
 
-pub fn Framer.add(edit self, body: [u8], peaks: [Peak], edit output: List<u8>) {
-  @add_labeled([], body, Labels {}, peaks, edit output)
-}
-
-pub fn Framer.add_labeled(
+// Adds a frame that holds `label_bytes` and `body`. Its CRC also covers the `labels` and the
+// `peaks` that those stand for.
+pub fn Framer.add(
   edit self,
-  label_bytes: [u8],
   body: [u8],
-  labels: Labels,
   peaks: [Peak],
   edit output: List<u8>,
+  label_bytes: [u8] = [],
+  labels: Labels = Labels {},
 ) {
   start = output.size
-  leb128.put(edit output, u64(max(label_bytes.size - 1, 0) + body.size))
+  size = label_bytes.size + body.size - uncounted_bytes(not label_bytes.is_empty())
+  leb128.put(edit output, u64(size))
   output.extend(label_bytes)
   output.extend(body)
   @crc = next_crc(@crc, output[start..], labels, peaks)
@@ -130,9 +136,9 @@ pub fn Frame.check(self, peaks: [Peak]) fails Damage {
   if next_crc(@previous_crc, @checked, @labels, peaks) != @crc { fail @damage() }
 }
 
-pub data Header { version: u8, settings: Settings }
+pub data Header { format: Format, settings: Settings }
 
-type Stage = start | settings(u8) | scans | ended
+type Stage = start | settings(Format) | scans | ended
 
 // Cuts a packed run into frames. It takes pieces of any size, and the bytes before `at` are used
 // up.
@@ -143,7 +149,7 @@ pub type Splitter {
   at: Size = 0,
   crc: u32 = 0,
   scan_count: Int = 0,
-  roster: Roster? = none,  // This is set once the frames that have labels begin.
+  roster: Roster = Roster(),
 }
 
 pub fn Splitter.new() -> Splitter { Splitter {} }
@@ -157,9 +163,9 @@ pub fn Splitter.feed(edit self, piece: [u8]) {
 // Returns the next scan's frame, unchecked, or none if it hasn't all arrived.
 pub fn Splitter.next(edit self) -> Frame? fails Damage {
   if @stage is :start {
-    found = try read_version(@pending)
-    @stage = :settings(found)
-    @crc = first_crc(found)
+    format = try read_format(@pending)
+    @stage = :settings(format)
+    @crc = format.first_crc
     @at = magic.size + 1
   }
 
@@ -171,11 +177,10 @@ pub fn Splitter.next(edit self) -> Frame? fails Damage {
     }
 
     frame.check([])
-    if @stage is :settings(found) {
+    if @stage is :settings(format) {
       settings = read_settings(frame.body()) else fail frame.damage()
-      @header = Header { version: found, settings }
+      @header = Header { format, settings }
       @stage = :scans
-      if has_labels(found) { @roster = Roster() }
     } else {
       @stage = :ended
     }
@@ -199,7 +204,9 @@ fn Splitter.next_frame(edit self) -> Frame? fails Damage {
     return none
   }
 
-  uncounted = Int(@roster is not none and size > 0)
+  // Only a scan has labels. The settings come before there's a header, and the end has no body.
+  has_labels = size > 0 and @header is some(header) and header.format.has_labels
+  uncounted = uncounted_bytes(has_labels)
   if size > bytes.size - start - uncounted - check_size { return none }
   end = start + uncounted + Int(size)
   var frame = Frame {
@@ -210,8 +217,8 @@ fn Splitter.next_frame(edit self) -> Frame? fails Damage {
     scans_before: @scan_count,
   }
 
-  if size > 0 and edit @roster is some(roster) {
-    (labels, series) = roster.read(frame.checked, edit start) else fail frame.damage()
+  if has_labels {
+    (labels, series) = @roster.read(frame.checked, edit start) else fail frame.damage()
     if start == end { fail frame.damage() }
     (frame.labels, frame.series, frame.body_start) = (labels, series, start)
   }
@@ -227,34 +234,55 @@ pub fn peek_settings(bytes: [u8]) -> Settings? {
   splitter.feed(bytes)
   _ = splitter.next() catch _ { none }  // Any damage is reported when the run is read.
   header = try splitter.header
-  if header.version > 1 { header.settings } else { none }
+  if header.format.has_old_codec { none } else { header.settings }
 }
 
-pub type AnyReader = first(format1.Codec) | second(ScanReader)
+type AnyReader = old_codec(format1.Codec) | new_codec(ScanReader)
+
+fn AnyReader.new(header: Header) -> AnyReader {
+  if header.format.has_old_codec {
+    :old_codec(format1.Codec(header.settings))
+  } else {
+    :new_codec(ScanReader(header.settings))
+  }
+}
+
+fn AnyReader.decode(edit self, series: Series, body: [u8]) -> Decoded {
+  match edit self {
+    :old_codec(reader) => reader.decode(body)
+    :new_codec(reader) => reader.decode(series, body)
+  }
+}
 
 // Unpacks a run of any format, a scan at a time.
-pub data Unpacker { splitter: Splitter = Splitter {}, scans: AnyReader? = none }
+pub type Unpacker { splitter: Splitter = Splitter {}, scans: AnyReader? = none }
 
 pub fn Unpacker.new() -> Unpacker { Unpacker {} }
 
-// Calls `visit` with each scan that this piece completes, once that scan has passed its check.
-pub fn Unpacker.feed<E>(edit self, piece: [u8], visit: fn(Labels, Decoded) fails E)
-    fails E | Damage {
-  @splitter.feed(piece)
-  while @splitter.next() is some(frame) { visit(frame.labels, @decode(frame)) }
+pub fn Unpacker.feed(edit self, piece: [u8]) { @splitter.feed(piece) }
+
+// Returns the next scan once it has passed its check, or none if it hasn't all arrived.
+// Without `inline`, a run of tiny scans takes a tenth longer to unpack.
+pub inline fn Unpacker.next(edit self) -> (Labels, Decoded)? fails Damage {
+  frame = try @splitter.next()
+  scan = @decode(frame)
+  (take frame.labels, scan)
 }
 
-// Without `inline`, a run of tiny scans takes a tenth longer to unpack.
 inline fn Unpacker.decode(edit self, frame: Frame) -> Decoded fails Damage {
-  if @scans is none and @splitter.header is some(header) { @scans = reader_for(header) }
-  edit reader = @scans else panic("the header comes before any scan")
+  if @scans is none { @scans = AnyReader(@header()) }
+  edit reader = @scans else panic("it has just been made")
   scan = reader.decode(frame.series, frame.body()) catch _ { fail frame.damage() }
   frame.check(scan.peaks)
   scan
 }
 
-// Call this when the input has ended.
-pub fn Unpacker.finish(take self) fails Damage { @splitter.finish() }
+// Call this when the input has ended, and `next` has returned none.
+pub fn Unpacker.finish(self) fails Damage { @splitter.finish() }
+
+fn Unpacker.header(self) -> Header {
+  @splitter.header else panic("the header comes before any scan, and the end")
+}
 
 // Packs a run of any format again, with its own settings, so that more scans can follow its last.
 // The packer has to learn from every scan, so it can't just start where the old bytes end.
@@ -272,46 +300,31 @@ pub fn Repacker.feed(edit self, piece: [u8], edit output: List<u8>) fails Damage
   // It packs as many scans as it unpacks.
   claim if succeeds { Packer.add.calls.size == Unpacker.decode.calls.size }
 
-  @unpacker.splitter.feed(piece)
-  while @unpacker.splitter.next() is some(frame) {
-    scan = @unpacker.decode(frame)
-    @started(edit output).add(frame.labels, scan.peaks, edit output)
+  @unpacker.feed(piece)
+  while @unpacker.next() is some((labels, scan)) {
+    @started(edit output).add(labels, scan.peaks, edit output)
   }
 }
 
 // Call this when the old run has ended. Returns the packer, which hasn't ended the new one.
 pub fn Repacker.finish(edit self, edit output: List<u8>) -> edit Packer fails Damage {
-  @unpacker.splitter.finish()
+  @unpacker.finish()
   @started(edit output)
 }
 
 fn Repacker.started(edit self, edit output: List<u8>) -> edit Packer {
-  header = @unpacker.splitter.header else panic("the header comes before any scan, and the end")
-  if @packer is none { @packer = Packer.start(header.settings, edit output) }
+  if @packer is none {
+    @packer = Packer.start(@unpacker.header().settings, edit output)
+  }
+
   @packer else panic("it has just been started")
 }
 
-fn reader_for(header: Header) -> AnyReader {
-  if header.version == 1 {
-    :first(format1.Codec(header.settings))
-  } else {
-    :second(ScanReader(header.settings))
-  }
-}
-
-fn AnyReader.decode(edit self, series: Series, body: [u8]) -> Decoded {
-  match edit self {
-    :first(reader) => reader.decode(body)
-    :second(reader) => reader.decode(series, body)
-  }
-}
-
 // Returns none if the run's start hasn't all arrived.
-fn read_version(bytes: [u8]) -> u8? fails Damage {
+fn read_format(bytes: [u8]) -> Format? fails Damage {
   if not magic.bytes.starts_with(bytes.first_items(magic.size)) { fail :not_packed }
-  found = try bytes.get(magic.size)
-  if not (1 <= found <= version) { fail :other_version(found) }
-  found
+  version = try bytes.get(magic.size)
+  Format.all.first_where(format => format.version == version) else fail :other_version(version)
 }
 
 fn settings_body(settings: Settings) -> List<u8> {

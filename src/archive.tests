@@ -26,19 +26,24 @@ fn packed_parts(run: [Scan]) -> List<List<u8>> {
     parts.push(output.take())
   }
 
-  packer.framer.finish(edit output)
+  packer.finish(edit output)
   parts + [output]
 }
 
 fn packed(run: [Scan]) -> List<u8> { packed_parts(run).join([]) }
 
-fn packed_in(format: u8, run: [Scan]) -> List<u8> {
-  if format == version { return packed(run) }
+fn packed_in(format: Format, run: [Scan]) -> List<u8> {
+  if format == newest { return packed(run) }
   settings = Settings { tolerance: 1, max_absence: 2 }
   var output = List<u8>(), first = format1.Codec(settings), second = ScanWriter(settings)
   var framer = Framer.start(format, settings, edit output)
   for scan in run {
-    body = if format == 1 { first.encode(scan.peaks) } else { second.encode(unnamed, scan.peaks) }
+    body = if format.has_old_codec {
+      first.encode(scan.peaks)
+    } else {
+      second.encode(unnamed, scan.peaks)
+    }
+
     framer.add(body, scan.peaks, edit output)
   }
 
@@ -46,13 +51,17 @@ fn packed_in(format: u8, run: [Scan]) -> List<u8> {
   output
 }
 
+// Adds the scans that this piece completes to `run`.
+fn Unpacker.feed_into(edit self, edit run: List<Scan>, piece: [u8]) {
+  @feed(piece)
+  while @next() is some((labels, scan)) { run.push(Scan { labels, peaks: scan.peaks }) }
+}
+
 // Returns the scans that came out, and the damage that stopped them.
 fn unpacked(bytes: [u8], piece_size: Int = 1000) -> (List<Scan>, Damage?) {
   var unpacker = Unpacker(), run = List<Scan>()
   {
-    for piece in bytes.chunks(piece_size) {
-      unpacker.feed(piece, (labels, scan) => run.push(Scan { labels, peaks: scan.peaks }))
-    }
+    for piece in bytes.chunks(piece_size) { unpacker.feed_into(edit run, piece) }
 
     unpacker.finish()
   } catch damage {
@@ -64,7 +73,7 @@ fn unpacked(bytes: [u8], piece_size: Int = 1000) -> (List<Scan>, Damage?) {
 
 test "a run comes back, however its bytes are split" {
   expect unpacked(packed(sample), each(1, 2, 7, 1000)) == (sample, none)
-  expect unpacked(packed_in(each(1, 2), unlabeled), each(1, 1000)) == (unlabeled, none)
+  expect unpacked(packed_in(each(:one, :two), unlabeled), each(1, 1000)) == (unlabeled, none)
   expect unpacked(packed([])) == ([], none)
 }
 
@@ -72,7 +81,7 @@ test "each scan comes out as soon as its own frame is in" {
   parts = packed_parts(sample)
   var unpacker = Unpacker(), run = List<Scan>()
   for count, part in parts[..=sample.size] {
-    unpacker.feed(part, (labels, scan) => run.push(Scan { labels, peaks: scan.peaks }))
+    unpacker.feed_into(edit run, part)
     expect run == sample[..count]
   }
 }
@@ -86,8 +95,14 @@ test "a run that's cut short anywhere is refused, after its whole scans" {
 }
 
 test "any flipped bit is noticed, and no wrong scan comes out" {
-  (format, given) = each((1, unlabeled), (2, unlabeled), (3, sample), (2, []), (3, []))
-  bytes = packed_in(u8(format), given)
+  (format, given) = each(
+    (Format.one, unlabeled),
+    (Format.two, unlabeled),
+    (Format.three, sample),
+    (:two, []),
+    (:three, []),
+  )
+  bytes = packed_in(format, given)
   for bit in 0..8 * bytes.size {
     var damaged = copy bytes
     damaged[bit / 8] ^= u8(1) << (bit % 8)
@@ -115,7 +130,7 @@ test "other data is refused" {
 }
 
 test "settings that make no sense are refused, though their CRC is right" {
-  var bytes = concat([magic, [version]]), framer = Framer { crc: first_crc(version) }
+  var bytes = concat([magic, [newest.version]]), framer = Framer { crc: newest.first_crc }
   framer.add(each([u8(3)], [3, 3, 3], List.filled(9, u8(255)) + [1, 3]), [], edit bytes)
   expect unpacked(bytes) == ([], :corrupt(0))
 }
@@ -133,22 +148,22 @@ test "a scan that decodes to other peaks or labels than were packed is refused" 
   )
 
   body = packer.scans.encode(packer.roster.write(labels, edit label_bytes), [peak])
-  packer.framer.add_labeled(label_bytes, body, packed_labels, [packed_peak], edit bytes)
-  packer.framer.finish(edit bytes)
+  packer.framer.add(body, [packed_peak], edit bytes, label_bytes, packed_labels)
+  packer.finish(edit bytes)
   expect unpacked(bytes) == ([], :corrupt(0))
 }
 
 test "a frame with labels and nothing else doesn't end the run" {
   var bytes = List<u8>()
   var packer = Packer.start(Settings { tolerance: 1, max_absence: 2 }, edit bytes)
-  packer.framer.add_labeled([1, 0], [], Labels { time: 0 }, [], edit bytes)
+  packer.framer.add([], [], edit bytes, [1, 0], Labels { time: 0 })
   expect unpacked(bytes) == ([], :corrupt(0))
 }
 
 test "a scan with no labels takes one byte more than in format 2, whatever its size" {
   for size in 0..150 {
     run = [Scan { peaks: List.filled_by(size, i => Peak { mass: i, strength: 0 }) }]
-    expect packed(run).size == packed_in(2, run).size + 1
+    expect packed(run).size == packed_in(:two, run).size + 1
   }
 }
 
@@ -158,15 +173,14 @@ fn extended(bytes: [u8], more: [Scan], piece_size: Int = 1000) -> List<u8> {
   for piece in bytes.chunks(piece_size) { repacker.feed(piece, edit output) }
   edit packer = repacker.finish(edit output)
   for scan in more { packer.add(scan.labels, scan.peaks, edit output) }
-  packer.framer.finish(edit output)
+  packer.finish(edit output)
   output
 }
 
 test "a run that's extended is the one that packing all its scans at once gives" {
-  (format, given) = each((1, unlabeled), (2, unlabeled), (3, sample))
+  (format, given) = each((Format.one, unlabeled), (Format.two, unlabeled), (Format.three, sample))
   join = each(0..=given.size)
-  expect extended(packed_in(u8(format), given[..join]), sample[join..], each(1, 1000))
-    == packed(sample)
+  expect extended(packed_in(format, given[..join]), sample[join..], each(1, 1000)) == packed(sample)
 }
 
 test "a run that's cut short or damaged anywhere isn't extended" {

@@ -17,7 +17,7 @@ import ./listing as summing { Listing }
 import ./matching { Matches }
 import ./relay { Relay, Stopped, Worker }
 import ./roster { Roster }
-import ./scans { Peak, Whole }
+import ./scans { Decoded, Peak, Whole }
 import ./series as by_series { Coders, PerSeries, Series }
 import ./settings { Settings }
 import ./strengths as strength_coding { Strengths }
@@ -143,7 +143,7 @@ fn pack_lines(
     output.clear()
   }
 
-  packer.framer.finish(edit output)
+  packer.finish(edit output)
   add(output)
 }
 
@@ -177,17 +177,13 @@ fn unpack_on_one_core(edit input: io.Reader, choice: Choice, out: Output) {
   }
 
   out.save(:at_end, add => {
-    var unpacker = Unpacker(), line = List<u8>()
-    while input.next() is some(piece) {
-      unpacker.feed(piece, (labels, scan) => {
-        if not choice.keeps(labels) { return }
-        line.clear()
-        write_line(labels, scan.peaks, edit line)
-        add(line)
-      })
-    }
-
-    unpacker.finish()
+    var line = List<u8>()
+    each_scan(edit input, (labels, scan) => {
+      if not choice.keeps(labels) { return }
+      line.clear()
+      write_line(labels, scan.peaks, edit line)
+      add(line)
+    })
   })
 }
 
@@ -195,14 +191,22 @@ fn unpack_on_one_core(edit input: io.Reader, choice: Choice, out: Output) {
 fn list(options: Summarize, out: Output) {
   var input = open_input(options.file?.path(), out)
   out.save(:at_end, add => {
-    var unpacker = Unpacker(), listing = Listing()
-    while input.next() is some(piece) {
-      unpacker.feed(piece, (labels, scan) => listing.add(labels, scan))
-    }
-
-    unpacker.finish()
+    var listing = Listing()
+    each_scan(edit input, (labels, scan) => listing.add(labels, scan))
     add(listing.text())
   })
+}
+
+// Unpacks a whole run on this core, and visits each scan as soon as it has passed its check.
+fn each_scan<E>(edit input: io.Reader, visit: fn(Labels, Decoded) fails E)
+    fails E | Damage | io.Error {
+  var unpacker = Unpacker()
+  while input.next() is some(piece) {
+    unpacker.feed(piece)
+    while unpacker.next() is some((labels, scan)) { visit(labels, scan) }
+  }
+
+  unpacker.finish()
 }
 
 // A pipe has no size, and may bring any amount.

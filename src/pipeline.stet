@@ -175,7 +175,7 @@ fn pack_batch(worker: Worker, take batch: Lines) -> Piece {
     for i, edit body in bodies {
       (scan, link) = (parsed[i], links[i])
       last.encoders.for_scan(link.series).write(tokens[i], edit body)
-      last.framer.add_labeled(link.label_bytes, body, scan.labels, scan.columns.peaks(), edit bytes)
+      last.framer.add(body, scan.columns.peaks(), edit bytes, link.label_bytes, scan.labels)
     }
 
     if sequel is :end { last.framer.finish(edit bytes) }
