@@ -222,5 +222,5 @@ then gives exactly the old scans and the new ones.
 
 The layout of a packed run is at the top of src/archive.stet, that of a scan's labels in
 src/roster.stet, and that of its peaks in src/codec.stet. src/lines.stet reads the text,
-src/pipeline.stet spreads the work over the cores, src/append.stet replaces a run with a longer one,
+src/pipeline spreads the work over the cores, src/append.stet replaces a run with a longer one,
 and src/format1 has the old codec.

@@ -1,5 +1,7 @@
 // The command line, and all of the program's input and output.
-part append, lines, output, pipeline
+part append, lines, output
+part pipeline/workers, pipeline/line_batches, pipeline/packing
+part pipeline/frame_batches, pipeline/unpacking
 
 import cli
 import cores
@@ -111,9 +113,7 @@ fn pack_anew(options: Pack, out: Output) -> TextEnd {
 
   var lines = LineReader.open(options.file?.path(), out)
   packed = Output { ..out, source: lines.watch?.stamp }
-  if is_worth_cores(lines.input, text_per_batch) {
-    return pack_on_cores(lines, settings, packed, min(cores.count(), max_packers))
-  }
+  if is_worth_cores(lines.input, text_per_batch) { return pack_on_cores(lines, settings, packed) }
 
   packed.save(:at_end, add => {
     var output = List<u8>()
@@ -152,13 +152,7 @@ fn unpack(options: Unpack, out: Output) {
   if is_worth_cores(input, packed_per_batch) {
     _ = input.fill(1)
     if archive.peek_settings(input.buffered()) is some(settings) {
-      return unpack_on_cores(
-        input,
-        settings,
-        options.choice(),
-        out,
-        min(cores.count(), max_unpackers),
-      )
+      return unpack_on_cores(input, settings, options.choice(), out)
     }
   }
 
