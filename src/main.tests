@@ -1,28 +1,73 @@
 // These tests run the real main on a simulated machine.
 import sim
 import server/scenarios {
-  CommandResult, check_all_or_nothing, check_concurrent, read_file, read_file_bytes, run_command,
-  start_command, wait, write_file,
+  CommandResult, HostProcess, check_all_or_nothing, check_concurrent, read_file, read_file_bytes,
+  run_command, start_command, wait, write_file,
 }
 
 const run_text = "100:50 200:7000\n\n101:60 150:0 150:1 200:7100\n"
 
-// Starts a machine that has the run in run.txt, and the same run packed in run.pk.
-fn with_tool(scene: fn()) {
-  scenarios.run(main, autostart: false, files: [("run.txt", run_text)], () => {
+// Plays the scene on a new machine that has these files, and returns what the scene does.
+fn on_machine<R: Owned>(core_count: Int? = none, files: [(Str, [u8])] = [], scene: fn() -> R) -> R {
+  settings: List<Text> = if core_count is some(count) { ["STET_CORES={count}"] } else { [] }
+  var result: R? = none
+  scenarios.run(main, autostart: false, settings: settings, files: files, () => {
+    result = scene()
+  })
+
+  take result else panic("the scene has been played")
+}
+
+// The machine has `run_text` in run.txt, and packed in run.pk.
+fn with_packed_run(scene: fn()) {
+  on_machine(files: [("run.txt", run_text)], () => {
     expect run_command("pack run.txt -o run.pk") == CommandResult {}
     scene()
   })
 }
 
-fn packed_run() -> List<u8> { read_file_bytes("run.pk") else panic("with_tool saves it") }
+// Returns how the command ends, and what it leaves in the file "out".
+fn outcome_on(core_count: Int, command: Str, input: [u8]) -> (CommandResult, List<u8>?) {
+  on_machine(core_count, () => (run_command(command, input: input), read_file_bytes("out")))
+}
+
+fn packed_run() -> List<u8> {
+  read_file_bytes("run.pk") else panic("the test has made run.pk")
+}
+
+// Starts an append to run.pk, which keeps its turn until its input is closed.
+fn start_slow_append(text_so_far: Str = "") -> HostProcess {
+  slow = start_command("pack --append -o run.pk")
+  slow.type_text(text_so_far)
+  expect slow.wait_for_exit(1s) is none
+  slow
+}
+
+type Harm = flipped_bit | cut | extra_byte
+
+fn harmed(run: [u8], harm: Harm, at: Int) -> List<u8> {
+  var bytes = copy run
+  match harm {
+    :flipped_bit => bytes[at] ^= 4
+    :cut => bytes.truncate(at)
+    :extra_byte => bytes.push(0)
+  }
+
+  bytes
+}
 
 fn refusal(exit_code: Int, message: Str) -> CommandResult {
   CommandResult { exit_code, stderr: "peakpack: {message}\n" }
 }
 
+fn cut_warning(line: Int) -> CommandResult {
+  CommandResult {
+    stderr: "peakpack: warning: line {line} has no line ending, so it may be cut short\n",
+  }
+}
+
 test "a run comes back, through files or standard streams" with scenarios {
-  with_tool(() => {
+  with_packed_run(() => {
     expect run_command("unpack run.pk") == CommandResult { stdout: run_text }
     expect run_command("unpack -o again.txt", input: packed_run()) == CommandResult {}
     expect read_file("again.txt") == run_text
@@ -34,8 +79,8 @@ const example_packed: [u8] = embed "../examples/run.pk"
 
 // Any change to a guess or to the odds makes old runs unreadable. So if this fails, don't just pack
 // the example again: the change needs a new version in archive.stet.
-test "the format hasn't changed" with scenarios {
-  with_tool(() => {
+test "the example still packs to the same bytes, and unpacks from them" with scenarios {
+  with_packed_run(() => {
     expect run_command("pack -o new.pk", input: example_text) == CommandResult {}
     expect read_file_bytes("new.pk") == example_packed
     expect run_command("unpack", input: example_packed).stdout.bytes == example_text
@@ -86,7 +131,7 @@ test "a bad label is reported with its line" with scenarios {
 }
 
 test "unpack needs no settings, since it finds them in the run" with scenarios {
-  with_tool(() => {
+  with_packed_run(() => {
     expect run_command("pack run.txt -o new.pk --tolerance 60 --max-absence 0") == CommandResult {}
     expect read_file_bytes("new.pk") != packed_run()
     expect run_command("unpack new.pk") == CommandResult { stdout: run_text }
@@ -100,14 +145,14 @@ test "spacing and line endings come back in the standard form" with scenarios {
     (" 1:02\t3:4 \r\n\r\n5:6", "1:2 3:4\n\n5:6\n", cut_warning(3)),
   )
 
-  with_tool(() => {
+  with_packed_run(() => {
     expect run_command("pack - -o new.pk", input: given) == result
     expect run_command("unpack new.pk") == CommandResult { stdout: expected }
   })
 }
 
 test "a bad line is reported, and leaves the old output alone" with scenarios {
-  with_tool(() => {
+  with_packed_run(() => {
     before = packed_run()
     expect run_command("pack -o run.pk", input: "1:1\n2:1 1:1\n")
       == refusal(1, "line 2: peak 2 is lighter than the one before it")
@@ -116,7 +161,7 @@ test "a bad line is reported, and leaves the old output alone" with scenarios {
 }
 
 test "a run that's cut short gives its whole scans, but replaces no file" with scenarios {
-  with_tool(() => {
+  with_packed_run(() => {
     bytes = packed_run()
     write_file("cut.pk", bytes[..bytes.size - 6])
     failed = refusal(1, "the run is cut short after 2 scans")
@@ -126,8 +171,8 @@ test "a run that's cut short gives its whole scans, but replaces no file" with s
   })
 }
 
-test "mistakes on the command line" with scenarios {
-  with_tool(() => {
+test "a mistake on the command line is refused with its own exit code" with scenarios {
+  with_packed_run(() => {
     expect run_command("unpack run.txt") == refusal(1, "this isn't a packed run")
     expect run_command("pack x") == refusal(2, "\"x\": no such file or folder")
     expect run_command("pack run.txt -o ./run.txt")
@@ -146,14 +191,14 @@ test "whatever fails, the output is the old file or the new one" with scenarios 
     "unpack run.pk -o other.txt",
     "list run.pk -o other.txt",
   )
-  with_tool(() => {
+  with_packed_run(() => {
     write_file("other.txt", "7:7\n")
     check_all_or_nothing(command)
   })
 }
 
 test "a run can be unpacked while it's being replaced" with scenarios {
-  with_tool(() => {
+  with_packed_run(() => {
     write_file("other.txt", "7:7\n")
     check_concurrent("pack other.txt -o run.pk", "unpack run.pk")
   })
@@ -170,16 +215,6 @@ fn long_run() -> Text {
   lines.join("")
 }
 
-// Returns how the command ends, and what it leaves in the file "out".
-fn outcome_on(core_count: Int, command: Str, input: [u8]) -> (CommandResult, List<u8>?) {
-  var outcome: (CommandResult, List<u8>?) = (CommandResult {}, none)
-  scenarios.run(main, autostart: false, settings: ["STET_CORES={core_count}"], () => {
-    outcome = (run_command(command, input: input), read_file_bytes("out"))
-  })
-
-  outcome
-}
-
 fn long_run_packed() -> List<u8> {
   outcome_on(1, "pack -o out", long_run()).1 else panic("the run is a good one")
 }
@@ -191,13 +226,11 @@ test "several cores pack the same bytes as one, and unpack them" with scenarios 
   expect outcome_on(core_count, "unpack", packed).0 == CommandResult { stdout: long_run() }
 }
 
-test "on several cores too, the output is the old file or the new one" with scenarios {
+test "whatever fails on several cores, the output is the old file or the new one" with scenarios {
   set_time_limit(120s)
   packed = long_run_packed()
   (command, input) = each(("pack -o out", concat([run_text])), ("unpack -o out", packed))
-  scenarios.run(main, autostart: false, settings: ["STET_CORES=2"], files: [("out", "old")], () => {
-    check_all_or_nothing(command, input)
-  })
+  on_machine(core_count: 2, files: [("out", "old")], () => { check_all_or_nothing(command, input) })
 }
 
 test "several cores report the first bad line" with scenarios {
@@ -212,22 +245,18 @@ test "a bad first line gives no output" with scenarios {
 }
 
 test "several cores stop at damage just where one does" with scenarios {
-  var bytes = long_run_packed()
-  at = each(20, bytes.size / 3, bytes.size / 2, bytes.size - 2)
-  match each(0..3) {
-    0 => bytes[at] ^= 4
-    1 => bytes.truncate(at)
-    else => bytes.push(0)
-  }
-
+  run = long_run_packed()
+  bytes = harmed(run, each(Harm.all), each(20, run.size / 3, run.size / 2, run.size - 2))
   (result, _) = outcome_on(4, "unpack", bytes)
   expect result.exit_code == 1 and long_run().starts_with(result.stdout)
   expect result == outcome_on(1, "unpack", bytes).0
   expect outcome_on(4, "unpack -o out", bytes).1 is none
 }
 
-test "so they do wherever a bit is flipped, even in the settings or the masses" (at: u16, bit: u8)
-    with scenarios {
+test "several cores stop at a flipped bit just where one does, even in the settings or masses" (
+  at: u16,
+  bit: u8,
+) with scenarios {
   var bytes = long_run_packed()
   bytes[at % bytes.size] ^= u8(1) << (bit % 8)
   (result, _) = outcome_on(4, "unpack", bytes)
@@ -273,8 +302,8 @@ test "an option that's given twice takes its last value" with scenarios {
     == (CommandResult {}, copy example_packed)
 }
 
-test "the help says so, and that the series with no name can't be chosen" with scenarios {
-  with_tool(() => {
+test "the help explains an option that's given twice, and the series with no name" with scenarios {
+  with_packed_run(() => {
     expect run_command("--help").stdout.contains("given twice takes its last value")
     expect run_command("unpack --help").stdout.contains("no name can't be chosen by itself")
   })
@@ -321,8 +350,8 @@ test "choosing gives just the matching lines of the whole run" (
 }
 
 test "damage outside the chosen scans is still refused" with scenarios {
-  var bytes = long_run_packed()
-  bytes[bytes.size / 2] ^= 4
+  run = long_run_packed()
+  bytes = harmed(run, :flipped_bit, run.size / 2)
   whole = outcome_on(1, "unpack", bytes).0
   chosen = long_run().lines().filter(line => line.contains("series=s0 ")).join("\n") + "\n"
   expect whole.exit_code == 1
@@ -343,7 +372,7 @@ test "each series is listed, in order of first appearance" with scenarios {
 
 test "list takes its input and output as unpack does, and prints nothing for no scans"
     with scenarios {
-  with_tool(() => {
+  with_packed_run(() => {
     expect run_command("list run.pk -o list.txt") == CommandResult {}
     expect read_file("list.txt") == "scans=3 peaks=6 strays=6\n"
     expect run_command("list run.pk -o run.pk") == refusal(2, "the output would replace the input")
@@ -360,13 +389,8 @@ test "older runs are listed as they would be if packed today" with scenarios {
 
 test "a damaged run isn't listed, and fails as in unpack" (at: u16) with scenarios {
   set_time_limit(120s)
-  var bytes = long_run_packed()
-  match each(0..3) {
-    0 => bytes[at % bytes.size] ^= 4
-    1 => bytes.truncate(at % bytes.size)
-    else => bytes.push(0)
-  }
-
+  run = long_run_packed()
+  bytes = harmed(run, each(Harm.all), at % run.size)
   failed = CommandResult { exit_code: 1, stderr: outcome_on(1, "unpack", bytes).0.stderr }
   expect outcome_on(1, each("list", "list -o out"), bytes) == (failed, none)
 }
@@ -391,7 +415,7 @@ test "scans are added after a run's own, and a series in both parts is listed on
     scans=1 peaks=1 strays=1
 
     """
-  with_tool(() => {
+  with_packed_run(() => {
     write_file("first.txt", first)
     write_file("rest.txt", rest)
     expect run_command("pack first.txt -o run.pk --tolerance 10") == CommandResult {}
@@ -414,7 +438,7 @@ test "however a text is cut up, appending its parts gives the run that packing i
   lines = long_run().lines().map(line => "{line}\n")
   ends = cuts.sorted() + [lines.size]
   command = "pack --tolerance {tolerance} --max-absence {max_absence} -o"
-  with_tool(() => {
+  with_packed_run(() => {
     expect run_command("{command} whole.pk", input: long_run()) == CommandResult {}
     expect run_command("{command} run.pk", input: lines[..ends[0]].join("")) == CommandResult {}
     for i in 1..ends.size {
@@ -429,13 +453,9 @@ test "however a text is cut up, appending its parts gives the run that packing i
 
 // Returns how appending the text to a file with these bytes ends, and what's then in the file.
 fn appended(run: [u8], text: [u8], options: Str = "") -> (CommandResult, List<u8>) {
-  var outcome = (CommandResult {}, List<u8>())
-  with_tool(() => {
-    write_file("run.pk", run)
-    outcome = (run_command("pack --append -o run.pk{options}", input: text), packed_run())
+  on_machine(files: [("run.pk", run)], () => {
+    (run_command("pack --append -o run.pk{options}", input: text), packed_run())
   })
-
-  outcome
 }
 
 test "a run in an older format can be added to, even with labels" with scenarios {
@@ -443,33 +463,31 @@ test "a run in an older format can be added to, even with labels" with scenarios
   expect (result, some(run)) == outcome_on(1, "pack -o out", concat([example_text, labeled_text]))
 }
 
-test "text with no scans leaves the run as it is, but an empty line is a scan" with scenarios {
+test "appending no scans leaves the run as it is, but an empty line is a scan" with scenarios {
   run = each(example_in_format_1, example_in_format_2, example_packed)
   expect appended(run, "") == (CommandResult {}, copy run)
   expect outcome_on(1, "unpack", appended(run, "\n").1).0.stdout.bytes
     == concat([example_text, "\n"])
 }
 
-test "the new text is read as pack reads it" with scenarios {
+test "an append reads its text as a plain pack does" with scenarios {
   text = each("\u{feff}", "\u{feff} 1:02\t3:4 \r\n\r\n5:6")
   empty = outcome_on(1, "pack -o out", "").1 else panic("no scans make a good run")
   expect some(appended(empty, text).1) == outcome_on(1, "pack -o out", text).1
 }
 
-test "a bad line is numbered in the new text, and none of that text is added" with scenarios {
+test "an append numbers a bad line in the new text, and adds none of that text" with scenarios {
   expect appended(example_packed, "1:1\n2:1 1:1\n")
     == (refusal(1, "line 2: peak 2 is lighter than the one before it"), copy example_packed)
 }
 
-test "a damaged run is refused as in unpack, even with nothing to add" with scenarios {
-  var run = copy each(example_in_format_1, example_packed)
-  match each(0..5) {
-    0 => run[run.size / 2] ^= 4
-    1 => run.truncate(run.size - 5)
-    2 => run.push(0)
-    3 => run.clear()
-    else => run = copy example_text
-  }
+test "an append refuses a damaged run as unpack does, even with nothing to add" with scenarios {
+  whole = each(example_in_format_1, example_packed)
+  run = each(
+    harmed(whole, each(Harm.all), each(whole.size / 2, whole.size - 5)),
+    [],
+    copy example_text,
+  )
 
   failed = CommandResult { exit_code: 1, stderr: outcome_on(1, "unpack", run).0.stderr }
   expect appended(run, each("", "7:7\n")) == (failed, run)
@@ -482,7 +500,7 @@ test "an append can't be given settings, even the run's own" with scenarios {
 }
 
 test "an append needs a plain file that exists, and isn't its input" with scenarios {
-  with_tool(() => {
+  with_packed_run(() => {
     before = packed_run()
     for out in ["", " -o -", " -o missing.pk", " -o ."] {
       expect run_command("pack run.txt --append{out}")
@@ -498,16 +516,15 @@ test "an append needs a plain file that exists, and isn't its input" with scenar
 
 test "two appends at once are both kept, and a run can be unpacked during one" with scenarios {
   other = each("pack run.txt -o run.pk --append", "unpack run.pk")
-  with_tool(() => {
+  with_packed_run(() => {
     write_file("other.txt", "7:7\n")
     check_concurrent("pack other.txt -o run.pk --append", other)
   })
 }
 
 test "an append waits for a slow one that began first, and prints nothing" with scenarios {
-  with_tool(() => {
-    slow = start_command("pack --append -o run.pk")
-    expect slow.wait_for_exit(1s) is none
+  with_packed_run(() => {
+    slow = start_slow_append()
     later = start_command("pack --append -o run.pk", piped_input: "8:8\n".bytes)
     expect later.wait_for_exit(30s) is none
     slow.type_text("7:7\n")
@@ -518,10 +535,8 @@ test "an append waits for a slow one that began first, and prints nothing" with 
 }
 
 test "an append doesn't undo a pack that comes meanwhile, which waits silently" with scenarios {
-  with_tool(() => {
-    slow = start_command("pack --append -o run.pk")
-    slow.type_text("7:7\n")
-    expect slow.wait_for_exit(1s) is none
+  with_packed_run(() => {
+    slow = start_slow_append("7:7\n")
     plain = start_command("pack -o run.pk", piped_input: "8:8\n".bytes)
     expect plain.wait_for_exit(30s) is none
     slow.close_input()
@@ -531,10 +546,8 @@ test "an append doesn't undo a pack that comes meanwhile, which waits silently" 
 }
 
 test "an append doesn't undo what another program did to the run meanwhile" with scenarios {
-  with_tool(() => {
-    slow = start_command("pack --append -o run.pk")
-    slow.type_text("7:7\n")
-    expect slow.wait_for_exit(1s) is none
+  with_packed_run(() => {
+    slow = start_slow_append("7:7\n")
     write_file("run.pk", example_packed)
     slow.close_input()
     expect slow.wait_for_exit(1m) == 2 and slow.stderr().contains("changed")
@@ -543,7 +556,7 @@ test "an append doesn't undo what another program did to the run meanwhile" with
 }
 
 test "a slow pack keeps no other command waiting" with scenarios {
-  with_tool(() => {
+  with_packed_run(() => {
     slow = start_command("pack -o run.pk")
     slow.type_text("7:7\n")
     expect slow.wait_for_exit(1s) is none
@@ -555,7 +568,7 @@ test "a slow pack keeps no other command waiting" with scenarios {
 }
 
 test "a file is still replaced on a disk that has no locks" with scenarios {
-  with_tool(() => {
+  with_packed_run(() => {
     scenarios.main_host().edit_disk(disk => { disk.has_flock = false })
     expect run_command("pack -o run.pk", input: "8:8\n") == CommandResult {}
     expect run_command("unpack run.pk") == CommandResult { stdout: "8:8\n" }
@@ -565,7 +578,7 @@ test "a file is still replaced on a disk that has no locks" with scenarios {
 const mark = "\u{feff}"
 
 test "a text that's only a byte-order mark has no scans" with scenarios {
-  with_tool(() => {
+  with_packed_run(() => {
     write_file("mark.txt", mark)
     write_file("old.pk", example_in_format_1)
     expect run_command("pack mark.txt -o none.pk") == CommandResult {}
@@ -585,7 +598,7 @@ table Spelling | written: Str      | tidy: Str {
 // Each way of giving `pack` the text that's in new.txt and on standard input. run.pk is empty.
 fn with_each_way_to_pack(text: Str, check: fn(CommandResult)) {
   (core_count, options) = each((1, ""), (4, ""), (4, "new.txt"), (4, "--append"))
-  scenarios.run(main, autostart: false, settings: ["STET_CORES={core_count}"], () => {
+  on_machine(core_count, () => {
     expect run_command("pack -o run.pk") == CommandResult {}
     write_file("new.txt", text)
     check(run_command("pack {options} -o run.pk", input: text))
@@ -611,15 +624,9 @@ test "a run has one scan for each line of its text, and only an unended line is 
   })
 }
 
-fn cut_warning(line: Int) -> CommandResult {
-  CommandResult {
-    stderr: "peakpack: warning: line {line} has no line ending, so it may be cut short\n",
-  }
-}
-
 test "a last line with no ending is packed with a warning, by its number in the new text"
     with scenarios {
-  with_tool(() => {
+  with_packed_run(() => {
     write_file("first.txt", "time=1 195:4200\n")
     write_file("mark.txt", mark)
     write_file("cut.txt", "time=2 195:4300\ntime=3 195:5100 990581:86")
@@ -666,10 +673,9 @@ test "a text that changes while its append waits is refused" with scenarios {
     ("time=2 195:4200\n", "time=2\n"),
   )
 
-  with_tool(() => {
+  with_packed_run(() => {
     write_file("rest.txt", given)
-    slow = start_command("pack --append -o run.pk")
-    expect slow.wait_for_exit(1s) is none
+    slow = start_slow_append()
     waiting = start_command("pack rest.txt --append -o run.pk")
     expect waiting.wait_for_exit(1s) is none
     write_file("rest.txt", later)
@@ -688,32 +694,27 @@ fn padded_text() -> Text { "1:1{" ".repeat(3000)}\n".repeat(5) }
 
 // Returns none if the command ended before that operation.
 fn stored_if_changed(operation: Int, options: Str, later: Str) -> Stored? {
-  var stored: Stored? = none
-  files: List<(Str, [u8])> = [("new.txt", padded_text()), ("run.pk", example_packed)]
-  scenarios.run(main, autostart: false, files: files, () => {
+  on_machine<Stored?>(files: [("new.txt", padded_text()), ("run.pk", example_packed)], () => {
     wait(1s)  // The change has to get a later time.
     (result, some(_)) = sim.pause_at_file_operation(
       operation,
       1m,
       () => run_command("pack new.txt {options}"),
       _ => write_file("new.txt", later),
-    ) else return
+    ) else return none
 
     if result.exit_code != 0 {
       expect result == refusal(2, "\"new.txt\": it has changed since it was read")
       expect packed_run() == example_packed
-      stored = :neither
-      return
+      return :neither
     }
 
     kept = if options.contains("--append") { example_text } else { [] }
     text = run_command("unpack run.pk").stdout
     is_later = text.bytes == concat([kept, later.replace(" ", "")])
     expect is_later or text.bytes == concat([kept, padded_text().replace(" ", "")])
-    stored = if is_later { :later } else { :earlier }
+    if is_later { :later } else { :earlier }
   })
-
-  stored
 }
 
 // Emptying the text shows how far a pack had got, since it can't store what it hadn't read by then.
@@ -730,7 +731,7 @@ test "whenever a text changes before its end is read, pack stores all of it or r
 }
 
 test "a plain pack isn't lost to an append" with scenarios {
-  with_tool(() => {
+  with_packed_run(() => {
     expect run_command("pack -o run.pk", input: "1:1\n") == CommandResult {}
     write_file("b.txt", "2:2\n")
     write_file("new.txt", "9:9\n")
@@ -748,7 +749,7 @@ test "an append and any command that replaces its run act as if one came first" 
   )
 
   (append, other) = ("pack b.txt --append -o run.pk", "{command} -o run.pk")
-  scenarios.run(main, autostart: false, settings: ["STET_CORES={each(1, 2)}"], () => {
+  on_machine(core_count: each(1, 2), () => {
     expect run_command("pack -o run.pk", input: "1:1\n") == CommandResult {}
     write_file("b.txt", "2:2\n")
     if each(true, false) {
@@ -762,11 +763,10 @@ test "an append and any command that replaces its run act as if one came first" 
 test "a text that changes while a plain pack waits for an append is refused" with scenarios {
   // The longer text is packed on several cores.
   text = each("1:1\n", "1:1{" ".repeat(300_000)}\n")
-  scenarios.run(main, autostart: false, settings: ["STET_CORES=2"], () => {
+  on_machine(core_count: 2, () => {
     write_file("run.pk", example_packed)
     write_file("new.txt", text)
-    slow = start_command("pack --append -o run.pk")
-    expect slow.wait_for_exit(1s) is none
+    slow = start_slow_append()
     waiting = start_command("pack new.txt -o run.pk")
     expect waiting.wait_for_exit(1s) is none
     write_file("new.txt", text + "2:2\n")
@@ -797,7 +797,7 @@ test "a command that replaces a run keeps its turn until the new file is in plac
     ("list", copy example_packed),
   )
 
-  scenarios.run(main, autostart: false, settings: ["STET_CORES={each(1, 2)}"], () => {
+  on_machine(core_count: each(1, 2), () => {
     var stages = List<Found>()
     for operation in 1..1000 {
       write_file("run.pk", example_packed)
