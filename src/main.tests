@@ -184,3 +184,40 @@ test "the help explains an option that's given twice, and the series with no nam
     expect run_command("unpack --help").stdout.contains("no name can't be chosen by itself")
   })
 }
+
+test "a run is still listed and unpacked after each command has failed to replace it"
+    with scenarios {
+  top = Int.max_value()
+  text = "series=a 10:1 14:1\nseries=-ve 101:5 104:5\n 0:0\t7:09  7:0 {top}:{top}\r\n"
+    + "series=a 12:1 16:1\nseries=-ve 103:6 104:6\nseries=a 19:1\n"
+  listed = """
+    series=a scans=3 peaks=5 strays=3
+    series=-ve scans=2 peaks=4 strays=3
+    scans=1 peaks=4 strays=4
+
+    """
+  failures = [
+    ("pack -o run.pk", "1:1\n\n2:1 1:1\n", 1, "line 3"),
+    ("pack --append -o run.pk", "1:1\n5:9223372036854775808\n", 1, "line 2"),
+    ("list run.pk -o ./run.pk", "", 2, "input"),
+    ("unpack run.txt -o run.pk", "", 1, "packed"),
+  ]
+
+  on_machine(files: [("run.txt", text)], () => {
+    expect run_command("pack run.txt --tolerance 9 --tolerance 2 -o run.pk") == CommandResult {}
+    before = packed_run()
+    for (command, input, exit_code, reason) in failures {
+      result = run_command(command, input: input)
+      expect result.exit_code == exit_code
+        and result.stdout == ""
+        and result.stderr.contains(reason)
+      expect packed_run() == before
+    }
+
+    expect run_command("list run.pk") == CommandResult { stdout: listed }
+    tidy = text.replace(" 0:0\t7:09  7:0", "0:0 7:9 7:0").replace("\r", "")
+    expect run_command("unpack run.pk -o -") == CommandResult { stdout: tidy }
+    expect run_command("unpack run.pk --series a --series -ve")
+      == CommandResult { stdout: "series=-ve 101:5 104:5\nseries=-ve 103:6 104:6\n" }
+  })
+}
