@@ -1,4 +1,7 @@
 import ./labels as labeling { Name }
+import /test/old_formats
+
+const tight = Settings { tolerance: 1, max_absence: 2 }
 
 data Scan { labels: Labels = Labels {}, peaks: List<Peak> }
 
@@ -19,7 +22,7 @@ const sample: List<Scan> = unlabeled + [
 // Returns the start, each scan's frame and the end.
 fn packed_parts(run: [Scan]) -> List<List<u8>> {
   var parts = List<List<u8>>(), output = List<u8>()
-  var packer = Packer.start(Settings { tolerance: 1, max_absence: 2 }, edit output)
+  var packer = Packer.start(tight, edit output)
   parts.push(output.take())
   for scan in run {
     packer.add(scan.labels, scan.peaks, edit output)
@@ -34,21 +37,7 @@ fn packed(run: [Scan]) -> List<u8> { packed_parts(run).join([]) }
 
 fn packed_in(format: Format, run: [Scan]) -> List<u8> {
   if format == newest { return packed(run) }
-  settings = Settings { tolerance: 1, max_absence: 2 }
-  var output = List<u8>(), first = format1.Codec(settings), second = ScanWriter(settings)
-  var framer = Framer.start(format, settings, edit output)
-  for scan in run {
-    body = if format.has_old_codec {
-      first.encode(scan.peaks)
-    } else {
-      second.encode(unnamed, scan.peaks)
-    }
-
-    framer.add(body, scan.peaks, edit output)
-  }
-
-  framer.finish(edit output)
-  output
+  old_formats.pack(format, run.map(scan => scan.peaks), tight)
 }
 
 // Adds the scans that this piece completes to `run`.
@@ -136,9 +125,8 @@ test "settings that make no sense are refused, though their CRC is right" {
 }
 
 test "a scan that decodes to other peaks or labels than were packed is refused" {
-  settings = Settings { tolerance: 1, max_absence: 2 }
   var bytes = List<u8>(), label_bytes = List<u8>()
-  var packer = Packer.start(settings, edit bytes)
+  var packer = Packer.start(tight, edit bytes)
   (labels, peak) = (Labels { time: 0, series: Name(['a']) }, Peak { mass: 100, strength: 50 })
   (packed_labels, packed_peak) = each(
     (labels, Peak { ..peak, mass: 101 }),
@@ -155,7 +143,7 @@ test "a scan that decodes to other peaks or labels than were packed is refused" 
 
 test "a frame with labels and nothing else doesn't end the run" {
   var bytes = List<u8>()
-  var packer = Packer.start(Settings { tolerance: 1, max_absence: 2 }, edit bytes)
+  var packer = Packer.start(tight, edit bytes)
   packer.framer.add([], [], edit bytes, [1, 0], Labels { time: 0 })
   expect unpacked(bytes) == ([], :corrupt(0))
 }

@@ -1,4 +1,5 @@
 import random
+import ./sample_runs { crowded, extremes, in_order, jittering, leaping, pairs }
 import ./series { unnamed }
 
 const usual = Settings { tolerance: 3, max_absence: 3 }
@@ -18,32 +19,17 @@ fn expect_round_trip(run: [List<Peak>], settings: Settings = usual) -> ignorable
   size
 }
 
-fn in_order(run: [List<Peak>]) -> List<List<Peak>> {
-  run.map(scan => scan.sorted_by(peak => peak.mass))
-}
-
 test "any run comes back" (run: List<List<Peak>>, settings: Settings) {
   expect_round_trip(in_order(run), settings)
 }
 
 test "a crowded run comes back, though peaks share masses and tracks cross" {
   settings = Settings { tolerance: each(0, 1, 4, Int.max_value()), max_absence: each(0, 2, 1000) }
-  var rng = random.new(1)
-  run = List.filled_by(60, _ => List.filled_by(rng.below(20), _ => {
-    Peak { mass: rng.below(25), strength: rng.below(1 << rng.below(63)) }
-  }))
-
-  expect_round_trip(in_order(run), settings)
+  expect_round_trip(crowded(), settings)
 }
 
 test "the faintest and strongest peaks come back, at either end of the masses" {
-  top = Int.max_value()
-  expect_round_trip(List.filled_by(40, i => [
-    Peak { mass: 0, strength: if i % 3 == 0 { top } else { 0 } },
-    Peak { mass: 0, strength: 1 },
-    Peak { mass: top - i % 2, strength: top - i },
-    Peak { mass: top, strength: 0 },
-  ]))
+  expect_round_trip(extremes())
 }
 
 test "leaders and companions come back however strong they are" {
@@ -54,34 +40,12 @@ test "leaders and companions come back however strong they are" {
 }
 
 test "a track can leap across all the masses" {
-  top = Int.max_value()
-  run: List<List<Peak>> =
-    List.filled_by(40, i => [Peak { mass: if i % 3 == 0 { 0 } else { top }, strength: i }])
-  expect_round_trip(run, Settings { ..usual, tolerance: top })
+  expect_round_trip(leaping(), Settings { ..usual, tolerance: Int.max_value() })
 }
 
 test "masses that are tracked cost little" {
-  var rng = random.new(1)
-  masses = List.filled_by(50, i => 10_000 * i + rng.below(9000))
-  run = List.filled_by(100, _ => masses.map(mass => Peak {
-    mass: mass + rng.below(2),
-    strength: 0,
-  }))
-
   // Each peak holds one bit of news, where its gap would take thirteen.
-  expect 8 * expect_round_trip(run) < 2 * 50 * 100
-}
-
-// Ten substances flicker at random, each with a companion at a third of its strength.
-fn pairs(distance: fn(Int) -> Int) -> List<List<Peak>> {
-  var rng = random.new(1)
-  List.filled_by(300, scan => List.filled_by(10, i => i).flat_map(i => {
-    // Each lasts for 30 scans, and then another takes its place.
-    substance = 10 * ((scan + 3 * i) / 30) + i
-    mass = 10_000 * i + 10 * substance
-    strength = 3_000_000 + rng.below(3_000_000)
-    [Peak { mass, strength }, Peak { mass: mass + distance(substance), strength: strength / 3 }]
-  }))
+  expect 8 * expect_round_trip(jittering()) < 2 * 50 * 100
 }
 
 test "companions cost much less when they're at a fixed distance" {

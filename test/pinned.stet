@@ -11,11 +11,8 @@ import exec
 import io
 import random
 import sha256
-import /src/archive { Format, Framer }
-import /src/codec as format2
-import /src/format1/codec as format1
+import ./old_formats
 import /src/scans { Peak }
-import /src/series { unnamed }
 import /src/settings { Settings }
 
 // `substances` and `strays` are the most in a scan, and `max_height` is a substance's, in bits.
@@ -152,21 +149,6 @@ fn Substance.show(edit self, jitter: Int, edit rng: random.Rng, edit peaks: List
   }
 }
 
-// The command no longer writes formats 1 and 2.
-fn packed_in(format: Format, run: [List<Peak>], settings: Settings) -> List<u8> {
-  var output = List<u8>(), first = format1.Codec(settings), second = format2.ScanWriter(settings)
-  var framer = Framer.start(format, settings, edit output)
-  for scan in run {
-    // Sorting changes nothing, but shows the prover that the scan is in order.
-    peaks = scan.sorted_by(peak => peak.mass)
-    body = if format.has_old_codec { first.encode(peaks) } else { second.encode(unnamed, peaks) }
-    framer.add(body, peaks, edit output)
-  }
-
-  framer.finish(edit output)
-  output
-}
-
 // Each series has ten scans in a row, and most scans have a time, which may go back.
 fn labels_of(scan: Int, recipe: Recipe) -> List<Text> {
   var labels = List<Text>()
@@ -193,8 +175,8 @@ fn check(recipe: Recipe, program: Setting) -> List<Text> {
   _ = exec.output(
     "{program} pack run.txt -o format3 --tolerance {tolerance} --max-absence {max_absence}"
   )
-  io.save("format1", packed_in(:one, run, recipe.settings), durable: false)
-  io.save("format2", packed_in(:two, run, recipe.settings), durable: false)
+  io.save("format1", old_formats.pack(:one, run, recipe.settings), durable: false)
+  io.save("format2", old_formats.pack(:two, run, recipe.settings), durable: false)
   var faults = List<Text>()
   for version in 1..=3 {
     digest = codec.hex(sha256.sha256(io.read("./format{version}"))[..12])
