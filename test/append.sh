@@ -1,14 +1,9 @@
 #!/bin/sh
-# Appends with the built program, $PROGRAM, on a real disk. It runs in an empty folder.
-set -eu
+# Appends on a real disk, with links, modes, streams and other commands at the same time.
+. "$(dirname "$0")/helpers.sh"
 
-# Runs an append of more.txt with these options, and checks its exit code.
-expect_exit() {
-  expected=$1
-  shift
-  status=0
-  timeout 60 "$PROGRAM" pack more.txt --append "$@" 2> error.txt || status=$?
-  test "$status" = "$expected" || { echo "$* gave $status, not $expected" >&2; exit 1; }
+append_more() {
+  timeout 60 "$PROGRAM" pack more.txt --append "$@"
 }
 
 echo 1:1 | "$PROGRAM" pack -o run.pk
@@ -17,7 +12,7 @@ echo 2:2 > more.txt
 # A link stays a link, and the run keeps its mode.
 ln -s run.pk link.pk
 chmod 640 run.pk
-expect_exit 0 -o link.pk
+expect_exit 0 append_more -o link.pk
 test -L link.pk
 test -n "$(find run.pk -perm 640)"
 test "$("$PROGRAM" unpack run.pk | xargs)" = "1:1 2:2"
@@ -26,9 +21,9 @@ test "$("$PROGRAM" unpack run.pk | xargs)" = "1:1 2:2"
 cp run.pk before.pk
 mkfifo fifo
 ln -s missing.pk broken.pk
-for out in fifo broken.pk /dev/null; do expect_exit 2 -o $out; done
-expect_exit 2 -o /dev/stdout >> run.pk
-expect_exit 2 -o /dev/fd/3 3<> run.pk
+for out in fifo broken.pk /dev/null; do expect_exit 2 append_more -o $out; done
+expect_exit 2 append_more -o /dev/stdout >> run.pk
+expect_exit 2 append_more -o /dev/fd/3 3<> run.pk
 test ! -e missing.pk
 cmp run.pk before.pk
 
@@ -55,7 +50,7 @@ echo 9:9 > new.txt
 for try in $(seq 25); do
   for plain in "new.txt -o run.pk" "new.txt -o link.pk" "-o run.pk" "-o link.pk"; do
     echo 1:1 | "$PROGRAM" pack -o run.pk
-    timeout 60 "$PROGRAM" pack more.txt --append -o run.pk 2> error.txt &
+    append_more -o run.pk 2> error.txt &
     echo 9:9 | timeout 60 "$PROGRAM" pack $plain
     wait $! || test $? = 2
     found=$("$PROGRAM" unpack run.pk | xargs)

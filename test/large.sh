@@ -1,7 +1,6 @@
 #!/bin/sh
-# Sends large runs through the built program, $PROGRAM. It runs in an empty folder.
-set -eu
-here=$(dirname "$0")
+# Sends large runs through the built program.
+. "$(dirname "$0")/helpers.sh"
 
 # Packs run.txt with the given options, checks that it comes back on all cores and on one, that it
 # took at most $1 bytes, and that appending its second half to its first gives the same run.
@@ -41,8 +40,6 @@ echo old > kept/out
 head -c "$(($(wc -c < run.pk) - 9))" run.pk > cut.pk
 echo x >> run.txt
 for command in "unpack cut.pk" "pack run.txt"; do
-  status=0
-  "$PROGRAM" $command -o kept/out 2> error.txt || status=$?
-  test "$status" = 1
+  expect_exit 1 "$PROGRAM" $command -o kept/out
   test "$(cat kept/out) $(ls -A kept)" = "old out"
 done

@@ -84,12 +84,13 @@ def pack(lines):
 
 example = pathlib.Path(__file__).parent.parent / "examples" / "run.txt"
 lines = example.read_bytes().splitlines(keepends=True) * 20
+lines.insert(1, b"\n")  # An empty scan mustn't be held back either.
 faults = 0
 for command, kind, cores, (awaited, total) in itertools.product(
     ["pack", "unpack"],
     ["stdout", "/dev/stdout", "link", "named pipe", "descriptor", "terminal"],
     ["1", "2", "4"],
-    [(5, 5), (0, 50), (0, len(lines))],
+    [(12, 12), (0, 50), (0, len(lines))],
 ):
     if (command, kind) == ("pack", "terminal"):  # A packed run isn't meant for one.
         continue

@@ -1,9 +1,8 @@
 #!/bin/sh
 # However a command's input and output are given, it refuses to write to the file that it reads, and
-# it works when they're different files. This runs $PROGRAM in an empty folder.
-set -eu
+# it works when they're different files.
+. "$(dirname "$0")/helpers.sh"
 
-examples=$(dirname "$0")/../examples
 ln -s in in.link
 ln -s out out.link
 faults=0
@@ -14,8 +13,7 @@ run_into() {
   : > out
   ln -f in in.hard
   ln -f out out.hard
-  status=0
-  eval "\"\$PROGRAM\" $command $input $(echo "$output" | sed "s/FILE/$1/")" 2> error.txt || status=$?
+  attempt eval "\"\$PROGRAM\" $command $input $(echo "$output" | sed "s/FILE/$1/")"
   echo "$status"
 }
 
