@@ -1,6 +1,6 @@
 #!/usr/bin/env python3
 """However `pack` is given a text file, and on any number of cores, it refuses one that changes
-before it has all been read, and leaves the run cut short. This runs $PROGRAM in an empty folder.
+before it has all been read, and leaves the run cut short.
 """
 import itertools
 import os
@@ -9,7 +9,8 @@ import random
 import subprocess
 import sys
 
-PROGRAM = os.environ["PROGRAM"]
+from program import PROGRAM, start
+
 rng = random.Random(1)
 
 # This packs badly, so a command whose output isn't read has to stop long before the end.
@@ -58,18 +59,13 @@ def find_fault(way, change, cores):
     skipped, command = WAYS[way]
     path.write_bytes(TEXT)
     os.utime(path, (0, 0))  # So any write changes the time, however coarse the disk's clock is.
-    process = subprocess.Popen(
-        command,
-        shell=True,
-        bufsize=0,
-        stdout=subprocess.PIPE,
-        stderr=subprocess.PIPE,
-        env={**os.environ, "STET_CORES": cores},
+    process = start(
+        command, cores, shell=True, bufsize=0, stdout=subprocess.PIPE, stderr=subprocess.PIPE
     )
-    start = process.stdout.read(1)
+    first = process.stdout.read(1)
     {**CHANGES, **HARMLESS}[change]()
     rest, message = process.communicate(timeout=60)
-    unpacked = subprocess.run([PROGRAM, "unpack"], input=start + rest, capture_output=True)
+    unpacked = subprocess.run([PROGRAM, "unpack"], input=first + rest, capture_output=True)
 
     # A redirected file has no name to look at again.
     if change in HARMLESS or (change == "replaced" and way != "named"):
@@ -82,7 +78,7 @@ def find_fault(way, change, cores):
 
 
 faults = 0
-for way, change, cores in itertools.product(WAYS, [*CHANGES, *HARMLESS], ["1", "4"]):
+for way, change, cores in itertools.product(WAYS, [*CHANGES, *HARMLESS], [1, 4]):
     fault = find_fault(way, change, cores)
     if fault:
         print(f"a text that's {way}, and then {change}, with STET_CORES={cores}: {fault}")

@@ -1,15 +1,13 @@
 #!/usr/bin/env python3
 """However well a run packs, and wherever the output goes, `unpack` keeps to the memory that
-README.md gives. This runs $PROGRAM in an empty folder.
+README.md gives.
 """
-import os
 import subprocess
 import sys
 import time
 import zlib
 
-PROGRAM = os.environ["PROGRAM"]
-ENVIRONMENT = {**os.environ, "STET_CORES": "4"}
+from program import PROGRAM, start
 
 
 def grid(scans, peaks, lightest=100_000, faintest=0, series=""):
@@ -43,12 +41,8 @@ print(resource.getrusage(resource.RUSAGE_CHILDREN).ru_maxrss, file=sys.stderr)
 
 def unpack(command):
     """Returns the text's checksum, and the most bytes that the command held."""
-    process = subprocess.Popen(
-        [sys.executable, "-S", "-c", MEASURE, command],
-        stdout=subprocess.PIPE,
-        stderr=subprocess.PIPE,
-        env=ENVIRONMENT,
-    )
+    measured = [sys.executable, "-S", "-c", MEASURE, command]
+    process = start(measured, cores=4, stdout=subprocess.PIPE, stderr=subprocess.PIPE)
     time.sleep(0.5)  # A pipe that isn't read lets every queue fill up.
     found = checksum(iter(lambda: process.stdout.read(1 << 16), b""))
     return found, int(process.communicate()[1]) * 1024
@@ -78,7 +72,7 @@ RUNS = {
 
 faults = 0
 for name, (peaks, tracks, options, lines) in RUNS.items():
-    packing = subprocess.Popen([PROGRAM, "pack", "-o", "run.pk", *options], stdin=subprocess.PIPE)
+    packing = start([PROGRAM, "pack", "-o", "run.pk", *options], stdin=subprocess.PIPE)
     packing.stdin.writelines(lines())
     packing.stdin.close()
     assert packing.wait() == 0

@@ -1,6 +1,6 @@
 #!/usr/bin/env python3
 """Whatever kind of stream the output is, and on any number of cores, it gets each scan as soon as
-that's ready, and exactly the scans before any bad input. This runs $PROGRAM in an empty folder.
+that's ready, and exactly the scans before any bad input.
 """
 import itertools
 import os
@@ -11,7 +11,8 @@ import sys
 import threading
 import tty
 
-PROGRAM = os.environ["PROGRAM"]
+from program import PROGRAM, output_of, start
+
 PATIENCE = 20  # seconds
 
 os.mkfifo("fifo")
@@ -49,13 +50,13 @@ def receive(reader, size):
 def find_fault(command, kind, cores, exchanges, rest):
     """Waits for the answer to each exchange in turn, and then sends the rest, which ends badly."""
     reader, writer, options = open_stream(kind)
-    process = subprocess.Popen(
+    process = start(
         [PROGRAM, command, *options],
+        cores,
         stdin=subprocess.PIPE,
         stdout=writer if kind in ("stdout", "/dev/stdout", "link") else subprocess.DEVNULL,
         stderr=subprocess.DEVNULL,
         pass_fds=[writer],
-        env={**os.environ, "STET_CORES": cores},
     )
     os.close(writer)
     try:
@@ -79,7 +80,7 @@ def find_fault(command, kind, cores, exchanges, rest):
 
 def pack(lines):
     """Returns the packed run without the frame that ends it."""
-    return subprocess.check_output([PROGRAM, "pack"], input=b"".join(lines))[:-5]
+    return output_of("pack", input=b"".join(lines))[:-5]
 
 
 example = pathlib.Path(__file__).parent.parent / "examples" / "run.txt"
@@ -89,7 +90,7 @@ faults = 0
 for command, kind, cores, (awaited, total) in itertools.product(
     ["pack", "unpack"],
     ["stdout", "/dev/stdout", "link", "named pipe", "descriptor", "terminal"],
-    ["1", "2", "4"],
+    [1, 2, 4],
     [(12, 12), (0, 50), (0, len(lines))],
 ):
     if (command, kind) == ("pack", "terminal"):  # A packed run isn't meant for one.

@@ -1,32 +1,26 @@
 #!/usr/bin/env python3
-"""Series cost little room, time or memory, at their real sizes. This runs $PROGRAM in an empty
-folder.
-"""
-import os
+"""Series cost little room, time or memory, at their real sizes."""
 import pathlib
 import random
 import resource
 import subprocess
 import sys
 
-PROGRAM = os.environ["PROGRAM"]
+from program import output_of
+
 MAKE_RUN = pathlib.Path(__file__).parent / "make_run.py"
 rng = random.Random(1)
-
-
-def run(*arguments, cores="4"):
-    environment = {**os.environ, "STET_CORES": cores}
-    return subprocess.check_output([PROGRAM, *arguments], env=environment, timeout=20)
 
 
 def packed_size(lines):
     """Leaves the lines packed in run.pk, once they've come back on one core and on four."""
     text = "".join(lines).encode()
     pathlib.Path("run.txt").write_bytes(text)
-    packed = run("pack", "run.txt")
+    packed = output_of("pack", "run.txt")
     pathlib.Path("run.pk").write_bytes(packed)
-    assert run("pack", "run.txt", cores="1") == packed
-    assert run("unpack", "run.pk") == text and run("unpack", "run.pk", cores="1") == text
+    assert output_of("pack", "run.txt", cores=1) == packed
+    assert output_of("unpack", "run.pk") == text
+    assert output_of("unpack", "run.pk", cores=1) == text
     return len(packed)
 
 
@@ -41,7 +35,7 @@ packed_size(
     for turn in range(20)
     for i, masses in enumerate(methods)
 )
-assert run("list", "run.pk").decode().splitlines() == [
+assert output_of("list", "run.pk").decode().splitlines() == [
     f"series=m{i} scans=20 peaks=200 strays=10 from={i} to={95_000 + i}" for i in range(5000)
 ]
 kilobytes = resource.getrusage(resource.RUSAGE_CHILDREN).ru_maxrss
@@ -68,4 +62,4 @@ for first, second in [
     apart = packed_size(first) + packed_size(second)
     together = packed_size(line for pair in zip(first, second) for line in pair)
     assert together <= 1.03 * apart, f"{together} bytes together, and {apart} apart"
-    assert run("unpack", "run.pk", "--series", "neg").decode() == "".join(second)
+    assert output_of("unpack", "run.pk", "--series", "neg").decode() == "".join(second)
